@@ -1,0 +1,24 @@
+import ./samples { swahili, swahili_json }
+
+// Returns the field that's refused once the sample has been edited.
+fn refused_field(original: Str, replacement: Str) -> Text? {
+  grammar = json.decode<Grammar>(swahili_json().replace(original, replacement))
+  grammar.validate() catch e { return error.field_of(e) }
+  none
+}
+
+test "the sample grammar is valid" { swahili().validate() }
+
+test "a clash is reported at its field" {
+  expect refused_field(`"name": "when"`, `"name": "who acts"`) == "slots[1].name"
+  expect refused_field(`"id": "them"`, `"id": "they"`) == "slots[2].parts[4].id"
+  expect refused_field(`"meaning": "like"`, `"meaning": "see "`) == "slots[3].parts[1].meaning"
+  expect refused_field(`"left_part": "her"`, `"left_part": "him"`) == "rules[0].left_part"
+  expect refused_field(`"left_part": "her"`, `"right_part": "him"`) == "rules[0].right_part"
+}
+
+test "two slots may have the same meaning" {
+  expect refused_field(`"meaning": "them"`, `"meaning": "they"`) is none
+}
+
+expect not is_part_id(each("", "a,b", "a/b", "é"))
