@@ -1,10 +1,10 @@
 import server/scenarios { anonymous }
 import ./samples { swahili_json }
-import ./school { log_in, with_server }
+import ./school { signed_in, with_server }
 
 test "a grammar is saved only if it's valid, and comes from staff" with scenarios {
   with_server(() => {
-    head = log_in("head")
+    head = signed_in("head")
     expect head.post("/languages", swahili_json()).status() == 201
     expect anonymous().post("/languages", swahili_json()).status() == 401
 
