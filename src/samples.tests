@@ -1,9 +1,15 @@
 // What the tests play with.
 import json
 import ./grammar { Grammar }
+import ./spelling { Spelling }
+import ./verb { Verb }
 
 const swahili_bytes: [u8] = embed "../examples/swahili.json"
 
 pub fn swahili_json() -> Text { swahili_bytes.utf8_lossy() }
 
 pub fn swahili() -> Grammar { json.decode<Grammar>(swahili_bytes) }
+
+pub fn swahili_verb(ids: Str) -> Verb { Verb.parse(swahili(), ids) else panic("not a verb") }
+
+pub fn spelled(letters: Str) -> Spelling { Spelling.read(letters) else panic("too long") }

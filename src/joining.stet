@@ -1,0 +1,80 @@
+// Spells a verb from its parts and the joining rules, and notes each reason to doubt the result.
+import json { Json }
+import unicode
+import ./grammar { Part, Rule }
+
+// Two neighboring parts, by id.
+pub data Joint { left_part: Text, right_part: Text }
+
+// A spelling change that was made, in which the letters `was` were replaced by `becomes`.
+pub data Join is Json { at: Joint, was: Text, becomes: Text, note: Text }
+
+pub type Doubt = doubtful_part(Text) | doubtful_rule(Joint) | rules_disagree(Joint) | no_letters
+pub Doubt is Json
+
+pub data Generated { spelling: Text = "", joins: List<Join> = [], doubts: List<Doubt> = [] }
+
+// Joins the parts from left to right. One with no letters is passed over, so its neighbors meet.
+pub fn generate(parts: [Part], rules: [Rule]) -> Generated {
+  var word = Generated {}, previous: Str? = none
+  for part in parts {
+    if part.is_doubtful { word.doubts.push(:doubtful_part(part.id)) }
+    letters = part.spelling.letters
+    if letters.is_empty() { continue }
+
+    match previous {
+      some(left_part) => word.attach(letters, Joint { left_part, right_part: part.id }, rules)
+      none => word.spelling = letters
+    }
+
+    previous = part.id
+  }
+
+  if word.spelling.is_blank() { word.doubts.push(:no_letters) }
+  word
+}
+
+fn Generated.attach(edit self, next: Str, joint: Joint, rules: [Rule]) {
+  matching = rules.filter(rule => applies(rule, @spelling, next, joint))
+  best = matching.max_by(specificity) else {
+    @spelling = unicode.nfc(@spelling + next)
+    return
+  }
+
+  spelling = apply(best, @spelling, next)
+  is_contested = matching.any(rule => {
+    specificity(rule) == specificity(best) and apply(rule, @spelling, next) != spelling
+  })
+
+  is_doubted = matching.any(rule => rule.is_doubtful and specificity(rule) == specificity(best))
+  if is_contested { @doubts.push(:rules_disagree(joint)) }
+  if is_doubted { @doubts.push(:doubtful_rule(joint)) }
+  was = "{best.left}{best.right}"
+  @joins.push(Join { at: joint, was, becomes: best.becomes.letters, note: best.note })
+  @spelling = spelling
+}
+
+// A rule matches whole letters only, so one for "a" leaves alone an "a" that carries a mark.
+fn applies(rule: Rule, word: Str, next: Str, joint: Joint) -> Bool {
+  (left, right) = (rule.left.letters[..], rule.right.letters[..])
+  word.ends_with(left)
+    and next.starts_with(right)
+    and (rule.left_part is none or rule.left_part == joint.left_part)
+    and (rule.right_part is none or rule.right_part == joint.right_part)
+    and is_between_letters(word, word.size - left.size)
+    and is_between_letters(next, right.size)
+}
+
+fn is_between_letters(text: Str, at: Int) -> Bool { unicode.grapheme_start(text, at) == at }
+
+// The rule that names more parts wins, and then the one that matches more letters.
+fn specificity(rule: Rule) -> (Int, Int) {
+  named = [rule.left_part is not none, rule.right_part is not none].count(is_named => is_named)
+  (named, unicode.grapheme_count(rule.left.letters) + unicode.grapheme_count(rule.right.letters))
+}
+
+fn apply(rule: Rule, word: Str, next: Str) -> Text {
+  unicode.nfc(
+    "{word.trim_suffix(rule.left.letters)}{rule.becomes}{next.trim_prefix(rule.right.letters)}"
+  )
+}

@@ -1,0 +1,89 @@
+import ./samples { spelled }
+
+// Each part's id is its position.
+fn parts_of(spellings: [Str]) -> List<Part> {
+  List.filled_by(spellings.size, i => Part {
+    id: "{i}",
+    spelling: spelled(spellings[i]),
+    meaning: "{i}",
+  })
+}
+
+fn rule(left: Str, right: Str, becomes: Str) -> Rule {
+  Rule { left: spelled(left), right: spelled(right), becomes: spelled(becomes) }
+}
+
+// Returns none if the form is doubtful.
+fn sure(spellings: [Str], rules: [Rule]) -> Text? {
+  word = generate(parts_of(spellings), rules)
+  if word.doubts.is_empty() { word.spelling } else { none }
+}
+
+const first_joint = Joint { left_part: "0", right_part: "1" }
+
+test "a rule applies where parts meet, and nowhere else" {
+  word = generate(parts_of(["kaika", "itai", "s"]), [rule("a", "i", "en")])
+  expect word.spelling == "kaikentais"
+  expect word.joins == [Join { at: first_joint, was: "ai", becomes: "en", note: "" }]
+}
+
+test "parts meet across one that has no letters" {
+  expect sure(["", "ka", "", "it"], [rule("a", "i", "e")]) == "ket"
+}
+
+test "a rule sees what the join before it left" {
+  expect sure(["ka", "i", "o"], [rule("a", "i", "e"), rule("e", "o", "eyo")]) == "keyo"
+}
+
+test "a rule that names a part beats a longer one, which beats a shorter one" {
+  (short, long) = (rule("g", "k", "kk"), rule("ng", "k", "nk"))
+  named = Rule { ..rule("", "", "i"), right_part: "2" }
+  expect sure(["ang", "kang", "ka"], [short, long, named]) == "ankangika"
+  expect sure(["a", "b", "c"], [Rule { ..rule("", "", "-"), left_part: "0" }]) == "a-bc"
+}
+
+test "equally specific rules raise a doubt only if they disagree" {
+  rules = [rule("a", "", "e"), rule("", "i", "y")]
+  expect generate(parts_of(["ka", "it"]), rules).doubts == [:rules_disagree(first_joint)]
+  expect sure(["ka", "at"], [rule("a", "", ""), rule("", "a", "")]) == "kat"
+}
+
+test "a doubtful rule or part raises a doubt only where it's used" {
+  unsure = Rule { ..rule("a", "i", "e"), is_doubtful: true }
+  expect generate(parts_of(["ka", "it"]), [unsure]).doubts == [:doubtful_rule(first_joint)]
+  expect sure(["ko", "it"], [unsure]) == "koit"
+  expect sure(["ka", "it"], [unsure, rule("ka", "i", "ki")]) == "kit"
+
+  var parts = parts_of(["ka", ""])
+  parts[1].is_doubtful = true
+  expect generate(parts, []).doubts == [:doubtful_part("1")]
+}
+
+test "a form with no letters is doubtful" {
+  expect generate(parts_of(["a", "i"]), [rule("a", "i", "")]).doubts == [:no_letters]
+}
+
+test "a letter with a mark is a letter of its own, however it was typed" {
+  expect sure(["ka\u{301}", "it"], [rule("\u{e1}", "i", "e")]) == "ket"
+  expect sure(["k", "a\u{331}t"], [rule("k", "a", "g")]) == "ka\u{331}t"
+  expect sure(["ka", "\u{301}"], []) == "k\u{e1}"
+}
+
+table Sound | letters: Str {
+  nothing   | ""
+  a         | "a"
+  k         | "k"
+  ka        | "ka"
+}
+
+test "the order of the rules never changes a form that pupils are shown as right" (
+  sounds: List<Sound>,
+  drawn: List<(Sound, Sound, Sound, Bool)>,
+) {
+  spellings = sounds.map(sound => sound.letters)
+  rules = drawn.map(((left, right, becomes, is_doubtful)) => {
+    Rule { ..rule(left.letters, right.letters, becomes.letters), is_doubtful }
+  })
+
+  expect sure(spellings, rules) == sure(spellings, rules.reversed())
+}
