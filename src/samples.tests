@@ -10,6 +10,6 @@ pub fn swahili_json() -> Text { swahili_bytes.utf8_lossy() }
 
 pub fn swahili() -> Grammar { json.decode<Grammar>(swahili_bytes) }
 
-pub fn swahili_verb(ids: Str) -> Verb { Verb.parse(swahili(), ids) else panic("not a verb") }
+pub fn swahili_verb(ids: Str) -> Verb { Verb.parse(swahili(), ids) }
 
 pub fn spelled(letters: Str) -> Spelling { Spelling.read(letters) else panic("too long") }

@@ -1,5 +1,6 @@
 // These tests break each rule in `State.rules` on purpose. The routes never do, so nothing else
 // would notice if a rule were weakened or removed.
+import ./language { Rejected }
 import ./roles { Role }
 import ./samples { swahili }
 
@@ -16,6 +17,12 @@ fn is_allowed(role: Role, make_edit: fn(edit State)) -> Bool {
 test "only teachers change a grammar" {
   role = each(Role.all)
   expect is_allowed(role, state => state.grammars.remove("sw")) == (role != :pupil)
+}
+
+test "only teachers record an exception" {
+  role = each(Role.all)
+  allowed = is_allowed(role, state => state.exceptions.put(("sw", "a"), :rejected(Rejected {})))
+  expect allowed == (role != :pupil)
 }
 
 test "there are at most 200 languages" {

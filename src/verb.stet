@@ -1,4 +1,5 @@
 // A verb as a choice of parts. It has no spelling here, since teachers may change that at any time.
+import error
 import ./grammar { Grammar, Part }
 
 // A part's id, with the name of the slot that it fills.
@@ -8,21 +9,21 @@ pub data Piece { slot: Text, part: Text }
 // key, after a writer reorders the slots.
 pub data Verb { pieces: List<Piece> }
 
-// Returns none unless `ids` has exactly one part of each slot. They may be in any order.
-pub fn Verb.of(grammar: Grammar, ids: [Text]) -> Verb? {
-  if ids.size != grammar.slots.size { return none }
-  var pieces = List<Piece>()
-  for slot in grammar.slots {
-    part = try slot.parts.first_where(part => ids.has(part.id))
-    pieces.push(Piece { slot: slot.name, part: part.id })
-  }
+// Reads a list of ids such as "we,past,you,see", in any order. Fails with 400 unless it has exactly
+// one part of each slot.
+pub fn Verb.parse(grammar: Grammar, text: Str) -> Verb {
+  ids = text.split(',').list()
+  if ids.size != grammar.slots.size { fail not_a_verb() }
+  pieces = grammar.slots.map(slot => {
+    part = slot.parts.first_where(part => ids.has(part.id)) else fail not_a_verb()
+    Piece { slot: slot.name, part: part.id }
+  })
 
   Verb { pieces: pieces.sorted_by(piece => piece.slot[..]) }
 }
 
-// Reads a list of ids such as "we,past,you,see".
-pub fn Verb.parse(grammar: Grammar, ids: Str) -> Verb? {
-  Verb.of(grammar, ids.split(',').map(id => Text(id)))
+fn not_a_verb() -> error.Error {
+  error.bad_request("A verb needs exactly one part from each slot.", code: "not_a_verb")
 }
 
 pub fn Verb.key(self) -> Text { @pieces.map(piece => piece.part).join(",") }
@@ -39,16 +40,15 @@ pub fn Verb.changed(self, piece: Piece) -> Verb {
   Verb { pieces: @pieces.map(was => if was.slot == piece.slot { piece } else { was }) }
 }
 
-// Returns none if the grammar has no such part in that slot.
-pub fn Piece.find_in(self, grammar: Grammar) -> Part? {
-  slot = try grammar.slots.first_where(slot => slot.name == @slot)
-  slot.parts.first_where(part => part.id == @part)
+// Returns the pieces in the order that they're written. The verb has to be one of this grammar's.
+pub fn Verb.in_order(self, grammar: Grammar) -> List<Piece> {
+  grammar.slots.map(slot => {
+    @pieces.first_where(piece => piece.slot == slot.name) else panic("a verb has an unfilled slot")
+  })
 }
 
-// Returns the parts in the order that they're written. The verb has to be one of this grammar's.
-pub fn Verb.parts(self, grammar: Grammar) -> List<Part> {
-  grammar.slots.map(slot => {
-    piece = @pieces.first_where(piece => piece.slot == slot.name) else panic("a slot is unfilled")
-    piece.find_in(grammar) else panic("a verb has a part that its grammar lacks")
-  })
+// The piece has to be one of this grammar's.
+pub fn Piece.part_in(self, grammar: Grammar) -> Part {
+  slot = grammar.slots.first_where(slot => slot.name == @slot) else panic("a slot in use is gone")
+  slot.parts.first_where(part => part.id == @part) else panic("a part in use is gone")
 }

@@ -9,7 +9,7 @@ test "a verb takes exactly one part of each slot" {
     "we,past,you,fly",
     "we,past,you,see,eat",
   )
-  expect Verb.parse(swahili(), ids) is none
+  expect Verb.parse(swahili(), ids) fails error.Error { status: 400, .. }
 }
 
 test "a verb's key depends on neither the order of its ids nor that of the slots" {
@@ -18,5 +18,5 @@ test "a verb's key depends on neither the order of its ids nor that of the slots
   reordered.slots.reverse()
   expect Verb.parse(reordered, "past,see,we,you") == verb
   expect Verb.parse(reordered, verb.key()) == verb
-  expect verb.parts(reordered).map(part => part.id).join(" ") == "see you past we"
+  expect verb.in_order(reordered).map(piece => piece.part).join(" ") == "see you past we"
 }

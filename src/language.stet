@@ -1,0 +1,81 @@
+// A grammar together with its teachers' exceptions. Every form that anyone sees is made here.
+import json { Json }
+import server/store
+import ./grammar { Grammar, Note }
+import ./joining { Doubt, Join }
+import ./spelling { Spelling }
+import ./verb { Piece, Verb }
+
+// What a teacher has recorded about one verb: how it's spelled, or that there's no such word.
+pub type Exception = spelled(Spelled) | rejected(Rejected)
+pub Exception is Json { tag = :member("verdict") }
+
+pub data Spelled is Json { spelling: Spelling, note: Note = "" }
+  where not spelling.letters.is_blank(), "needs a spelling that isn't blank"
+
+pub data Rejected is Json { note: Note = "" }
+
+// By the language's id and the verb's key.
+pub type Exceptions = store.Table<(Text, Text), Exception>
+
+pub data Language { id: Text, grammar: Grammar, exceptions: read Exceptions }
+
+pub fn Language.exception(self, verb: Verb) -> Exception? { @exceptions.get((@id, verb.key())) }
+
+pub type Status = exception | rejected | generated | doubtful
+
+pub data Explained is Json { slot: Text, part: Text, spelling: Text, meaning: Text }
+
+// A verb as it's shown. `verb` is its parts' ids as a path takes them, and a rejected form has no
+// spelling.
+pub data Form is Json {
+  verb: Text,
+  status: Status,
+  spelling: Text? = none,
+  pieces: List<Explained>,
+  joins: List<Join> = [],
+  doubts: List<Doubt> = [],
+  note: Text = "",
+}
+
+pub fn Language.form(self, verb: Verb) -> Form {
+  // An exception outranks whatever the rules would make, and leaves nothing in doubt.
+  claim match @exceptions.row((@id, verb.key())) {
+    some(:spelled(recorded)) =>
+      result.status is :exception and result.spelling == recorded.spelling.letters
+    some(:rejected(_)) => result.status is :rejected and result.spelling is none
+    none => result.status is :generated | :doubtful
+  }
+
+  claim (result.status is :doubtful) == not result.doubts.is_empty()
+
+  in_order = verb.in_order(@grammar)
+  ids = in_order.map(piece => piece.part).join(",")
+  pieces = in_order.map(piece => @explain(piece))
+  match @exception(verb) {
+    some(:spelled(Spelled { spelling, note })) => Form {
+      verb: ids,
+      status: :exception,
+      spelling: spelling.letters,
+      pieces,
+      note,
+    }
+    some(:rejected(Rejected { note })) => Form { verb: ids, status: :rejected, pieces, note }
+    none => {
+      parts = in_order.map(piece => piece.part_in(@grammar))
+      joining.Generated { spelling, joins, doubts } = joining.generate(parts, @grammar.rules)
+      status: Status = if doubts.is_empty() { :generated } else { :doubtful }
+      Form { verb: ids, status, spelling, pieces, joins, doubts }
+    }
+  }
+}
+
+pub fn Language.explain(self, piece: Piece) -> Explained {
+  part = piece.part_in(@grammar)
+  Explained {
+    slot: piece.slot,
+    part: part.id,
+    spelling: part.spelling.letters,
+    meaning: part.meaning,
+  }
+}
