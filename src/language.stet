@@ -22,6 +22,12 @@ pub data Language { id: Text, grammar: Grammar, exceptions: read Exceptions }
 
 pub fn Language.exception(self, verb: Verb) -> Exception? { @exceptions.get((@id, verb.key())) }
 
+pub fn Language.allows(self, verb: Verb) -> Bool {
+  claim result == (@exceptions.row((@id, verb.key())) is not some(:rejected(_)))
+
+  @exception(verb) is not some(:rejected(_))
+}
+
 pub type Status = exception | rejected | generated | doubtful
 
 pub data Explained is Json { slot: Text, part: Text, spelling: Text, meaning: Text }

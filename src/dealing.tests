@@ -1,0 +1,78 @@
+import ./language { Exceptions, Rejected }
+import ./samples { swahili, swahili_verb }
+
+// Three slots of two parts. Its eight verbs are the corners of a cube, numbered by three bits.
+fn cube() -> Grammar {
+  var grammar = swahili()
+  grammar.slots.truncate(3)
+  for edit slot in grammar.slots { slot.parts.truncate(2) }
+  grammar
+}
+
+fn corner(grammar: Grammar, bits: Int) -> Verb {
+  ids = List.filled_by(3, i => grammar.slots[i].parts[(bits >> i) & 1].id)
+  Verb.parse(grammar, ids.join(","))
+}
+
+test "whichever verbs are rejected, a target is as far away as was asked and is possible" {
+  grammar = cube()
+  start = corner(grammar, 0)
+  for rejected in 0..256 {
+    is_open = List.filled_by(8, bits => ((rejected >> bits) & 1) == 0)
+    var exceptions = Exceptions(), rng = random.new(rejected)
+    for bits in 0..8 {
+      if not is_open[bits] {
+        exceptions.put(("", corner(grammar, bits).key()), :rejected(Rejected {}))
+      }
+    }
+
+    near = [1, 2, 4].filter(bits => is_open[bits])
+    far = [3, 5, 6].filter(bits => is_open[bits] and near.any(via => (bits & via) != 0))
+    for steps in 1..=2 {
+      dealt = deal(Language { id: "", grammar, exceptions }, start, 2, steps, none, edit rng)
+      target = dealt.target else {
+        expect near.is_empty()
+        continue
+      }
+
+      var end = copy start
+      for piece in target.pieces {
+        expect dealt.hand.has(piece)
+        end = end.changed(piece)
+      }
+
+      is_far = steps == 2 and not far.is_empty()
+      expect (if is_far { far } else { near }).any(bits => corner(grammar, bits) == end)
+      expect target.points == if is_far { 2 } else { 1 }
+    }
+  }
+}
+
+test "a hand has different parts from every slot, and none that's in the verb" (seed: u16) {
+  (exceptions, verb) = (Exceptions(), swahili_verb("I,now,you,see"))
+  var rng = random.new(seed)
+  hand = deal(Language { id: "", grammar: swahili(), exceptions }, verb, 5, 2, none, edit rng).hand
+  expect hand.size == 5 and Set.of(hand.map(piece => piece.part)).size == 5
+  expect Set.of(hand.map(piece => piece.slot)).size == 4
+  expect not hand.any(piece => verb.has(piece))
+}
+
+test "a target is out of reach without its parts, or once each way to it is rejected" {
+  (we, past) = (Piece { slot: "who acts", part: "we" }, Piece { slot: "when", part: "past" })
+  (hand, rejected, expected): (List<Piece>, List<Text>, Bool) = each(
+    ([we, past], [], true),
+    ([we], [], false),
+    ([we, past], ["we,now,you,see"], true),
+    ([we, past], ["we,now,you,see", "I,past,you,see"], false),
+    ([we, past], ["we,past,you,see"], false),
+  )
+
+  var exceptions = Exceptions()
+  for ids in rejected {
+    exceptions.put(("", swahili_verb(ids).key()), :rejected(Rejected {}))
+  }
+
+  language = Language { id: "", grammar: swahili(), exceptions }
+  dealt = Deal { hand, target: Target { pieces: [we, past], points: 2 } }
+  expect dealt.is_in_reach(language, swahili_verb("I,now,you,see")) == expected
+}
