@@ -11,3 +11,6 @@ pub table Role | rank: Int {
 pub Role is Json
 
 pub fn is_teacher(rank: Int) -> Bool { rank >= Role.teacher.rank }
+
+// Who is asking.
+pub data Viewer { id: Text, is_teacher: Bool }

@@ -1,0 +1,146 @@
+// The rules of a game. Call `catch_up` first: the other methods act at the moment that it was
+// given.
+import random { Rng }
+import ./dealing { HandSize, Steps }
+import ./language { Language }
+import ./team { Team }
+import ./turn_clock { TurnClock }
+import ./verb { Piece, Verb }
+
+pub type Rounds = Int where 1 <= it <= 100
+
+pub data Setup { name: Text, verb: Verb, teams: List<Team>, rounds: Rounds, hand_size: HandSize }
+
+pub data Award { team: Text, points: Steps }
+pub data Move { turn: Size, piece: Piece, awards: List<Award> }
+
+pub type Refusal =
+  | game_over
+  | not_your_turn
+  | not_in_hand
+  | already_in_verb
+  | rejected_form
+  | doubtful_form
+
+pub type Game {
+  pub readonly name: Text,
+  pub readonly language_id: Text,
+  pub readonly first_verb: Verb,
+  pub readonly verb: Verb,
+  pub readonly teams: List<Team>,
+  pub readonly clock: TurnClock,
+  pub readonly moves: List<Move> = [],
+  hand_size: HandSize,
+} where teams.size >= 2
+
+pub spec fn Game.has_fair_deals(self, language: Language) -> Bool {
+  every team in @teams { team.has_fair_deal(language, @verb) }
+}
+
+pub fn Game.start(take setup: Setup, language: Language, now: Moment, edit rng: Rng) -> Game {
+  require setup.teams.size >= 2
+  claim if succeeds { result.has_fair_deals(language) }
+
+  Setup { name, verb, teams, rounds, hand_size } = take setup
+  if is_doubtful(language, verb) { fail Refusal.doubtful_form }
+  clock = TurnClock { total: rounds * teams.size, as_of: now }
+  var game = Game {
+    name,
+    language_id: language.id,
+    first_verb: verb,
+    verb,
+    teams,
+    clock,
+    hand_size,
+  }
+
+  game.refresh_deals(language, edit rng)
+  game
+}
+
+// Fails if a teacher has rejected the verb.
+fn is_doubtful(language: Language, verb: Verb) -> Bool {
+  match language.form(verb).status {
+    :rejected => fail Refusal.rejected_form
+    :doubtful => true
+    :generated | :exception => false
+  }
+}
+
+pub fn Game.is_over(self) -> Bool { @clock.is_over() }
+
+pub fn Game.team_at(self, turn: Size) -> read Team { @teams[turn % @teams.size] }
+
+pub fn Game.team_to_move(self) -> read Team { @team_at(@clock.turn) }
+
+// The teams with the highest score.
+pub fn Game.leaders(self) -> List<Text> {
+  @teams.filter(team => @teams.all(rival => rival.score <= team.score)).map(team => team.name)
+}
+
+pub fn Game.catch_up(edit self, now: Moment) { @clock.run_until(now) }
+
+// Puts a part from the pupil's team's hand into the verb.
+pub fn Game.play(edit self, language: Language, pupil: Str, part: Str, edit rng: Rng) {
+  claim if fails { identical(self, old self) }
+  claim if succeeds { (old self).team_to_move().pupils.has(pupil) }
+  claim if @verb != old @verb {
+    language.allows(@verb)
+      and @has_fair_deals(language)
+      and (old self).team_to_move().piece_in_hand(part) is some(piece)
+      and (old self).team_to_move().holds(piece)
+      and @verb == (old @verb).changed(piece)
+  }
+
+  @check_turn(pupil)
+  piece = @team_to_move().piece_in_hand(part) else fail Refusal.not_in_hand
+  if @verb.has(piece) { fail Refusal.already_in_verb }
+  if is_doubtful(language, @verb.changed(piece)) { fail Refusal.doubtful_form }
+  @make_move(language, piece, edit rng)
+}
+
+pub fn Game.pass(edit self, pupil: Str) {
+  @check_turn(pupil)
+  @clock.next_turn()
+}
+
+fn Game.check_turn(self, pupil: Str) {
+  if @is_over() { fail Refusal.game_over }
+  if not @team_to_move().pupils.has(pupil) { fail Refusal.not_your_turn }
+}
+
+// Every team whose target the new verb meets scores, whoever made the move.
+fn Game.make_move(edit self, language: Language, piece: Piece, edit rng: Rng) {
+  require not @is_over()
+
+  turn = @clock.turn
+  @teams[turn % @teams.size].spend(piece)
+  @verb = @verb.changed(piece)
+
+  var awards = List<Award>()
+  for edit team in @teams {
+    if team.collect(@verb) is some(points) { awards.push(Award { team: team.name, points }) }
+  }
+
+  @moves.push(Move { turn, piece, awards })
+  @clock.next_turn()
+  @refresh_deals(language, edit rng)
+}
+
+// Call this whenever one of the language's exceptions changes.
+pub fn Game.follow_exceptions(edit self, language: Language, edit rng: Rng) {
+  claim @has_fair_deals(language)
+
+  @refresh_deals(language, edit rng)
+}
+
+fn Game.refresh_deals(edit self, language: Language, edit rng: Rng) {
+  claim @has_fair_deals(language)
+
+  (team_count, turns_left) = (@teams.size, @clock.total - @clock.turn)
+  for at, edit team in @teams {
+    // The last team has the game's last turn, so the later teams get those that don't divide
+    // evenly.
+    team.refresh(language, @verb, @hand_size, (turns_left + at) / team_count, edit rng)
+  }
+}

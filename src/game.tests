@@ -1,0 +1,115 @@
+import ./dealing { Deal, Target }
+import ./grammar { Grammar }
+import ./language { Exception, Exceptions, Rejected }
+import ./roles { Viewer }
+import ./samples { swahili, swahili_verb }
+
+// A game between two teams of one pupil each, who are named "0" and "1" as their teams are.
+type Lesson { grammar: Grammar, exceptions: Exceptions, game: Game, rng: Rng }
+
+fn Lesson.new(seed: Int, rounds: Rounds = 10) -> Lesson {
+  var grammar = swahili(), rng = random.new(seed)
+  grammar.slots[3].parts.truncate(3)  // This leaves out the doubtful root.
+  (exceptions, teams) = (Exceptions(), ["0", "1"].map(name => Team(name, [name])))
+  setup = Setup { name: "", verb: swahili_verb("I,now,you,see"), teams, rounds, hand_size: 8 }
+  game = Game.start(setup, Language { id: "", grammar, exceptions }, Moment.epoch(), edit rng)
+  Lesson { grammar, exceptions, game, rng }
+}
+
+fn Lesson.play(edit self, team: Int, piece: Piece) {
+  language = Language { id: "", grammar: @grammar, exceptions: @exceptions }
+  @game.play(language, "{team}", piece.part, edit @rng)
+}
+
+fn Lesson.record(edit self, verb: Verb, exception: Exception) {
+  @exceptions.put(("", verb.key()), exception)
+  @game.follow_exceptions(
+    Language { id: "", grammar: @grammar, exceptions: @exceptions },
+    edit @rng,
+  )
+}
+
+fn Lesson.wait(edit self, time: Duration) { @game.catch_up(@game.clock.as_of + time) }
+
+fn Lesson.deal(self, team: Int) -> Deal {
+  @game.teams[team].secrets_for(Viewer { id: "{team}", is_teacher: false }) else panic("hidden")
+}
+
+fn Lesson.target(self, team: Int) -> Target { @deal(team).target else panic("no target") }
+
+const rejection = Exception.rejected(Rejected {})
+
+test "playing a target's two parts scores two points, and deals another" (seed: u16) {
+  var lesson = Lesson(seed)
+  first = lesson.target(0)
+  lesson.play(0, first.pieces[0])
+  expect lesson.game.teams[0].score == 0
+  lesson.game.pass("1")
+  expect lesson.play(0, first.pieces[0]) fails Refusal.already_in_verb
+  lesson.play(0, first.pieces[1])
+  expect lesson.game.teams[0].score == 2
+    and lesson.game.moves[1].awards.has(Award { team: "0", points: 2 })
+  expect lesson.target(0).points == 2 and not lesson.target(0).is_met_by(lesson.game.verb)
+}
+
+test "a spare part is spent, and one that the target needs is kept" (seed: u16) {
+  var lesson = Lesson(seed)
+  (piece, target) = (lesson.deal(0).hand[0], lesson.target(0))
+  lesson.play(0, piece)
+  expect lesson.deal(0).hand.has(piece) == target.pieces.has(piece)
+}
+
+test "a team scores when a rival completes its target" {
+  var gifts = 0
+  for seed in 0..20 {
+    var lesson = Lesson(seed)
+    pieces = lesson.target(0).pieces
+    if not lesson.deal(1).hand.has(pieces[1]) { continue }
+    lesson.play(0, pieces[0])
+    lesson.play(1, pieces[1])
+    expect lesson.game.teams[0].score == 2
+    gifts += 1
+  }
+
+  expect gifts > 0
+}
+
+test "a move is refused out of turn, out of hand, into a rejected form and after the end" {
+  var lesson = Lesson(1, rounds: 2)
+  piece = lesson.target(0).pieces[0]
+  expect lesson.play(1, lesson.target(1).pieces[0]) fails Refusal.not_your_turn
+  expect lesson.game.pass("1") fails Refusal.not_your_turn
+  expect lesson.play(0, lesson.game.verb.pieces[0]) fails Refusal.not_in_hand
+  lesson.record(lesson.game.verb.changed(piece), rejection)
+  expect lesson.play(0, piece) fails Refusal.rejected_form
+  lesson.wait(24h)
+  expect lesson.play(0, piece) fails Refusal.not_your_turn
+  lesson.wait(72h)
+  expect lesson.play(0, piece) fails Refusal.game_over
+  expect lesson.game.leaders() == ["0", "1"]
+}
+
+test "a team with one turn left is dealt a target one move away, and then no more" (seed: u16) {
+  var lesson = Lesson(seed, rounds: 3)
+  for piece in lesson.target(0).pieces {
+    lesson.play(0, piece)
+    lesson.game.pass("1")
+  }
+
+  last = lesson.target(0)
+  expect last.pieces.size == 1
+  lesson.play(0, last.pieces[0])
+  expect lesson.game.teams[0].score == 3 and lesson.deal(0) == Deal {}
+}
+
+test "a target that a rejection cuts off is replaced by one as near, for the same points" (
+  seed: u16,
+) {
+  var lesson = Lesson(seed)
+  lost = lesson.target(0)
+  lesson.play(0, lost.pieces[0])
+  lesson.game.pass("1")
+  lesson.record(lesson.game.verb.changed(lost.pieces[1]), rejection)
+  lesson.play(0, lesson.target(0).pieces[0])
+  expect lesson.game.teams[0].score == 2
+}

@@ -1,0 +1,71 @@
+// A team in one game. Its hand and target are private to this module.
+import random { Rng }
+import ./dealing { Deal, HandSize, Steps }
+import ./language { Language }
+import ./roles { Viewer }
+import ./verb { Piece, Verb }
+
+pub type Team {
+  pub readonly name: Text,
+  pub readonly pupils: List<Text>,
+  pub readonly score: Int = 0,
+  deal: Deal = Deal {},
+}
+
+pub fn Team.new(name: Str, pupils: [Text]) -> Team { Team { name, pupils } }
+
+pub fn Team.piece_in_hand(self, part: Str) -> Piece? {
+  @deal.hand.first_where(piece => piece.part == part)
+}
+
+pub spec fn Team.holds(self, piece: Piece) -> Bool { @deal.hand.has(piece) }
+
+pub spec fn Team.has_fair_deal(self, language: Language, verb: Verb) -> Bool {
+  @deal.is_fair(language, verb)
+}
+
+// Returns the hand and target to the team's own pupils, and to teachers.
+pub fn Team.secrets_for(self, viewer: Viewer) -> Deal? {
+  claim (result is not none) == (viewer.is_teacher or @pupils.has(viewer.id))
+
+  if viewer.is_teacher or @pupils.has(viewer.id) { @deal } else { none }
+}
+
+// A piece that the target needs stays in the hand, to be played again if a rival replaces it.
+pub fn Team.spend(edit self, piece: Piece) {
+  if @deal.target is some(target) and target.pieces.has(piece) { return }
+  @deal.hand.retain(held => held != piece)
+}
+
+// Scores the target if the verb meets it, and returns the points.
+pub fn Team.collect(edit self, verb: Verb) -> Steps? {
+  target = try @deal.target
+  if not target.is_met_by(verb) { return none }
+  @score += target.points
+  @deal.target = none
+  target.points
+}
+
+// Deals again, unless the team has a target that it can still reach. If it has one that it can't,
+// the new one is worth as much and is no further away, so the turns that it spent aren't lost.
+pub fn Team.refresh(
+  edit self,
+  language: Language,
+  verb: Verb,
+  hand_size: HandSize,
+  turns_left: Int,
+  edit rng: Rng,
+) {
+  claim @has_fair_deal(language, verb)
+  claim @score == old @score
+  claim if old @deal.target is some(lost) and @deal.target is some(new) {
+    new.points == lost.points
+  }
+
+  if @deal.is_in_reach(language, verb) { return }
+  distance = @deal.target.map(lost => lost.pieces.count(piece => not verb.has(piece))) else 2
+  @deal = match Steps.of(min(distance, turns_left)) {
+    some(steps) => dealing.deal(language, verb, hand_size, steps, @deal.target?.points, edit rng)
+    none => Deal {}
+  }
+}
