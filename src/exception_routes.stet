@@ -32,18 +32,20 @@ fn record(
   parts: Str,
   exception: Exception,
 ) -> Response {
-  database.write(request, teacher, (state, _) => {
+  database.write(request, teacher, (state, tx) => {
     verb = Verb.parse(state.language(id).grammar, parts)
     state.exceptions.put((id, verb.key()), exception)
+    state.update_games(id, tx.now)
     http.json_of(200, state.language(id).form(verb))
   })
 }
 
 fn withdraw(teacher: Staff<Text>, request: Request, id: Str, parts: Str) -> Response {
-  database.write(request, teacher, (state, _) => {
+  database.write(request, teacher, (state, tx) => {
     verb = Verb.parse(state.language(id).grammar, parts)
     if not state.exceptions.has((id, verb.key())) { fail error.not_found() }
     state.exceptions.remove((id, verb.key()))
+    state.update_games(id, tx.now)
     http.empty(204)
   })
 }

@@ -1,6 +1,7 @@
 // The rules of a game. Call `catch_up` first: the other methods act at the moment that it was
 // given.
 import random { Rng }
+import server/store
 import ./dealing { HandSize, Steps }
 import ./language { Language }
 import ./team { Team }
@@ -32,6 +33,8 @@ pub type Game {
   pub readonly moves: List<Move> = [],
   hand_size: HandSize,
 } where teams.size >= 2
+
+pub Game is store.Row
 
 pub spec fn Game.has_fair_deals(self, language: Language) -> Bool {
   every team in @teams { team.has_fair_deal(language, @verb) }
@@ -72,6 +75,8 @@ pub fn Game.is_over(self) -> Bool { @clock.is_over() }
 pub fn Game.team_at(self, turn: Size) -> read Team { @teams[turn % @teams.size] }
 
 pub fn Game.team_to_move(self) -> read Team { @team_at(@clock.turn) }
+
+pub fn Game.has_pupil(self, id: Str) -> Bool { @teams.any(team => team.pupils.has(id)) }
 
 // The teams with the highest score.
 pub fn Game.leaders(self) -> List<Text> {

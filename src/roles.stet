@@ -14,3 +14,5 @@ pub fn is_teacher(rank: Int) -> Bool { rank >= Role.teacher.rank }
 
 // Who is asking.
 pub data Viewer { id: Text, is_teacher: Bool }
+
+pub fn Viewer.new(id: Str, rank: Int) -> Viewer { Viewer { id, is_teacher: is_teacher(rank) } }

@@ -1,6 +1,8 @@
 // Helpers for the tests that run the real server on a simulated network, disk and clock.
 import json
 import server/scenarios { Reply, TestClient, anonymous, as_user }
+import ./board { Board }
+import ./language { Explained }
 import ./main
 import ./roles { Role }
 import ./samples { swahili_json }
@@ -29,4 +31,59 @@ pub fn enroll(staff: TestClient, name: Str, role: Role) -> Person {
 // Returns the new language's id.
 pub fn add_swahili(teacher: TestClient) -> Text {
   teacher.post("/languages", swahili_json()).text_at("id")
+}
+
+// A game in which Ann, who is team 0, plays Bo. `language` and `game` are paths.
+pub data Class { teacher: TestClient, pupils: List<Person>, language: Text, game: Text }
+
+// No form of this class's language is doubtful, so any move goes through.
+pub fn Class.new(teacher: TestClient, rounds: Int = 10) -> Class {
+  grammar = swahili_json().replace(`"is_doubtful": true`, `"is_doubtful": false`)
+  language = teacher.post("/languages", grammar).text_at("id")
+  pupils = ["ann", "bo"].map(name => enroll(teacher, name, :pupil))
+  game = teacher.post("/games", game_json(language, pupils, rounds)).text_at("id")
+  Class { teacher, pupils, language: "/languages/{language}", game: "/games/{game}" }
+}
+
+data TeamJson is json.Json { name: Text, pupils: List<Text> }
+
+pub fn game_json(language: Str, pupils: [Person], rounds: Int) -> Text {
+  teams = List.filled_by(2, i => TeamJson { name: ["Red", "Blue"][i], pupils: [pupils[i].id] })
+  body = json.object().put("name", "{pupils[0].client.name}'s game").put("language", language)
+  body.put("verb", "I,now,you,see").put("teams", teams).put("rounds", rounds).finish()
+}
+
+pub fn move_json(piece: Explained) -> Text { json.object().put("part", piece.part).finish() }
+
+pub fn Class.board(self, team: Int) -> Board {
+  json.decode<Board>(@pupils[team].client.get(@game).body)
+}
+
+// The parts in a team's hand that its target still needs, found by their meanings as a pupil would.
+pub fn Class.wanted_parts(self, team: Int) -> List<Explained> {
+  board = @board(team)
+  (some(hand), some(target)) =
+    (board.teams[team].hand, board.teams[team].target) else panic("no deal")
+  hand.filter(piece => {
+    not board.word.pieces.has(piece)
+      and target.meanings.any(
+        wanted => wanted.slot == piece.slot and wanted.meaning == piece.meaning
+      )
+  })
+}
+
+pub fn Class.play_toward_target(self, team: Int) -> Reply {
+  @pupils[team].client.post("{@game}/moves", move_json(@wanted_parts(team)[0]))
+}
+
+// The ids of the verb that these parts would make of the shared one.
+pub fn Class.verb_with(self, parts: [Explained]) -> Text {
+  pieces = @board(0).word.pieces
+  pieces
+    .map(piece => parts.first_where(new => new.slot == piece.slot)?.part else piece.part)
+    .join(",")
+}
+
+pub fn Class.record(self, verb: Str, exception: Str) -> Reply {
+  @teacher.put("{@language}/exceptions/{verb}", exception)
 }

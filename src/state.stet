@@ -1,14 +1,34 @@
 // The stored data, and the rules that every change to it has to pass.
 import error
+import random
 import server/saved_state { Tx }
 import server/store
+import ./game { Game }
 import ./grammar { Grammar }
 import ./language { Exceptions, Language }
-import ./roles
+import ./roles { Viewer }
+
+// `unfinished` is by language too. It has a game that ran out of time until that's next saved.
+pub data GameIndexes {
+  language: store.Index<Text>,
+  unfinished: store.Index<Text>,
+  pupil: store.Index<Text>,
+}
+
+pub GameIndexes is store.Indexes<Text, Game> {
+  fn add_keys(edit self, _id: Text, game: Game) {
+    @language.add(game.language_id)
+    if not game.is_over() { @unfinished.add(game.language_id) }
+    for team in game.teams {
+      for pupil in team.pupils { @pupil.add(pupil) }
+    }
+  }
+}
 
 pub type State {
   pub grammars: store.Table<Text, Grammar> = store.Table(),  // by the language's id
   pub exceptions: Exceptions = store.Table(),
+  pub games: store.Table<Text, Game, store.InMemory, GameIndexes> = store.Table(),
 }
 
 pub State is store.Tables
@@ -20,16 +40,61 @@ pub fn State.language(self, id: Str) -> Language {
   Language { id, grammar: error.found(@grammars.get(id)), exceptions: @exceptions }
 }
 
+// Returns the game as it stands at `now`. A pupil who isn't in it gets 404, as if it didn't exist.
+pub fn State.game(self, id: Str, viewer: Viewer, now: Moment) -> Game {
+  claim if succeeds { viewer.is_teacher or result.has_pupil(viewer.id) }
+
+  var game = error.found(@games.get(id))
+  if not (viewer.is_teacher or game.has_pupil(viewer.id)) { fail error.not_found() }
+  game.catch_up(now)
+  game
+}
+
+// Brings a language's games into line with it. Call this in each change that edits the language.
+pub fn State.update_games(edit self, language_id: Str, now: Moment) {
+  language = @language(language_id)
+  var rng = fresh_rng(), changed = List<(Text, Game)>()
+  for id in @games.all_with_key(it => it.unfinished, language_id).keys() {
+    var game = @games.get(id) else panic("an indexed game is missing")
+    game.catch_up(now)
+    before = copy game
+    if not game.is_over() { game.follow_exceptions(language, edit rng) }
+    if game.is_over() or game != before { changed.push((id, game)) }
+  }
+
+  for (id, game) in take changed { @games.put(id, game) }
+}
+
+pub fn fresh_rng() -> random.Rng { random.new(Random.below(Int.max_value())) }
+
 pub State is saved_state.Stored {
   keeps_members = true
 
   fn rules(before: State, after: State, edit tx: Tx) {
-    State { grammars, exceptions } = after  // A new table won't compile until it's listed here.
+    // A new table won't compile until it's listed here.
+    State { grammars, exceptions, games } = after
 
     by_teacher = roles.is_teacher(tx.role)
     only_teachers = grammars.all_changes(before.grammars, (_, _, _) => by_teacher)
       and exceptions.all_changes(before.exceptions, (_, _, _) => by_teacher)
     tx.guard_rule("only teachers change a language", only_teachers)
+
+    only_players = games.all_changes(before.games, (_, was, now) => {
+      by_teacher or (was is some(game) and game.has_pupil(tx.user_id) and now is not none)
+    })
+
+    tx.guard_rule("a pupil only plays in their own games", only_players)
+
+    has_room = games.all_new_values(
+      before.games,
+      game => game.language_id,
+      id => games.count_by(it => it.language, id) <= 200,
+    )
+    tx.guard_rule(
+      "a language has at most 200 games",
+      has_room,
+      message: "The language has too many games. Delete an old one.",
+    )
 
     tx.guard_rule(
       "there are at most 200 languages",

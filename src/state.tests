@@ -2,12 +2,23 @@
 // would notice if a rule were weakened or removed.
 import ./language { Rejected }
 import ./roles { Role }
-import ./samples { swahili }
+import ./samples { swahili, swahili_verb }
+import ./team { Team }
+import ./game { Setup }
 
-// Returns whether the rules let someone in that role make this edit.
+fn game_between(state: State, pupils: [Str]) -> Game {
+  teams = pupils.map(pupil => Team(pupil, [pupil]))
+  setup = Setup { name: "", verb: swahili_verb("I,now,you,see"), teams, rounds: 5, hand_size: 12 }
+  var rng = random.new(1)
+  Game.start(setup, state.language("sw"), Moment.epoch(), edit rng)
+}
+
+// Returns whether the rules let Ann, in that role, make this edit.
 fn is_allowed(role: Role, make_edit: fn(edit State)) -> Bool {
   var before = State {}
   before.grammars.insert("sw", swahili())
+  before.games.insert("hers", game_between(before, ["ann", "bo"]))
+  before.games.insert("theirs", game_between(before, ["bo", "cy"]))
   var after = copy before, tx = saved_state.fake_tx("ann", Moment.epoch(), role.rank)
   make_edit(edit after)
   saved_state.run_rules(before, after, edit tx)
@@ -30,4 +41,25 @@ test "there are at most 200 languages" {
   allowed =
     is_allowed(:teacher, state => for i in 1..total { state.grammars.insert("{i}", grammar) })
   expect allowed == (total == 200)
+}
+
+fn let_an_hour_pass(edit state: State, id: Str) {
+  expect state.games.update(id, game => game.catch_up(Moment.epoch() + 1h))
+}
+
+fn add_games(edit state: State, count: Int) {
+  game = state.games.get("hers") else panic("no game")
+  for i in 0..count { state.games.insert("{i}", game) }
+}
+
+test "a pupil only plays in their own games" {
+  expect is_allowed(:pupil, state => let_an_hour_pass(edit state, "hers"))
+  expect not is_allowed(:pupil, state => let_an_hour_pass(edit state, "theirs"))
+  expect not is_allowed(:pupil, state => state.games.remove("hers"))
+  expect not is_allowed(:pupil, state => add_games(edit state, 1))
+}
+
+test "a language has at most 200 games" {
+  expect is_allowed(:teacher, state => add_games(edit state, 198))
+  expect not is_allowed(:teacher, state => add_games(edit state, 199))
 }

@@ -1,5 +1,6 @@
 // A team in one game. Its hand and target are private to this module.
 import random { Rng }
+import server/store
 import ./dealing { Deal, HandSize, Steps }
 import ./language { Language }
 import ./roles { Viewer }
@@ -11,6 +12,8 @@ pub type Team {
   pub readonly score: Int = 0,
   deal: Deal = Deal {},
 }
+
+pub Team is store.Row
 
 pub fn Team.new(name: Str, pupils: [Text]) -> Team { Team { name, pupils } }
 

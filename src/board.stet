@@ -1,0 +1,88 @@
+// A game as it's sent to one viewer.
+import json { Json }
+import ./game { Game }
+import ./language { Explained, Form, Language }
+import ./roles { Viewer }
+import ./team { Team }
+
+pub type Status = playing | over
+
+pub fn status_of(game: Game) -> Status {
+  if game.is_over() { :over } else { :playing }
+}
+
+// A target is given by its meanings. Finding the parts that say them is the pupils' work.
+pub data Meaning { slot: Text, meaning: Text }
+pub data TargetView { meanings: List<Meaning>, points: Int }
+
+pub data TeamView {
+  name: Text,
+  pupils: List<Text>,
+  score: Int,
+  hand: List<Explained>?,
+  target: TargetView?,
+}
+
+// `number` counts from 1.
+pub data TurnView { number: Int, of: Int, team: Text, seconds_left: Int, deadline: Moment? }
+
+pub data Board is Json {
+  id: Text,
+  name: Text,
+  language: Text,
+  status: Status,
+  word: Form,
+  turn: TurnView?,
+  teams: List<TeamView>,
+  winners: List<Text>?,
+}
+
+pub fn Board.new(id: Str, game: Game, language: Language, viewer: Viewer) -> Board {
+  Board {
+    id,
+    name: game.name,
+    language: game.language_id,
+    status: status_of(game),
+    word: language.form(game.verb),
+    turn: if game.is_over() { none } else { turn_view(game) },
+    teams: game.teams.map(team => team_view(team, language, viewer)),
+    winners: if game.is_over() { game.leaders() } else { none },
+  }
+}
+
+fn turn_view(game: Game) -> TurnView {
+  TurnView {
+    number: game.clock.turn + 1,
+    of: game.clock.total,
+    team: game.team_to_move().name,
+    seconds_left: game.clock.time_left.seconds(),
+    deadline: game.clock.deadline(),
+  }
+}
+
+fn team_view(team: Team, language: Language, viewer: Viewer) -> TeamView {
+  claim if result.hand is not none or result.target is not none {
+    viewer.is_teacher or result.pupils.has(viewer.id)
+  }
+
+  var view = TeamView {
+    name: team.name,
+    pupils: team.pupils,
+    score: team.score,
+    hand: none,
+    target: none,
+  }
+
+  deal = team.secrets_for(viewer) else return view
+  view.hand = deal.hand.map(piece => language.explain(piece))
+  view.target = deal.target.map(target => {
+    meanings = target.pieces.map(piece => Meaning {
+      slot: piece.slot,
+      meaning: language.explain(piece).meaning,
+    })
+
+    TargetView { meanings, points: target.points }
+  })
+
+  view
+}

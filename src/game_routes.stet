@@ -1,0 +1,154 @@
+// The routes by which teachers set up games, and pupils play them.
+import error
+import json { Json }
+import random { Rng }
+import unicode
+import server/http { Created, Reply, Request, Response, SignedIn, Staff }
+import server/members { Members }
+import server/verbs { Verbs }
+import ./board { Board }
+import ./dealing { HandSize }
+import ./game { Game, Refusal, Rounds, Setup }
+import ./grammar { Label }
+import ./language { Language }
+import ./paging { Page, Wanted }
+import ./roles { Viewer }
+import ./state { database, fresh_rng }
+import ./team { Team }
+import ./verb { Verb }
+
+pub fn add_routes(edit router: http.Router<Text>) {
+  router.write("POST /games", create)
+  router.read("GET /games", list)
+  router.read("GET /games/:id", show)
+  router.write("DELETE /games/:id", delete)
+  router.write("POST /games/:id/moves", play)
+  router.write("POST /games/:id/pass", pass)
+}
+
+type Pupils = List<Text> where 1 <= it.size <= 100
+data NewTeam { name: Label, pupils: Pupils }
+type NewTeams = List<NewTeam> where 2 <= it.size <= 12
+
+data NewGame is Json {
+  name: Label,
+  language: Text,
+  verb: Text,
+  teams: NewTeams,
+  rounds: Rounds = 10,
+  hand_size: HandSize = 5,
+}
+
+fn create(teacher: Staff<Text>, request: Request, new: NewGame) -> Response {
+  database.write(request, teacher, (state, tx) => {
+    check_teams(new.teams, tx.members)
+    language = state.language(new.language)
+    setup = Setup {
+      name: new.name,
+      verb: Verb.parse(language.grammar, new.verb),
+      teams: new.teams.map(team => Team(team.name, team.pupils)),
+      rounds: new.rounds,
+      hand_size: new.hand_size,
+    }
+
+    var rng = fresh_rng()
+    game = Game.start(setup, language, tx.now, edit rng) catch refusal { fail conflict(refusal) }
+    board = Board(tx.new_id(), game, language, Viewer(tx.user_id, tx.role))
+    state.games.insert(board.id, game)
+    Created(board).respond()
+  })
+}
+
+// A pupil who was in two teams would see the secrets of both.
+fn check_teams(teams: [NewTeam], people: Members) {
+  names = Set.of(teams.map(team => unicode.name_key(team.name)))
+  error.check(names.size == teams.size, "Two teams have the same name.", code: "bad_teams")
+
+  pupils = teams.flat_map(team => team.pupils)
+  error.check(Set.of(pupils).size == pupils.size, "A pupil is listed twice.", code: "bad_teams")
+  are_pupils =
+    pupils.all(id => people.get(id) is some(person) and not roles.is_teacher(person.role))
+  error.check(are_pupils, "A team lists an id that isn't a pupil's.", code: "bad_teams")
+}
+
+data Summary is Json { id: Text, name: Text, status: board.Status }
+
+fn list(caller: SignedIn<Text>, request: Request, wanted: Wanted) -> Page<Summary> {
+  (viewer, now) = (Viewer(caller.id, caller.role), Clock.now())
+  database.read(
+    request,
+    state => Page(
+      if viewer.is_teacher {
+        state.games.all()
+          .reversed()
+          .page(wanted.from, wanted.limit, (id, game) => summary(id, game, now))
+      } else {
+        own = state.games.all_with_key(it => it.pupil, viewer.id)
+        own.reversed().page(wanted.from, wanted.limit, (id, game) => summary(id, game, now))
+      }
+    ),
+  )
+}
+
+fn summary(id: Str, take game: Game, now: Moment) -> Summary {
+  game.catch_up(now)
+  Summary { id, name: game.name, status: board.status_of(game) }
+}
+
+fn show(caller: SignedIn<Text>, request: Request, id: Str) -> Board {
+  (viewer, now) = (Viewer(caller.id, caller.role), Clock.now())
+  database.read(request, state => {
+    game = state.game(id, viewer, now)
+    Board(id, game, state.language(game.language_id), viewer)
+  })
+}
+
+fn delete(teacher: Staff<Text>, request: Request, id: Str) -> Response {
+  database.write(request, teacher, (state, _) => {
+    if not state.games.has(id) { fail error.not_found() }
+    state.games.remove(id)
+    http.empty(204)
+  })
+}
+
+data NewMove is Json { part: Text }
+
+fn play(caller: SignedIn<Text>, request: Request, id: Str, move: NewMove) -> Response {
+  change_game(caller, request, id, (game, language, rng) => {
+    game.play(language, caller.id, move.part, edit rng)
+  })
+}
+
+fn pass(caller: SignedIn<Text>, request: Request, id: Str) -> Response {
+  change_game(caller, request, id, (game, _, _) => game.pass(caller.id))
+}
+
+// Saves what `act` does to the game, and responds with the board as the caller may see it.
+fn change_game(
+  caller: SignedIn<Text>,
+  request: Request,
+  id: Str,
+  act: pure fn(edit Game, Language, edit Rng) fails Refusal,
+) -> Response {
+  database.write(request, caller, (state, tx) => {
+    viewer = Viewer(tx.user_id, tx.role)
+    var game = state.game(id, viewer, tx.now), rng = fresh_rng()
+    language = state.language(game.language_id)
+    act(edit game, language, edit rng) catch refusal { fail conflict(refusal) }
+    board = Board(id, game, language, viewer)
+    state.games.put(id, game)
+    http.json_of(200, board)
+  })
+}
+
+fn conflict(refusal: Refusal) -> error.Error {
+  match refusal {
+    :game_over => error.conflict("The game is over.", code: "game_over")
+    :not_your_turn => error.conflict("It isn't your team's turn.", code: "not_your_turn")
+    :not_in_hand => error.conflict("That part isn't in your hand.", code: "not_in_hand")
+    :already_in_verb => error.conflict("The verb has that part already.", code: "already_in_verb")
+    :rejected_form => error.conflict("A teacher has rejected that form.", code: "rejected_form")
+    :doubtful_form =>
+      error.conflict("A teacher has to decide that form first.", code: "doubtful_form")
+  }
+}

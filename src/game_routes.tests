@@ -1,0 +1,96 @@
+import tasks
+import server/scenarios { kill, move_clock, start }
+import ./school { Class, enroll, game_json, move_json, signed_in, with_server }
+
+with scenarios
+
+test "a game is played to its end, and survives a crash" {
+  with_server(() => {
+    class = Class(signed_in("head"), rounds: 2)
+    for _ in 0..2 {
+      expect class.play_toward_target(0).text_at("turn.team") == "Blue"
+      kill()
+      start([])
+      expect class.pupils[1].client.post("{class.game}/pass", "").status() == 200
+    }
+
+    end = class.board(1)
+    expect end.status == :over and end.teams[0].score == 2 and end.turn is none
+    expect class.teacher.get("/games").text_at("items.0.status") == "over"
+    expect class.pupils[0].client.post("{class.game}/pass", "").text_at("error") == "game_over"
+    expect class.teacher.delete(class.game).status() == 204
+    expect class.teacher.get(class.game).status() == 404
+  })
+}
+
+test "a team that lets its day pass loses that turn" {
+  with_server(() => {
+    class = Class(signed_in("head"))
+    move_clock(25h)
+    expect class.play_toward_target(0).text_at("error") == "not_your_turn"
+    expect class.play_toward_target(1).int_at("turn.number") == 3
+  })
+}
+
+test "a team sees only its own secrets, a teacher sees all, and other pupils see no game" {
+  with_server(() => {
+    class = Class(signed_in("head"))
+    for team in 0..2 {
+      for at, seen in class.board(team).teams {
+        expect (seen.hand is not none) == (at == team) and (seen.target is not none) == (at == team)
+      }
+
+      expect class.teacher.get(class.game).int_at("teams.{team}.hand.size") == 5
+      expect class.pupils[team].client.get("/games").int_at("items.size") == 1
+    }
+
+    outsider = enroll(class.teacher, "cy", :pupil).client
+    expect outsider.get(class.game).status() == 404
+    expect outsider.post("{class.game}/pass", "").status() == 404
+    expect outsider.get("/games").int_at("items.size") == 0
+  })
+}
+
+test "a game needs distinct teams of pupils, and a first verb that isn't in doubt" {
+  with_server(() => {
+    class = Class(signed_in("head"))
+    (ann, bo) = (class.pupils[0].id, class.pupils[1].id)
+    colleague = enroll(class.teacher, "tom", :teacher).id
+    good = game_json(school.add_swahili(class.teacher), class.pupils, 2)
+    for (body, code) in [
+      (good.replace("Blue", "red"), "bad_teams"),
+      (good.replace(bo, ann), "bad_teams"),
+      (good.replace(bo, colleague), "bad_teams"),
+      (good.replace(bo, "nobody"), "bad_teams"),
+      (good.replace(",see", ""), "not_a_verb"),
+      (good.replace(",see", ",eat"), "doubtful_form"),
+    ] {
+      expect class.teacher.post("/games", body).text_at("error") == code
+    }
+  })
+}
+
+test "a rejection that cuts off a target replaces it at once" {
+  with_server(() => {
+    class = Class(signed_in("head"))
+    lost = class.wanted_parts(0)
+    expect class.record(class.verb_with(lost), `{"verdict":"rejected"}`).status() == 200
+    replacement = class.wanted_parts(0)
+    expect replacement.size == 2 and class.verb_with(replacement) != class.verb_with(lost)
+  })
+}
+
+test "when a team sends two moves at once, only one is played" {
+  with_server(() => {
+    class = Class(signed_in("head"))
+    parts = class.wanted_parts(0)
+    statuses = simulate(only: [], () => tasks.map_index(2, i => {
+      class.pupils[0].client.post("{class.game}/moves", move_json(parts[i])).status()
+    }))
+
+    expect statuses.has(200) and statuses.has(409)
+    for i in 0..2 {
+      expect class.board(0).word.pieces.has(parts[i]) == (statuses[i] == 200)
+    }
+  })
+}
