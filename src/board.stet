@@ -5,10 +5,10 @@ import ./language { Explained, Form, Language }
 import ./roles { Viewer }
 import ./team { Team }
 
-pub type Status = playing | over
+pub type Status = playing | awaiting_teacher | over
 
 pub fn status_of(game: Game) -> Status {
-  if game.is_over() { :over } else { :playing }
+  if game.is_over() { :over } else if game.held is not none { :awaiting_teacher } else { :playing }
 }
 
 // A target is given by its meanings. Finding the parts that say them is the pupils' work.
@@ -23,7 +23,7 @@ pub data TeamView {
   target: TargetView?,
 }
 
-// `number` counts from 1.
+// `number` counts from 1. There's no deadline while the clock is stopped.
 pub data TurnView { number: Int, of: Int, team: Text, seconds_left: Int, deadline: Moment? }
 
 pub data Board is Json {
@@ -32,6 +32,8 @@ pub data Board is Json {
   language: Text,
   status: Status,
   word: Form,
+  awaiting: Form?,
+  sent_back: Form?,
   turn: TurnView?,
   teams: List<TeamView>,
   winners: List<Text>?,
@@ -44,6 +46,8 @@ pub fn Board.new(id: Str, game: Game, language: Language, viewer: Viewer) -> Boa
     language: game.language_id,
     status: status_of(game),
     word: language.form(game.verb),
+    awaiting: game.held.map(held => language.form(game.verb.changed(held.piece))),
+    sent_back: game.sent_back.map(piece => language.form(game.verb.changed(piece))),
     turn: if game.is_over() { none } else { turn_view(game) },
     teams: game.teams.map(team => team_view(team, language, viewer)),
     winners: if game.is_over() { game.leaders() } else { none },
@@ -56,7 +60,7 @@ fn turn_view(game: Game) -> TurnView {
     of: game.clock.total,
     team: game.team_to_move().name,
     seconds_left: game.clock.time_left.seconds(),
-    deadline: game.clock.deadline(),
+    deadline: if game.is_clock_running() { game.clock.deadline() } else { none },
   }
 }
 

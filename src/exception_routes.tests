@@ -1,5 +1,5 @@
-import server/scenarios { power_loss, start }
-import ./school { add_swahili, enroll, signed_in, with_server }
+import server/scenarios { move_clock, power_loss, start }
+import ./school { Class, add_swahili, enroll, game_json, move_json, signed_in, with_server }
 
 with scenarios
 
@@ -41,5 +41,61 @@ test "an exception takes a teacher, a whole verb and a spelling" {
     expect ann.put("{path}/I,now,me,see", `{"verdict":"rejected"}`).status() == 403
     expect head.put("{path}/I,now,see", `{"verdict":"rejected"}`).text_at("error") == "not_a_verb"
     expect head.put("{path}/I,now,me,see", `{"verdict":"spelled","spelling":" "}`).status() == 400
+  })
+}
+
+test "a doubtful form goes to a teacher, whose one decision settles it in every game" {
+  with_server(() => {
+    head = signed_in("head")
+    (language, pupils) = (add_swahili(head), ["ann", "bo"].map(name => enroll(head, name, :pupil)))
+
+    // A hand of 12 has every part that isn't in the verb.
+    setup = game_json(language, pupils, 5).replace(`"rounds"`, `"hand_size":12,"rounds"`)
+    games = List.filled_by(3, _ => "/games/{head.post("/games", setup).text_at("id")}")
+    ann = pupils[0].client
+    for game in games[..2] {
+      board = ann.post("{game}/moves", `{"part":"eat"}`)
+      expect board.text_at("status") == "awaiting_teacher" and not board.contains("deadline")
+      expect board.text_at("word.spelling") == "ninakuona"
+      expect board.text_at("awaiting.status") == "doubtful"
+    }
+
+    doubts = head.get("/doubts")
+    expect doubts.int_at("items.size") == 2 and ann.get("/doubts").status() == 403
+    path = "/languages/{language}/exceptions/{doubts.text_at("items.0.form.verb")}"
+    expect head.put(path, `{"verdict":"spelled","spelling":"nakula"}`).status() == 200
+    expect head.get("/doubts").int_at("items.size") == 0
+
+    expect ann.post("{games[2]}/moves", `{"part":"eat"}`).text_at("status") == "playing"
+    for game in games {
+      board = ann.get(game)
+      expect board.text_at("word.spelling") == "nakula" and board.text_at("turn.team") == "Blue"
+    }
+  })
+}
+
+test "a team whose form is rejected after a week and a power loss has lost nothing" {
+  with_server(() => {
+    class = Class(signed_in("head"))
+    move_clock(20h)
+    (ann, before, part) = (class.pupils[0].client, class.board(0), class.wanted_parts(0)[0])
+    held =
+      ann.post("{class.game}/moves", move_json(part).replace("}", `,"question":"Is it right?"}`))
+    move_clock(24h * 7)
+    power_loss()
+    start([])
+
+    expect class.teacher.get("/doubts").text_at("items.0.question") == "Is it right?"
+    expect ann.get(class.game).json_at("turn") == held.json_at("turn")
+    decision = `{"verdict":"rejected","note":"Nobody says that."}`
+    expect class.record(class.verb_with([part]), decision).status() == 200
+
+    after = class.board(0)
+    expect after.teams == before.teams and after.word == before.word
+    expect after.sent_back?.note == "Nobody says that."
+    move_clock(4h - 1m)
+    expect class.play_toward_target(0).text_at("error") == "rejected_form"
+    expect ann.post("{class.game}/moves", move_json(class.wanted_parts(0)[1])).status() == 200
+    expect class.board(0).sent_back is none
   })
 }

@@ -5,7 +5,7 @@ import server/store
 import ./dealing { HandSize, Steps }
 import ./language { Language }
 import ./team { Team }
-import ./turn_clock { TurnClock }
+import ./turn_clock { TurnClock, turn_length }
 import ./verb { Piece, Verb }
 
 pub type Rounds = Int where 1 <= it <= 100
@@ -15,8 +15,12 @@ pub data Setup { name: Text, verb: Verb, teams: List<Team>, rounds: Rounds, hand
 pub data Award { team: Text, points: Steps }
 pub data Move { turn: Size, piece: Piece, awards: List<Award> }
 
+// A move that's waiting for a teacher. It has a `question` if the team asked for it to be checked.
+pub data HeldMove { piece: Piece, question: Text?, since: Moment }
+
 pub type Refusal =
   | game_over
+  | awaiting_teacher
   | not_your_turn
   | not_in_hand
   | already_in_verb
@@ -31,6 +35,9 @@ pub type Game {
   pub readonly teams: List<Team>,
   pub readonly clock: TurnClock,
   pub readonly moves: List<Move> = [],
+  pub readonly held: HeldMove? = none,
+  // A held move that was rejected, until the verb next changes.
+  pub readonly sent_back: Piece? = none,
   hand_size: HandSize,
 } where teams.size >= 2
 
@@ -83,25 +90,51 @@ pub fn Game.leaders(self) -> List<Text> {
   @teams.filter(team => @teams.all(rival => rival.score <= team.score)).map(team => team.name)
 }
 
-pub fn Game.catch_up(edit self, now: Moment) { @clock.run_until(now) }
+pub fn Game.is_clock_running(self) -> Bool { @held is none }
 
-// Puts a part from the pupil's team's hand into the verb.
-pub fn Game.play(edit self, language: Language, pupil: Str, part: Str, edit rng: Rng) {
+pub fn Game.catch_up(edit self, now: Moment) {
+  // However long a teacher takes, nothing changes but the date.
+  claim if old @held is not none {
+    identical(self, Game { ..old self, clock: TurnClock { ..old @clock, as_of: now } })
+  }
+
+  if @is_clock_running() { @clock.run_until(now) } else { @clock.rest_until(now) }
+}
+
+// Puts a part from the pupil's team's hand into the verb. If the new form is doubtful, or the team
+// has a question about one that no teacher has recorded, the move is held for a teacher.
+pub fn Game.play(
+  edit self,
+  language: Language,
+  pupil: Str,
+  part: Str,
+  question: Text?,
+  edit rng: Rng,
+) {
   claim if fails { identical(self, old self) }
   claim if succeeds { (old self).team_to_move().pupils.has(pupil) }
   claim if @verb != old @verb {
-    language.allows(@verb)
+    language.form(@verb).status is :generated | :exception
       and @has_fair_deals(language)
       and (old self).team_to_move().piece_in_hand(part) is some(piece)
       and (old self).team_to_move().holds(piece)
       and @verb == (old @verb).changed(piece)
   }
 
+  // Holding a move takes no points, no time and no part from the hand.
+  claim if @held is not none { identical(self, Game { ..old self, held: @held }) }
+
   @check_turn(pupil)
   piece = @team_to_move().piece_in_hand(part) else fail Refusal.not_in_hand
   if @verb.has(piece) { fail Refusal.already_in_verb }
-  if is_doubtful(language, @verb.changed(piece)) { fail Refusal.doubtful_form }
-  @make_move(language, piece, edit rng)
+
+  next = @verb.changed(piece)
+  is_questioned = question is not none and language.exception(next) is none
+  if is_doubtful(language, next) or is_questioned {
+    @held = HeldMove { piece, question, since: @clock.as_of }
+  } else {
+    @make_move(language, piece, edit rng)
+  }
 }
 
 pub fn Game.pass(edit self, pupil: Str) {
@@ -111,6 +144,7 @@ pub fn Game.pass(edit self, pupil: Str) {
 
 fn Game.check_turn(self, pupil: Str) {
   if @is_over() { fail Refusal.game_over }
+  if @held is not none { fail Refusal.awaiting_teacher }
   if not @team_to_move().pupils.has(pupil) { fail Refusal.not_your_turn }
 }
 
@@ -121,6 +155,7 @@ fn Game.make_move(edit self, language: Language, piece: Piece, edit rng: Rng) {
   turn = @clock.turn
   @teams[turn % @teams.size].spend(piece)
   @verb = @verb.changed(piece)
+  @sent_back = none
 
   var awards = List<Award>()
   for edit team in @teams {
@@ -132,11 +167,38 @@ fn Game.make_move(edit self, language: Language, piece: Piece, edit rng: Rng) {
   @refresh_deals(language, edit rng)
 }
 
-// Call this whenever one of the language's exceptions changes.
+// Call this whenever one of the language's exceptions changes. One that's about the held move's
+// form is the teacher's decision on it.
 pub fn Game.follow_exceptions(edit self, language: Language, edit rng: Rng) {
-  claim @has_fair_deals(language)
+  claim @held is not none or @has_fair_deals(language)
+  claim if old @held is some(held) {
+    match language.exception((old @verb).changed(held.piece)) {
+      none => identical(self, old self)
+      some(:rejected(_)) => @held is none and @verb == old @verb and @clock == old @clock
+      some(:spelled(_)) => @held is none
+        and @verb == (old @verb).changed(held.piece)
+        and @clock.turn == old @clock.turn + 1
+        and @clock.time_left == turn_length
+    }
+  }
 
-  @refresh_deals(language, edit rng)
+  // No decision takes points from anyone.
+  claim @teams.size == (old @teams).size
+    and every at, team in @teams { team.score >= (old @teams)[at].score }
+
+  held = copy @held else return @refresh_deals(language, edit rng)
+
+  // Until it's decided, nothing is dealt, since the move was chosen for the target that its team
+  // has.
+  decision = language.exception(@verb.changed(held.piece)) else return
+  @held = none
+  match decision {
+    :spelled(_) => @make_move(language, held.piece, edit rng)
+    :rejected(_) => {
+      @sent_back = held.piece
+      @refresh_deals(language, edit rng)
+    }
+  }
 }
 
 fn Game.refresh_deals(edit self, language: Language, edit rng: Rng) {

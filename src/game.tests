@@ -1,8 +1,8 @@
 import ./dealing { Deal, Target }
 import ./grammar { Grammar }
-import ./language { Exception, Exceptions, Rejected }
+import ./language { Exception, Exceptions, Rejected, Spelled }
 import ./roles { Viewer }
-import ./samples { swahili, swahili_verb }
+import ./samples { spelled, swahili, swahili_verb }
 
 // A game between two teams of one pupil each, who are named "0" and "1" as their teams are.
 type Lesson { grammar: Grammar, exceptions: Exceptions, game: Game, rng: Rng }
@@ -16,9 +16,9 @@ fn Lesson.new(seed: Int, rounds: Rounds = 10) -> Lesson {
   Lesson { grammar, exceptions, game, rng }
 }
 
-fn Lesson.play(edit self, team: Int, piece: Piece) {
+fn Lesson.play(edit self, team: Int, piece: Piece, question: Text? = none) {
   language = Language { id: "", grammar: @grammar, exceptions: @exceptions }
-  @game.play(language, "{team}", piece.part, edit @rng)
+  @game.play(language, "{team}", piece.part, question, edit @rng)
 }
 
 fn Lesson.record(edit self, verb: Verb, exception: Exception) {
@@ -38,6 +38,7 @@ fn Lesson.deal(self, team: Int) -> Deal {
 fn Lesson.target(self, team: Int) -> Target { @deal(team).target else panic("no target") }
 
 const rejection = Exception.rejected(Rejected {})
+const acceptance = Exception.spelled(Spelled { spelling: spelled("sawa") })
 
 test "playing a target's two parts scores two points, and deals another" (seed: u16) {
   var lesson = Lesson(seed)
@@ -112,4 +113,50 @@ test "a target that a rejection cuts off is replaced by one as near, for the sam
   lesson.record(lesson.game.verb.changed(lost.pieces[1]), rejection)
   lesson.play(0, lesson.target(0).pieces[0])
   expect lesson.game.teams[0].score == 2
+}
+
+test "an accepted move leaves the game as if it had never waited" (seed: u16, days: u16) {
+  var prompt = Lesson(seed)
+  pieces = prompt.target(0).pieces
+  prompt.play(0, pieces[0])
+  prompt.game.pass("1")
+
+  var slow = copy prompt
+  slow.play(0, pieces[1], "Is this right?")
+  slow.wait(24h * days)
+  expect slow.game.pass("0") fails Refusal.awaiting_teacher
+  slow.record(slow.game.verb.changed(pieces[1]), acceptance)
+
+  prompt.play(0, pieces[1])
+  prompt.game.clock.as_of = slow.game.clock.as_of
+  expect slow.game == prompt.game and slow.game.teams[0].score == 2
+}
+
+test "a held move keeps its worth when the rest of its target is rejected first" (seed: u16) {
+  var lesson = Lesson(seed)
+  pieces = lesson.target(0).pieces
+  halfway = lesson.game.verb.changed(pieces[0])
+  lesson.play(0, pieces[0], "Is this right?")
+  lesson.record(halfway.changed(pieces[1]), rejection)
+  lesson.record(halfway, acceptance)
+  expect lesson.target(0) is Target { pieces: [_], points: 2 }
+}
+
+test "a move that's held in the game's last instant can still score, or be played again" {
+  var lesson = Lesson(1, rounds: 1)
+  lesson.wait(48h - 1ms)
+  (piece, decision) = (lesson.target(1).pieces[0], each(acceptance, rejection))
+  lesson.play(1, piece, "Is this right?")
+  lesson.wait(1000h)
+  lesson.record(lesson.game.verb.changed(piece), decision)
+  if decision == rejection { lesson.play(1, lesson.target(1).pieces[0]) }
+  expect lesson.game.is_over() and lesson.game.teams[1].score == 1
+}
+
+test "a question about a form that a teacher has recorded holds nothing up" {
+  var lesson = Lesson(1)
+  piece = lesson.target(0).pieces[0]
+  lesson.record(lesson.game.verb.changed(piece), acceptance)
+  lesson.play(0, piece, "Is this right?")
+  expect lesson.game.held is none and lesson.game.verb.has(piece)
 }

@@ -9,7 +9,7 @@ import server/verbs { Verbs }
 import ./board { Board }
 import ./dealing { HandSize }
 import ./game { Game, Refusal, Rounds, Setup }
-import ./grammar { Label }
+import ./grammar { Label, Note }
 import ./language { Language }
 import ./paging { Page, Wanted }
 import ./roles { Viewer }
@@ -111,11 +111,11 @@ fn delete(teacher: Staff<Text>, request: Request, id: Str) -> Response {
   })
 }
 
-data NewMove is Json { part: Text }
+data NewMove is Json { part: Text, question: Note? = none }
 
 fn play(caller: SignedIn<Text>, request: Request, id: Str, move: NewMove) -> Response {
   change_game(caller, request, id, (game, language, rng) => {
-    game.play(language, caller.id, move.part, edit rng)
+    game.play(language, caller.id, move.part, move.question, edit rng)
   })
 }
 
@@ -144,6 +144,7 @@ fn change_game(
 fn conflict(refusal: Refusal) -> error.Error {
   match refusal {
     :game_over => error.conflict("The game is over.", code: "game_over")
+    :awaiting_teacher => error.conflict("A teacher is deciding a move.", code: "awaiting_teacher")
     :not_your_turn => error.conflict("It isn't your team's turn.", code: "not_your_turn")
     :not_in_hand => error.conflict("That part isn't in your hand.", code: "not_in_hand")
     :already_in_verb => error.conflict("The verb has that part already.", code: "already_in_verb")

@@ -13,12 +13,14 @@ pub data GameIndexes {
   language: store.Index<Text>,
   unfinished: store.Index<Text>,
   pupil: store.Index<Text>,
+  held_since: store.Index<Moment>,
 }
 
 pub GameIndexes is store.Indexes<Text, Game> {
   fn add_keys(edit self, _id: Text, game: Game) {
     @language.add(game.language_id)
     if not game.is_over() { @unfinished.add(game.language_id) }
+    if game.held is some(held) { @held_since.add(held.since) }
     for team in game.teams {
       for pupil in team.pupils { @pupil.add(pupil) }
     }
