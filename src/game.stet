@@ -85,6 +85,14 @@ pub fn Game.team_to_move(self) -> read Team { @team_at(@clock.turn) }
 
 pub fn Game.has_pupil(self, id: Str) -> Bool { @teams.any(team => team.pupils.has(id)) }
 
+// Returns whether showing the game, or its history, needs one of these parts.
+pub fn Game.uses_any(self, parts: Set<Text>) -> Bool {
+  @first_verb.pieces.any(piece => parts.has(piece.part))
+    or @moves.any(move => parts.has(move.piece.part))
+    or @teams.any(team => team.holds_any(parts))
+    or (@sent_back is some(piece) and parts.has(piece.part))
+}
+
 // The teams with the highest score.
 pub fn Game.leaders(self) -> List<Text> {
   @teams.filter(team => @teams.all(rival => rival.score <= team.score)).map(team => team.name)

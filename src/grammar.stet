@@ -39,8 +39,8 @@ pub type Parts = List<Part> where 1 <= it.size <= 500
 pub type Slots = List<Slot> where 1 <= it.size <= 20
 pub type Rules = List<Rule> where it.size <= 1_000
 
-// The slots are in the order that they're written in a verb.
-pub data Grammar is Json { name: Label, slots: Slots, rules: Rules = [] }
+// The slots are in the order that they're written in a verb. The server counts the revisions.
+pub data Grammar is Json { name: Label, revision: Int = 0, slots: Slots, rules: Rules = [] }
 
 // Fails with a 400 that names the first field which clashes with the rest of the grammar.
 pub fn Grammar.validate(self) {
@@ -77,4 +77,23 @@ pub fn Grammar.validate(self) {
 
 fn invalid(field: Str, take reason: error.Sentence) -> error.Error {
   error.with_field(error.bad_request(reason), field)
+}
+
+// Returns the parts whose verbs wouldn't be verbs of `revised`. A new slot leaves every old verb
+// incomplete, so that drops them all.
+pub fn Grammar.parts_dropped_by(self, revised: Grammar) -> Set<Text> {
+  var dropped = Set<Text>()
+  for slot in @slots {
+    var kept = Set<Text>()
+    if revised.slots.size == @slots.size
+        and revised.slots.first_where(new => new.name == slot.name) is some(same) {
+      for part in same.parts { kept.add(part.id) }
+    }
+
+    for part in slot.parts {
+      if not kept.has(part.id) { dropped.add(part.id) }
+    }
+  }
+
+  dropped
 }

@@ -22,3 +22,17 @@ test "two slots may have the same meaning" {
 }
 
 expect not is_part_id(each("", "a,b", "a/b", "é"))
+
+fn dropped_by(revise: fn(edit Grammar)) -> List<Text> {
+  var revised = swahili()
+  revise(edit revised)
+  swahili().parts_dropped_by(revised).keys()
+}
+
+test "a part is dropped if it leaves its slot, or the verb's slots change" {
+  expect dropped_by(grammar => grammar.slots.reverse()).is_empty()
+  expect dropped_by(grammar => grammar.slots[3].parts.truncate(3)) == ["eat"]
+  expect dropped_by(grammar => grammar.slots[1].name = "tense") == ["now", "past", "future"]
+  expect dropped_by(grammar => grammar.slots.push(Slot { ..grammar.slots[0], name: "mood" })).size
+    == 16
+}

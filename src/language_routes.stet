@@ -13,9 +13,13 @@ pub fn add_routes(edit router: http.Router<Text>) {
   router.read("GET /languages", list)
   router.read("GET /languages/:id", show)
   router.read("GET /languages/:id/forms/:parts", show_form)
+  router.write("DELETE /languages/:id", delete)
   router.with(http.Options { max_body: 2_000_000 }, group => {
-    // allow(mass-assignment): every field of a Grammar is the writer's to set.
+    // allow(mass-assignment): the writer sets every field but `revision`, which is replaced.
     group.write("POST /languages", create)
+
+    // allow(mass-assignment): as above.
+    group.write("PUT /languages/:id", revise)
   })
 }
 
@@ -43,7 +47,40 @@ fn create(teacher: Staff<Text>, request: Request, grammar: Grammar) -> Response 
   grammar.validate()
   database.write(request, teacher, (state, tx) => {
     id = tx.new_id()
-    state.grammars.insert(id, grammar)
+    state.grammars.insert(id, Grammar { ..grammar, revision: 1 })
     Created(Summary { id, name: grammar.name }).respond()
+  })
+}
+
+// `revised` has the revision that its writer began from, so that it can't undo a colleague's work.
+fn revise(teacher: Staff<Text>, request: Request, id: Str, revised: Grammar) -> Response {
+  revised.validate()
+  database.write(request, teacher, (state, tx) => {
+    current = error.found(state.grammars.get(id))
+    if revised.revision != current.revision {
+      fail error.conflict("This isn't an edit of the latest revision.", code: "stale_revision")
+    }
+
+    if state.uses_any(id, current.parts_dropped_by(revised)) {
+      fail error.conflict("A game or an exception needs the old parts and slots.", code: "in_use")
+    }
+
+    saved = Grammar { ..revised, revision: current.revision + 1 }
+    state.grammars.put(id, saved)
+    state.update_games(id, tx.now)
+    http.json_of(200, saved)
+  })
+}
+
+fn delete(teacher: Staff<Text>, request: Request, id: Str) -> Response {
+  database.write(request, teacher, (state, _) => {
+    if not state.grammars.has(id) { fail error.not_found() }
+    if state.games.count_by(it => it.language, id) > 0 {
+      fail error.conflict("The language still has games.", code: "in_use")
+    }
+
+    state.grammars.remove(id)
+    _ = state.exceptions.remove_range(:under(id))
+    http.empty(204)
   })
 }

@@ -1,6 +1,6 @@
 import server/scenarios { anonymous }
 import ./samples { swahili_json }
-import ./school { add_swahili, enroll, signed_in, with_server }
+import ./school { Class, add_swahili, enroll, signed_in, with_server }
 
 test "a grammar is saved only if it's valid, and comes from staff" with scenarios {
   with_server(() => {
@@ -29,5 +29,41 @@ test "a pupil looks up a form, with its pieces, joins and doubts" with scenarios
     doubtful = ann.get("/languages/{id}/forms/we,past,none,eat")
     expect doubtful.text_at("status") == "doubtful"
     expect doubtful.json_at("doubts") == `[{"doubtful_part":"eat"}]`
+  })
+}
+
+test "a revision shows in a running game, and leaves its exceptions in force" with scenarios {
+  with_server(() => {
+    class = Class(signed_in("head"))
+    _ = class.record("we,past,her,see", `{"verdict":"spelled","spelling":"tulimuona"}`)
+    var grammar = json.decode<Grammar>(class.teacher.get(class.language).body)
+    grammar.slots.swap(0, 1)
+    expect class.teacher.put(class.language, json.encode(grammar)).int_at("revision") == 2
+    expect class.board(0).word.spelling == "nanikuona"
+    expect class.teacher.get("{class.language}/forms/we,past,her,see").text_at("spelling")
+      == "tulimuona"
+    expect class.teacher.put(class.language, json.encode(grammar)).text_at("error")
+      == "stale_revision"
+  })
+}
+
+test "a part or a language can't be removed while a game or an exception needs it" with scenarios {
+  with_server(() => {
+    class = Class(signed_in("head"))
+    (teacher, in_hand) = (class.teacher, class.wanted_parts(0)[0])
+    verb = class.verb_with([in_hand])
+    without = teacher.get(class.language).body
+      .replace("\"id\":\"{in_hand.part}\"", `"id":"other"`)
+      .replace(`"left_part":"her"`, `"left_part":"you"`)
+    expect teacher.put(class.language, without).text_at("error") == "in_use"
+    expect teacher.delete(class.language).text_at("error") == "in_use"
+
+    _ = teacher.delete(class.game)
+    _ = class.record(verb, `{"verdict":"rejected"}`)
+    expect teacher.put(class.language, without).text_at("error") == "in_use"
+    _ = teacher.delete("{class.language}/exceptions/{verb}")
+    expect teacher.put(class.language, without).status() == 200
+    expect teacher.delete(class.language).status() == 204
+    expect teacher.get(class.language).status() == 404
   })
 }

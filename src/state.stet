@@ -52,6 +52,19 @@ pub fn State.game(self, id: Str, viewer: Viewer, now: Moment) -> Game {
   game
 }
 
+// Returns whether one of the language's exceptions or games needs one of these parts.
+pub fn State.uses_any(self, language_id: Str, parts: Set<Text>) -> Bool {
+  for row in @exceptions.all().under(language_id) {
+    if row.key().1.split(',').any(part => parts.has(part)) { return true }
+  }
+
+  for row in @games.all_with_key(it => it.language, language_id) {
+    if row.value().uses_any(parts) { return true }
+  }
+
+  false
+}
+
 // Brings a language's games into line with it. Call this in each change that edits the language.
 pub fn State.update_games(edit self, language_id: Str, now: Moment) {
   language = @language(language_id)

@@ -21,6 +21,10 @@ pub fn Team.piece_in_hand(self, part: Str) -> Piece? {
   @deal.hand.first_where(piece => piece.part == part)
 }
 
+pub fn Team.holds_any(self, parts: Set<Text>) -> Bool {
+  @deal.hand.any(piece => parts.has(piece.part))
+}
+
 pub spec fn Team.holds(self, piece: Piece) -> Bool { @deal.hand.has(piece) }
 
 pub spec fn Team.has_fair_deal(self, language: Language, verb: Verb) -> Bool {
