@@ -1,7 +1,8 @@
 // A game as it's sent to one viewer.
 import json { Json }
-import ./game { Game }
+import ./game { Award, Game }
 import ./language { Explained, Form, Language }
+import ./paging { Page, PageSize }
 import ./roles { Viewer }
 import ./team { Team }
 
@@ -89,4 +90,26 @@ fn team_view(team: Team, language: Language, viewer: Viewer) -> TeamView {
   })
 
   view
+}
+
+pub data MoveView is Json { turn: Int, team: Text, part: Text, word: Form, awards: List<Award> }
+
+// A page of the moves, oldest first. Each word is spelled as it would be today, so a form that a
+// teacher has corrected doesn't live on here.
+pub fn history(game: Game, language: Language, first: Size, limit: PageSize) -> Page<MoveView> {
+  var verb = copy game.first_verb, items = List<MoveView>()
+  for at, move in game.moves {
+    verb = verb.changed(move.piece)
+    if at < first { continue }
+    if items.size == limit { return Page { items, next: "{at}" } }
+    items.push(MoveView {
+      turn: move.turn + 1,
+      team: game.team_at(move.turn).name,
+      part: move.piece.part,
+      word: language.form(verb),
+      awards: move.awards,
+    })
+  }
+
+  Page { items, next: none }
 }

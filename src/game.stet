@@ -1,5 +1,6 @@
 // The rules of a game. Call `catch_up` first: the other methods act at the moment that it was
 // given.
+import json { Json }
 import random { Rng }
 import server/store
 import ./dealing { HandSize, Steps }
@@ -12,7 +13,7 @@ pub type Rounds = Int where 1 <= it <= 100
 
 pub data Setup { name: Text, verb: Verb, teams: List<Team>, rounds: Rounds, hand_size: HandSize }
 
-pub data Award { team: Text, points: Steps }
+pub data Award is Json { team: Text, points: Steps }
 pub data Move { turn: Size, piece: Piece, awards: List<Award> }
 
 // A move that's waiting for a teacher. It has a `question` if the team asked for it to be checked.

@@ -6,7 +6,7 @@ import unicode
 import server/http { Created, Reply, Request, Response, SignedIn, Staff }
 import server/members { Members }
 import server/verbs { Verbs }
-import ./board { Board }
+import ./board { Board, MoveView }
 import ./dealing { HandSize }
 import ./game { Game, Refusal, Rounds, Setup }
 import ./grammar { Label, Note }
@@ -22,6 +22,7 @@ pub fn add_routes(edit router: http.Router<Text>) {
   router.read("GET /games", list)
   router.read("GET /games/:id", show)
   router.write("DELETE /games/:id", delete)
+  router.read("GET /games/:id/moves", list_moves)
   router.write("POST /games/:id/moves", play)
   router.write("POST /games/:id/pass", pass)
 }
@@ -108,6 +109,14 @@ fn delete(teacher: Staff<Text>, request: Request, id: Str) -> Response {
     if not state.games.has(id) { fail error.not_found() }
     state.games.remove(id)
     http.empty(204)
+  })
+}
+
+fn list_moves(caller: SignedIn<Text>, request: Request, id: Str, wanted: Wanted) -> Page<MoveView> {
+  (viewer, now) = (Viewer(caller.id, caller.role), Clock.now())
+  database.read(request, state => {
+    game = state.game(id, viewer, now)
+    board.history(game, state.language(game.language_id), wanted.position(), wanted.limit)
   })
 }
 

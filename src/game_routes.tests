@@ -46,6 +46,7 @@ test "a team sees only its own secrets, a teacher sees all, and other pupils see
 
     outsider = enroll(class.teacher, "cy", :pupil).client
     expect outsider.get(class.game).status() == 404
+    expect outsider.get("{class.game}/moves").status() == 404
     expect outsider.post("{class.game}/pass", "").status() == 404
     expect outsider.get("/games").int_at("items.size") == 0
   })
@@ -92,5 +93,24 @@ test "when a team sends two moves at once, only one is played" {
     for i in 0..2 {
       expect class.board(0).word.pieces.has(parts[i]) == (statuses[i] == 200)
     }
+  })
+}
+
+test "the history comes in pages, and shows a later correction" {
+  with_server(() => {
+    class = Class(signed_in("head"))
+    bo = class.pupils[1].client
+    first_verb = class.play_toward_target(0).text_at("word.verb")
+    _ = bo.post("{class.game}/pass", "")
+    second_word = class.play_toward_target(0).json_at("word")
+    _ = class.record(first_verb, `{"verdict":"spelled","spelling":"sahihi"}`)
+
+    page = bo.get("{class.game}/moves?limit=1")
+    expect page.int_at("items.size") == 1 and page.text_at("items.0.word.spelling") == "sahihi"
+    rest = bo.get("{class.game}/moves?limit=1&from={page.text_at("next")}")
+    expect rest.int_at("items.0.turn") == 3 and rest.json_at("items.0.word") == second_word
+    expect rest.json_at("items.0.awards.0") == `{"team":"Red","points":2}`
+    expect not rest.contains("next")
+    expect bo.get("{class.game}/moves?from=-1").status() == 400
   })
 }
