@@ -6,10 +6,12 @@ import ./paging { Page, PageSize }
 import ./roles { Viewer }
 import ./team { Team }
 
-pub type Status = playing | awaiting_teacher | over
+pub type Status = playing | awaiting_teacher | paused | over
 
 pub fn status_of(game: Game) -> Status {
-  if game.is_over() { :over } else if game.held is not none { :awaiting_teacher } else { :playing }
+  if game.is_over() { return :over }
+  if game.held is not none { return :awaiting_teacher }
+  if game.is_paused { :paused } else { :playing }
 }
 
 // A target is given by its meanings. Finding the parts that say them is the pupils' work.

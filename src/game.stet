@@ -21,6 +21,7 @@ pub data HeldMove { piece: Piece, question: Text?, since: Moment }
 
 pub type Refusal =
   | game_over
+  | paused
   | awaiting_teacher
   | not_your_turn
   | not_in_hand
@@ -36,6 +37,7 @@ pub type Game {
   pub readonly teams: List<Team>,
   pub readonly clock: TurnClock,
   pub readonly moves: List<Move> = [],
+  pub readonly is_paused: Bool = false,
   pub readonly held: HeldMove? = none,
   // A held move that was rejected, until the verb next changes.
   pub readonly sent_back: Piece? = none,
@@ -99,7 +101,7 @@ pub fn Game.leaders(self) -> List<Text> {
   @teams.filter(team => @teams.all(rival => rival.score <= team.score)).map(team => team.name)
 }
 
-pub fn Game.is_clock_running(self) -> Bool { @held is none }
+pub fn Game.is_clock_running(self) -> Bool { @held is none and not @is_paused }
 
 pub fn Game.catch_up(edit self, now: Moment) {
   // However long a teacher takes, nothing changes but the date.
@@ -151,9 +153,16 @@ pub fn Game.pass(edit self, pupil: Str) {
   @clock.next_turn()
 }
 
+// Teachers pause a game so that a weekend or a holiday doesn't use up turns.
+pub fn Game.set_paused(edit self, is_paused: Bool) {
+  if @is_over() { fail Refusal.game_over }
+  @is_paused = is_paused
+}
+
 fn Game.check_turn(self, pupil: Str) {
   if @is_over() { fail Refusal.game_over }
   if @held is not none { fail Refusal.awaiting_teacher }
+  if @is_paused { fail Refusal.paused }
   if not @team_to_move().pupils.has(pupil) { fail Refusal.not_your_turn }
 }
 

@@ -160,3 +160,14 @@ test "a question about a form that a teacher has recorded holds nothing up" {
   lesson.play(0, piece, "Is this right?")
   expect lesson.game.held is none and lesson.game.verb.has(piece)
 }
+
+test "a decision during a pause plays the move, and leaves the clock stopped" {
+  var lesson = Lesson(1)
+  piece = lesson.target(0).pieces[0]
+  lesson.play(0, piece, "Is this right?")
+  lesson.game.set_paused(true)
+  lesson.record(lesson.game.verb.changed(piece), acceptance)
+  lesson.wait(100h)
+  expect lesson.game.verb.has(piece)
+    and lesson.game.clock is TurnClock { turn: 1, time_left: 24h, .. }
+}

@@ -5,6 +5,7 @@ import random { Rng }
 import unicode
 import server/http { Created, Reply, Request, Response, SignedIn, Staff }
 import server/members { Members }
+import server/saved_state
 import server/verbs { Verbs }
 import ./board { Board, MoveView }
 import ./dealing { HandSize }
@@ -25,6 +26,8 @@ pub fn add_routes(edit router: http.Router<Text>) {
   router.read("GET /games/:id/moves", list_moves)
   router.write("POST /games/:id/moves", play)
   router.write("POST /games/:id/pass", pass)
+  router.write("POST /games/:id/pause", pause)
+  router.write("POST /games/:id/resume", resume)
 }
 
 type Pupils = List<Text> where 1 <= it.size <= 100
@@ -132,9 +135,17 @@ fn pass(caller: SignedIn<Text>, request: Request, id: Str) -> Response {
   change_game(caller, request, id, (game, _, _) => game.pass(caller.id))
 }
 
+fn pause(teacher: Staff<Text>, request: Request, id: Str) -> Response {
+  change_game(teacher, request, id, (game, _, _) => game.set_paused(true))
+}
+
+fn resume(teacher: Staff<Text>, request: Request, id: Str) -> Response {
+  change_game(teacher, request, id, (game, _, _) => game.set_paused(false))
+}
+
 // Saves what `act` does to the game, and responds with the board as the caller may see it.
 fn change_game(
-  caller: SignedIn<Text>,
+  caller: any saved_state.Author,
   request: Request,
   id: Str,
   act: pure fn(edit Game, Language, edit Rng) fails Refusal,
@@ -153,6 +164,7 @@ fn change_game(
 fn conflict(refusal: Refusal) -> error.Error {
   match refusal {
     :game_over => error.conflict("The game is over.", code: "game_over")
+    :paused => error.conflict("A teacher has paused the game.", code: "paused")
     :awaiting_teacher => error.conflict("A teacher is deciding a move.", code: "awaiting_teacher")
     :not_your_turn => error.conflict("It isn't your team's turn.", code: "not_your_turn")
     :not_in_hand => error.conflict("That part isn't in your hand.", code: "not_in_hand")

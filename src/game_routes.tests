@@ -114,3 +114,17 @@ test "the history comes in pages, and shows a later correction" {
     expect bo.get("{class.game}/moves?from=-1").status() == 400
   })
 }
+
+test "a paused game takes no moves, and uses no time" {
+  with_server(() => {
+    class = Class(signed_in("head"))
+    expect class.pupils[0].client.post("{class.game}/pause", "").status() == 403
+    move_clock(20h)
+    paused = class.teacher.post("{class.game}/pause", "")
+    move_clock(72h)
+    expect class.play_toward_target(0).text_at("error") == "paused"
+    resumed = class.teacher.post("{class.game}/resume", "")
+    expect resumed.int_at("turn.seconds_left") == paused.int_at("turn.seconds_left")
+    expect class.play_toward_target(0).int_at("turn.number") == 2
+  })
+}
