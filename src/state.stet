@@ -7,6 +7,7 @@ import ./game { Game }
 import ./grammar { Grammar }
 import ./language { Exceptions, Language }
 import ./roles { Viewer }
+import ./turn_clock { turn_length }
 
 // `unfinished` is by language too. It has a game that ran out of time until that's next saved.
 pub data GameIndexes {
@@ -100,6 +101,14 @@ pub State is saved_state.Stored {
 
     tx.guard_rule("a pupil only plays in their own games", only_players)
 
+    is_free = games.all_changes(before.games, (_, was, now) => match (was, now) {
+      (some(earlier), some(later)) if earlier.held is not none =>
+        has_lost_nothing(earlier, later, tx.now)
+      else => true
+    })
+
+    tx.guard_rule("waiting for a teacher costs neither points nor time", is_free)
+
     has_room = games.all_new_values(
       before.games,
       game => game.language_id,
@@ -117,4 +126,15 @@ pub State is saved_state.Stored {
       message: "The school has too many languages.",
     )
   }
+}
+
+// The team that was waiting has either moved, or has all its time left as of now. A route that
+// forgot to catch the clock up would charge it for the wait.
+fn has_lost_nothing(waiting: Game, later: Game, now: Moment) -> Bool {
+  moves_made = later.moves.size - waiting.moves.size
+  time_owed = if moves_made == 0 { waiting.clock.time_left } else { turn_length }
+  later.clock.as_of == now
+    and later.clock.time_left == time_owed
+    and later.clock.turn == waiting.clock.turn + moves_made
+    and later.team_at(waiting.clock.turn).score >= waiting.team_to_move().score
 }

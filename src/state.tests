@@ -13,13 +13,20 @@ fn game_between(state: State, pupils: [Str]) -> Game {
   Game.start(setup, state.language("sw"), Moment.epoch(), edit rng)
 }
 
+fn held_game(state: State) -> Game {
+  var game = game_between(state, ["bo", "cy"]), rng = random.new(1)
+  game.play(state.language("sw"), "bo", "eat", none, edit rng)
+  game
+}
+
 // Returns whether the rules let Ann, in that role, make this edit.
 fn is_allowed(role: Role, make_edit: fn(edit State)) -> Bool {
   var before = State {}
   before.grammars.insert("sw", swahili())
   before.games.insert("hers", game_between(before, ["ann", "bo"]))
   before.games.insert("theirs", game_between(before, ["bo", "cy"]))
-  var after = copy before, tx = saved_state.fake_tx("ann", Moment.epoch(), role.rank)
+  before.games.insert("held", held_game(before))
+  var after = copy before, tx = saved_state.fake_tx("ann", Moment.epoch() + 1h, role.rank)
   make_edit(edit after)
   saved_state.run_rules(before, after, edit tx)
   tx.broken_rule is none
@@ -60,6 +67,19 @@ test "a pupil only plays in their own games" {
 }
 
 test "a language has at most 200 games" {
-  expect is_allowed(:teacher, state => add_games(edit state, 198))
-  expect not is_allowed(:teacher, state => add_games(edit state, 199))
+  expect is_allowed(:teacher, state => add_games(edit state, 197))
+  expect not is_allowed(:teacher, state => add_games(edit state, 198))
+}
+
+test "a decision can't be saved without excusing the wait" {
+  is_caught_up = each(true, false)
+  allowed = is_allowed(:teacher, state => {
+    var game = state.games.get("held") else panic("no game"), rng = random.new(1)
+    state.exceptions.put(("sw", swahili_verb("I,now,you,eat").key()), :rejected(Rejected {}))
+    if is_caught_up { game.catch_up(Moment.epoch() + 1h) }
+    game.follow_exceptions(state.language("sw"), edit rng)
+    state.games.put("held", game)
+  })
+
+  expect allowed == is_caught_up
 }
