@@ -1,0 +1,172 @@
+// Plays random games beside a plain model of the rules in README.md. The model reads each deal from
+// the real game, since those are random, and works out everything else itself.
+import random
+import ./dealing { Deal }
+import ./game { Game, Setup }
+import ./language { Exception, Exceptions, Language, Rejected, Spelled }
+import ./roles { Viewer }
+import ./samples { spelled, swahili, swahili_verb }
+import ./team { Team }
+import ./verb { Piece, Verb }
+
+const team_count = 3
+const rounds = 8
+
+type Model {
+  word: List<Piece>,
+  turn: Int = 0,
+  hours_left: Int = 24,
+  scores: List<Int> = [0, 0, 0],
+  waiting: List<Piece>? = none,
+  is_paused: Bool = false,
+  is_word: Map<List<Piece>, Bool> = Map(),  // what teachers have recorded
+}
+
+fn swapped(word: [Piece], piece: Piece) -> List<Piece> {
+  var next = copy word
+  for edit place in next {
+    if place.slot == piece.slot { place.part = piece.part }
+  }
+
+  next
+}
+
+fn Model.is_over(self) -> Bool { @turn == team_count * rounds }
+
+fn Model.is_open(self) -> Bool { not (@is_over() or @is_paused) and @waiting is none }
+
+fn Model.may_act(self, team: Int) -> Bool { @is_open() and @turn % team_count == team }
+
+fn Model.end_turn(edit self) {
+  @turn += 1
+  @hours_left = 24
+}
+
+fn Model.wait_an_hour(edit self) {
+  if not @is_open() { return }
+  @hours_left -= 1
+  if @hours_left == 0 { @end_turn() }
+}
+
+fn Model.move_to(edit self, word: [Piece], deals: [Deal]) {
+  @word = word
+  for team, deal in deals {
+    if deal.target is some(target) and target.pieces.all(piece => word.has(piece)) {
+      @scores[team] += target.points
+    }
+  }
+
+  @end_turn()
+}
+
+fn Model.play(edit self, team: Int, piece: Piece, asks: Bool, deals: [Deal]) {
+  if not @may_act(team) or not deals[team].hand.has(piece) or @word.has(piece) { return }
+  next = swapped(@word, piece)
+  match @is_word.get(next) {
+    some(false) => {}
+    none if asks or next.any(used => used.part == "eat") => @waiting = next
+    else => @move_to(next, deals)
+  }
+}
+
+fn Model.record(edit self, word: List<Piece>, is_word: Bool, deals: [Deal]) {
+  @is_word[word] = is_word
+  if @waiting != word { return }
+  @waiting = none
+  if is_word { @move_to(word, deals) }
+}
+
+fn Model.reaches(self, word: [Piece], hand: [Piece], goal: [Piece], moves: Int) -> Bool {
+  if goal.all(piece => word.has(piece)) { return true }
+  moves > 0 and hand.any(piece => {
+    next = swapped(word, piece)
+    @is_word.get(next) != false and @reaches(next, hand, goal, moves - 1)
+  })
+}
+
+fn deals_in(game: Game) -> List<Deal> {
+  game.teams.filter_map(team => team.secrets_for(Viewer { id: "", is_teacher: true }))
+}
+
+fn Model.expect_to_match(self, game: Game) {
+  expect game.verb.pieces == @word and game.teams.map(team => team.score) == @scores
+  expect game.clock.turn == @turn and (@is_over() or game.clock.time_left == 1h * @hours_left)
+  expect game.held.map(held => swapped(@word, held.piece)) == @waiting
+  if @waiting is not none { return }
+
+  for team, deal in deals_in(game) {
+    if deal.target is some(target) {
+      expect @reaches(@word, deal.hand, target.pieces, 2)
+      expect not @reaches(@word, deal.hand, target.pieces, 0)
+    } else {
+      last_turn = team_count * (rounds - 1) + team
+      expect @turn > last_turn
+    }
+  }
+}
+
+test "a game agrees with the model" (seed: u32) {
+  (grammar, verb) = (swahili(), swahili_verb("I,now,you,see"))
+  teams = List.filled_by(team_count, i => Team("{i}", ["{i}"]))
+  setup = Setup { name: "", verb, teams, rounds, hand_size: 3 }
+  var exceptions = Exceptions(), rng = random.new(seed), now = Moment.epoch()
+  var game = Game.start(setup, Language { id: "", grammar, exceptions }, now, edit rng)
+  var model = Model { word: verb.pieces }
+
+  for _ in 0..100 {
+    deals = deals_in(game)
+    team = if rng.chance(0.9) { model.turn % team_count } else { rng.below(team_count) }
+    owner = if rng.chance(0.9) { team } else { rng.below(team_count) }
+    piece = rng.choice(deals[owner].hand) else copy model.word[0]
+
+    // A teacher rules on the held form, or on one that the team might make.
+    var form = swapped(model.word, piece)
+    if rng.chance(0.5) and rng.choice(deals[owner].hand) is some(other) {
+      form = swapped(form, other)
+    }
+
+    if rng.chance(0.7) and model.waiting is some(waiting) { form = waiting }
+    key = (Text(""), Verb { pieces: form }.key())
+
+    // A refusal shows as a game that hasn't changed, which is then compared with the model.
+    match rng.below(20) {
+      0..=8 => {
+        question: Text? = if rng.chance(0.2) { "?" } else { none }
+        model.play(team, piece, question is not none, deals)
+        language = Language { id: "", grammar, exceptions }
+        game.play(language, "{team}", piece.part, question, edit rng) catch _ {}
+      }
+      9 => {
+        if model.may_act(team) { model.end_turn() }
+        game.pass("{team}") catch _ {}
+      }
+      10 => {
+        model.is_paused = rng.chance(0.3)
+        game.set_paused(model.is_paused) catch _ {}
+      }
+      11..=13 => {
+        hours = rng.below(30)
+        for _ in 0..hours { model.wait_an_hour() }
+        now += 1h * hours
+        game.catch_up(now)
+      }
+      14 => {
+        _ = model.is_word.swap_remove(form)
+        exceptions.remove(key)
+        game.follow_exceptions(Language { id: "", grammar, exceptions }, edit rng)
+      }
+      else => {
+        is_word = rng.chance(0.5)
+        model.record(form, is_word, deals)
+        exceptions.put(key, decision(is_word))
+        game.follow_exceptions(Language { id: "", grammar, exceptions }, edit rng)
+      }
+    }
+
+    model.expect_to_match(game)
+  }
+}
+
+fn decision(is_word: Bool) -> Exception {
+  if is_word { :spelled(Spelled { spelling: spelled("sawa") }) } else { :rejected(Rejected {}) }
+}
