@@ -37,10 +37,10 @@ pub fn add_swahili(teacher: TestClient) -> Text {
 pub data Class { teacher: TestClient, pupils: List<Person>, language: Text, game: Text }
 
 // No form of this class's language is doubtful, so any move goes through.
-pub fn Class.new(teacher: TestClient, rounds: Int = 10) -> Class {
+pub fn Class.new(teacher: TestClient, rounds: Int = 10, names: [Str] = ["ann", "bo"]) -> Class {
   grammar = swahili_json().replace(`"is_doubtful": true`, `"is_doubtful": false`)
   language = teacher.post("/languages", grammar).text_at("id")
-  pupils = ["ann", "bo"].map(name => enroll(teacher, name, :pupil))
+  pupils = names.map(name => enroll(teacher, name, :pupil))
   game = teacher.post("/games", game_json(language, pupils, rounds)).text_at("id")
   Class { teacher, pupils, language: "/languages/{language}", game: "/games/{game}" }
 }
@@ -56,7 +56,7 @@ pub fn game_json(language: Str, pupils: [Person], rounds: Int) -> Text {
 pub fn move_json(piece: Explained) -> Text { json.object().put("part", piece.part).finish() }
 
 pub fn Class.board(self, team: Int) -> Board {
-  json.decode<Board>(@pupils[team].client.get(@game).body)
+  json.try_decode<Board>(@pupils[team].client.get(@game).body) else panic("not a board")
 }
 
 // The parts in a team's hand that its target still needs, found by their meanings as a pupil would.
