@@ -5,7 +5,7 @@ import random { Rng }
 import server/store
 import ./dealing { HandSize, Steps }
 import ./language { Language }
-import ./team { Team }
+import ./team { MadeVerb, Team }
 import ./turn_clock { TurnClock, turn_length }
 import ./verb { Piece, Verb }
 
@@ -26,6 +26,7 @@ pub type Refusal =
   | not_your_turn
   | not_in_hand
   | already_in_verb
+  | repeated_word
   | rejected_form
   | doubtful_form
 
@@ -86,6 +87,8 @@ pub fn Game.team_at(self, turn: Size) -> read Team { @teams[turn % @teams.size] 
 
 pub fn Game.team_to_move(self) -> read Team { @team_at(@clock.turn) }
 
+fn Game.round(self) -> Int { @clock.turn / @teams.size }
+
 pub fn Game.has_pupil(self, id: Str) -> Bool { @teams.any(team => team.pupils.has(id)) }
 
 // Returns whether showing the game, or its history, needs one of these parts.
@@ -140,6 +143,10 @@ pub fn Game.play(
   if @verb.has(piece) { fail Refusal.already_in_verb }
 
   next = @verb.changed(piece)
+  if @team_to_move().would_repeat(MadeVerb { round: @round(), verb: next }) {
+    fail Refusal.repeated_word
+  }
+
   is_questioned = question is not none and language.exception(next) is none
   if is_doubtful(language, next) or is_questioned {
     @held = HeldMove { piece, question, since: @clock.as_of }
@@ -171,8 +178,8 @@ fn Game.make_move(edit self, language: Language, piece: Piece, edit rng: Rng) {
   require not @is_over()
 
   turn = @clock.turn
-  @teams[turn % @teams.size].spend(piece)
   @verb = @verb.changed(piece)
+  @teams[turn % @teams.size].spend(piece, MadeVerb { round: @round(), verb: @verb })
   @sent_back = none
 
   var awards = List<Award>()

@@ -171,3 +171,22 @@ test "a decision during a pause plays the move, and leaves the clock stopped" {
   expect lesson.game.verb.has(piece)
     and lesson.game.clock is TurnClock { turn: 1, time_left: 24h, .. }
 }
+
+test "two teams can't tug one slot back and forth" {
+  var tugs = 0
+  for seed in 0..20 {
+    var lesson = Lesson(seed)
+    ours = lesson.target(0).pieces[0]
+    theirs = lesson.target(1).pieces.first_where(piece => piece.slot == ours.slot and piece != ours)
+      else continue
+    lesson.play(0, ours)
+    lesson.play(1, theirs)
+    expect lesson.play(0, ours) fails Refusal.repeated_word
+    lesson.game.pass("0")
+    lesson.game.pass("1")
+    lesson.play(0, ours)
+    tugs += 1
+  }
+
+  expect tugs > 0
+}

@@ -19,6 +19,7 @@ type Model {
   scores: List<Int> = [0, 0, 0],
   waiting: List<Piece>? = none,
   is_paused: Bool = false,
+  made: Map<Int, List<Piece>> = Map(),      // by turn, until that team is dealt again
   is_word: Map<List<Piece>, Bool> = Map(),  // what teachers have recorded
 }
 
@@ -50,6 +51,7 @@ fn Model.wait_an_hour(edit self) {
 
 fn Model.move_to(edit self, word: [Piece], deals: [Deal]) {
   @word = word
+  @made[@turn] = word
   for team, deal in deals {
     if deal.target is some(target) and target.pieces.all(piece => word.has(piece)) {
       @scores[team] += target.points
@@ -62,6 +64,7 @@ fn Model.move_to(edit self, word: [Piece], deals: [Deal]) {
 fn Model.play(edit self, team: Int, piece: Piece, asks: Bool, deals: [Deal]) {
   if not @may_act(team) or not deals[team].hand.has(piece) or @word.has(piece) { return }
   next = swapped(@word, piece)
+  if @made.get(@turn - team_count) == next { return }
   match @is_word.get(next) {
     some(false) => {}
     none if asks or next.any(used => used.part == "eat") => @waiting = next
@@ -82,6 +85,17 @@ fn Model.reaches(self, word: [Piece], hand: [Piece], goal: [Piece], moves: Int) 
     next = swapped(word, piece)
     @is_word.get(next) != false and @reaches(next, hand, goal, moves - 1)
   })
+}
+
+// A team is dealt again once its target is met, or that target's own parts can't reach it.
+fn Model.note_new_deals(edit self, deals: [Deal]) {
+  if @waiting is not none { return }
+  for team, deal in deals {
+    is_kept = deal.target is some(target)
+      and @reaches(@word, target.pieces, target.pieces, 2)
+      and not @reaches(@word, [], target.pieces, 0)
+    if not is_kept { @made.retain((turn, _) => turn % team_count != team) }
+  }
 }
 
 fn deals_in(game: Game) -> List<Deal> {
@@ -163,6 +177,7 @@ test "a game agrees with the model" (seed: u32) {
       }
     }
 
+    model.note_new_deals(deals)
     model.expect_to_match(game)
   }
 }
