@@ -5,7 +5,7 @@ import random { Rng }
 import server/store
 import ./dealing { HandSize, Steps }
 import ./language { Language }
-import ./team { MadeVerb, Team }
+import ./team { Team }
 import ./turn_clock { TurnClock, turn_length }
 import ./verb { Piece, Verb }
 
@@ -26,7 +26,7 @@ pub type Refusal =
   | not_your_turn
   | not_in_hand
   | already_in_verb
-  | repeated_word
+  | repeated_part
   | rejected_form
   | doubtful_form
 
@@ -141,12 +141,9 @@ pub fn Game.play(
   @check_turn(pupil)
   piece = @team_to_move().piece_in_hand(part) else fail Refusal.not_in_hand
   if @verb.has(piece) { fail Refusal.already_in_verb }
+  if @team_to_move().is_barred_repeat(piece, @round(), @verb) { fail Refusal.repeated_part }
 
   next = @verb.changed(piece)
-  if @team_to_move().would_repeat(MadeVerb { round: @round(), verb: next }) {
-    fail Refusal.repeated_word
-  }
-
   is_questioned = question is not none and language.exception(next) is none
   if is_doubtful(language, next) or is_questioned {
     @held = HeldMove { piece, question, since: @clock.as_of }
@@ -179,7 +176,7 @@ fn Game.make_move(edit self, language: Language, piece: Piece, edit rng: Rng) {
 
   turn = @clock.turn
   @verb = @verb.changed(piece)
-  @teams[turn % @teams.size].spend(piece, MadeVerb { round: @round(), verb: @verb })
+  @teams[turn % @teams.size].spend(piece, @round())
   @sent_back = none
 
   var awards = List<Award>()

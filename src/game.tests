@@ -181,7 +181,7 @@ test "two teams can't tug one slot back and forth" {
       else continue
     lesson.play(0, ours)
     lesson.play(1, theirs)
-    expect lesson.play(0, ours) fails Refusal.repeated_word
+    expect lesson.play(0, ours) fails Refusal.repeated_part
     lesson.game.pass("0")
     lesson.game.pass("1")
     lesson.play(0, ours)

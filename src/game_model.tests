@@ -19,7 +19,7 @@ type Model {
   scores: List<Int> = [0, 0, 0],
   waiting: List<Piece>? = none,
   is_paused: Bool = false,
-  made: Map<Int, List<Piece>> = Map(),      // by turn, until that team is dealt again
+  played: Map<Int, Piece> = Map(),          // by turn, until that team is dealt again
   is_word: Map<List<Piece>, Bool> = Map(),  // what teachers have recorded
 }
 
@@ -50,8 +50,8 @@ fn Model.wait_an_hour(edit self) {
 }
 
 fn Model.move_to(edit self, word: [Piece], deals: [Deal]) {
+  @played[@turn] = word.first_where(piece => not @word.has(piece)) else panic("nothing changed")
   @word = word
-  @made[@turn] = word
   for team, deal in deals {
     if deal.target is some(target) and target.pieces.all(piece => word.has(piece)) {
       @scores[team] += target.points
@@ -64,7 +64,8 @@ fn Model.move_to(edit self, word: [Piece], deals: [Deal]) {
 fn Model.play(edit self, team: Int, piece: Piece, asks: Bool, deals: [Deal]) {
   if not @may_act(team) or not deals[team].hand.has(piece) or @word.has(piece) { return }
   next = swapped(@word, piece)
-  if @made.get(@turn - team_count) == next { return }
+  scores = deals[team].target is some(target) and target.pieces.all(wanted => next.has(wanted))
+  if @played.get(@turn - team_count) == piece and not scores { return }
   match @is_word.get(next) {
     some(false) => {}
     none if asks or next.any(used => used.part == "eat") => @waiting = next
@@ -94,7 +95,7 @@ fn Model.note_new_deals(edit self, deals: [Deal]) {
     is_kept = deal.target is some(target)
       and @reaches(@word, target.pieces, target.pieces, 2)
       and not @reaches(@word, [], target.pieces, 0)
-    if not is_kept { @made.retain((turn, _) => turn % team_count != team) }
+    if not is_kept { @played.retain((turn, _) => turn % team_count != team) }
   }
 }
 

@@ -169,7 +169,7 @@ fn conflict(refusal: Refusal) -> error.Error {
     :not_your_turn => error.conflict("It isn't your team's turn.", code: "not_your_turn")
     :not_in_hand => error.conflict("That part isn't in your hand.", code: "not_in_hand")
     :already_in_verb => error.conflict("The verb has that part already.", code: "already_in_verb")
-    :repeated_word => error.conflict("You made that word last turn.", code: "repeated_word")
+    :repeated_part => error.conflict("You played that part last turn.", code: "repeated_part")
     :rejected_form => error.conflict("A teacher has rejected that form.", code: "rejected_form")
     :doubtful_form =>
       error.conflict("A teacher has to decide that form first.", code: "doubtful_form")

@@ -6,14 +6,14 @@ import ./language { Language }
 import ./roles { Viewer }
 import ./verb { Piece, Verb }
 
-pub data MadeVerb { round: Int, verb: Verb }
+data Played { piece: Piece, round: Int }
 
 pub type Team {
   pub readonly name: Text,
   pub readonly pupils: List<Text>,
   pub readonly score: Int = 0,
   deal: Deal = Deal {},
-  last_made: MadeVerb? = none,  // since its latest deal
+  last_played: Played? = none,  // since its latest deal
 }
 
 pub Team is store.Row
@@ -42,13 +42,15 @@ pub fn Team.secrets_for(self, viewer: Viewer) -> Deal? {
 }
 
 // Two teams that want the same slot would otherwise undo each other's move until the game ends.
-pub fn Team.would_repeat(self, next: MadeVerb) -> Bool {
-  @last_made is some(last) and last.round + 1 == next.round and last.verb == next.verb
+// So a piece can't be played in two rounds running, unless that scores.
+pub fn Team.is_barred_repeat(self, piece: Piece, round: Int, verb: Verb) -> Bool {
+  scores = @deal.target is some(target) and target.is_met_by(verb.changed(piece))
+  @last_played == Played { piece, round: round - 1 } and not scores
 }
 
 // A piece that the target needs stays in the hand, to be played again if a rival replaces it.
-pub fn Team.spend(edit self, piece: Piece, made: MadeVerb) {
-  @last_made = made
+pub fn Team.spend(edit self, piece: Piece, round: Int) {
+  @last_played = Played { piece, round }
   if @deal.target is some(target) and target.pieces.has(piece) { return }
   @deal.hand.retain(held => held != piece)
 }
@@ -79,7 +81,7 @@ pub fn Team.refresh(
   }
 
   if @deal.is_in_reach(language, verb) { return }
-  @last_made = none
+  @last_played = none
   distance = @deal.target.map(lost => lost.pieces.count(piece => not verb.has(piece))) else 2
   @deal = match Steps.of(min(distance, turns_left)) {
     some(steps) => dealing.deal(language, verb, hand_size, steps, @deal.target?.points, edit rng)
