@@ -1,0 +1,124 @@
+#!/usr/bin/env python3
+"""Runs the largest grammar and game through the built server, and kills it part of the way."""
+import json
+import os
+import subprocess
+import time
+import urllib.error
+import urllib.request
+
+SLOTS, PARTS, RULES, TEAMS, ROUNDS, GAMES = 20, 500, 1000, 12, 100, 200
+PASSWORD = "a long password"
+slowest = {}
+
+
+class Refused(Exception):
+    """Holds the error's code."""
+
+
+def start():
+    settings = dict(os.environ, ADMIN_NAME="head", ADMIN_PASSWORD=PASSWORD)
+    with open("server.log", "a") as log:
+        server = subprocess.Popen(
+            [os.environ["PROGRAM"]], env=settings, stdout=subprocess.PIPE, stderr=log
+        )
+    assert server.stdout.readline(), "the server didn't start"
+    return server
+
+
+def call(token, method, route, *ids, body=None):
+    request = urllib.request.Request(os.environ["URL"] + route.format(*ids), method=method)
+    if token:
+        request.add_header("Authorization", f"Bearer {token}")
+    if body is not None:
+        request.data = json.dumps(body, ensure_ascii=False).encode()
+        request.add_header("Content-Type", "application/json")
+    began = time.monotonic()
+    try:
+        with urllib.request.urlopen(request, timeout=60) as response:
+            reply = response.read()
+    except urllib.error.HTTPError as error:
+        raise Refused(json.load(error)["error"])
+    name = f"{method} {route}"
+    slowest[name] = max(slowest.get(name, 0), time.monotonic() - began)
+    return json.loads(reply) if reply else None
+
+
+def log_in(name):
+    return call(None, "POST", "/login", body={"name": name, "password": PASSWORD})["token"]
+
+
+def largest_grammar():
+    def part(slot, number):
+        spelling = f"i{'ʔę́' * 10}{number}a"
+        return {"id": f"s{slot}p{number}", "spelling": spelling, "meaning": f"meaning {number}"}
+
+    slots = [{"name": f"slot {s}", "parts": [part(s, p) for p in range(PARTS)]} for s in range(SLOTS)]
+    rules = [{"left": f"{r}a", "right": "i", "becomes": f"{r}e"} for r in range(RULES)]
+    return {"name": "Largest", "slots": slots, "rules": rules}
+
+
+def wanted_parts(board):
+    """Returns the parts that the team to move needs for its target."""
+    team = next(team for team in board["teams"] if team["name"] == board["turn"]["team"])
+    return [
+        piece["part"]
+        for piece in team["hand"]
+        if {"slot": piece["slot"], "meaning": piece["meaning"]} in team["target"]["meanings"]
+        and piece not in board["word"]["pieces"]
+    ]
+
+
+def take_turn(token, board):
+    for part in wanted_parts(board):
+        try:
+            return call(token, "POST", "/games/{}/moves", board["id"], body={"part": part})
+        except Refused as refusal:
+            assert refusal.args == ("repeated_part",)
+    return call(token, "POST", "/games/{}/pass", board["id"])
+
+
+server = start()
+try:
+    head = log_in("head")
+    language = call(head, "POST", "/languages", body=largest_grammar())["id"]
+    teams, tokens = [], {}
+    for name in (f"team{t}" for t in range(TEAMS)):
+        pupil = call(head, "POST", "/people", body={"name": name, "password": PASSWORD, "role": "pupil"})
+        teams.append({"name": name, "pupils": [pupil["id"]]})
+        tokens[name] = log_in(name)
+
+    verb = ",".join(f"s{s}p0" for s in range(SLOTS))
+    setup = dict(name="Largest", language=language, verb=verb, teams=teams, rounds=ROUNDS, hand_size=12)
+    board, *others = [call(head, "POST", "/games", body=setup) for _ in range(GAMES)]
+
+    game = board["id"]
+    while board["status"] != "over":
+        take_turn(tokens[board["turn"]["team"]], board)
+        board = call(head, "GET", "/games/{}", game)
+    assert all(team["score"] > 0 for team in board["teams"])
+    assert len(call(head, "GET", "/games/{}/moves?from=1100&limit=100", game)["items"]) == 100
+
+    # These two look at every game that's still running.
+    call(head, "PUT", "/languages/{}", language, body=call(head, "GET", "/languages/{}", language))
+    decision = {"verdict": "spelled", "spelling": "sawa"}
+    call(head, "PUT", "/languages/{}/exceptions/{}", language, verb, body=decision)
+
+    for other in others:
+        move = {"part": wanted_parts(other)[0], "question": "Is it right?"}
+        call(tokens["team0"], "POST", "/games/{}/moves", other["id"], body=move)
+
+    server.kill()
+    server.wait()
+    server = start()
+    assert call(head, "GET", "/games/{}", game) == board
+    assert call(head, "GET", "/games/{}", others[0]["id"])["word"]["spelling"] == "sawa"
+    for route in ["/doubts?limit=100", "/games?limit=100"]:
+        assert len(call(head, "GET", route)["items"]) == 100
+
+    server.terminate()
+    assert server.wait(30) == 0, "the server didn't stop cleanly"
+finally:
+    server.kill()
+    for name, seconds in slowest.items():
+        print(f"{seconds * 1000:6.0f} ms  {name}")
