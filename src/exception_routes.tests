@@ -93,7 +93,7 @@ test "a team whose form is rejected after a week and a power loss has lost nothi
     after = class.board(0)
     expect after.teams == before.teams and after.word == before.word
     expect after.sent_back?.note == "Nobody says that."
-    move_clock(4h - 1m)
+    move_clock(24h - 1m)
     expect class.play_toward_target(0).text_at("error") == "rejected_form"
     expect ann.post("{class.game}/moves", move_json(class.wanted_parts(0)[1])).status() == 200
     expect class.board(0).sent_back is none

@@ -196,7 +196,9 @@ pub fn Game.follow_exceptions(edit self, language: Language, edit rng: Rng) {
   claim if old @held is some(held) {
     match language.exception((old @verb).changed(held.piece)) {
       none => identical(self, old self)
-      some(:rejected(_)) => @held is none and @verb == old @verb and @clock == old @clock
+      some(:rejected(_)) => @held is none
+        and @verb == old @verb
+        and @clock == TurnClock { ..old @clock, time_left: turn_length }
       some(:spelled(_)) => @held is none
         and @verb == (old @verb).changed(held.piece)
         and @clock.turn == old @clock.turn + 1
@@ -217,6 +219,8 @@ pub fn Game.follow_exceptions(edit self, language: Language, edit rng: Rng) {
   match decision {
     :spelled(_) => @make_move(language, held.piece, edit rng)
     :rejected(_) => {
+      // With only the minutes that it had left, a team would lose its turn to a decision at night.
+      @clock.restart_turn()
       @sent_back = held.piece
       @refresh_deals(language, edit rng)
     }

@@ -149,6 +149,7 @@ test "a move that's held in the game's last instant can still score, or be playe
   lesson.play(1, piece, "Is this right?")
   lesson.wait(1000h)
   lesson.record(lesson.game.verb.changed(piece), decision)
+  lesson.wait(23h)
   if decision == rejection { lesson.play(1, lesson.target(1).pieces[0]) }
   expect lesson.game.is_over() and lesson.game.teams[1].score == 1
 }

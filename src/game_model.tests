@@ -77,7 +77,7 @@ fn Model.record(edit self, word: List<Piece>, is_word: Bool, deals: [Deal]) {
   @is_word[word] = is_word
   if @waiting != word { return }
   @waiting = none
-  if is_word { @move_to(word, deals) }
+  if is_word { @move_to(word, deals) } else { @hours_left = 24 }
 }
 
 fn Model.reaches(self, word: [Piece], hand: [Piece], goal: [Piece], moves: Int) -> Bool {

@@ -128,11 +128,11 @@ pub State is saved_state.Stored {
   }
 }
 
-// The team that was waiting has either moved, or has all its time left as of now. A route that
-// forgot to catch the clock up would charge it for the wait.
+// No time has been used, and a decision starts a whole day from now. A route that forgot to catch
+// the clock up would charge for the wait.
 fn has_lost_nothing(waiting: Game, later: Game, now: Moment) -> Bool {
   moves_made = later.moves.size - waiting.moves.size
-  time_owed = if moves_made == 0 { waiting.clock.time_left } else { turn_length }
+  time_owed = if later.held is not none { waiting.clock.time_left } else { turn_length }
   later.clock.as_of == now
     and later.clock.time_left == time_owed
     and later.clock.turn == waiting.clock.turn + moves_made

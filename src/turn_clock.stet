@@ -23,6 +23,8 @@ pub fn TurnClock.next_turn(edit self) {
   @time_left = turn_length
 }
 
+pub fn TurnClock.restart_turn(edit self) { @time_left = turn_length }
+
 // Lets time pass, which ends each turn whose day runs out.
 pub fn TurnClock.run_until(edit self, now: Moment) {
   claim @total == old @total and @as_of == now
