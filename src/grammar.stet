@@ -66,7 +66,13 @@ pub fn Grammar.validate(self) {
     }
   }
 
+  // Each copy of a rule would be tried at every joint, to see whether it disagrees.
+  var seen = Set<(Text, Text, Text, Text?, Text?)>()
   for r, rule in @rules {
+    effect =
+      (rule.left.letters, rule.right.letters, rule.becomes.letters, rule.left_part, rule.right_part)
+    if seen.has(effect) { fail invalid("rules[{r}]", "this repeats an earlier rule") }
+    seen.add(effect)
     for (side, named) in [("left_part", rule.left_part), ("right_part", rule.right_part)] {
       if named is some(id) and not ids.has(id) {
         fail invalid("rules[{r}].{side}", "no part has this id")

@@ -17,6 +17,12 @@ test "a clash is reported at its field" {
   expect refused_field(`"left_part": "her"`, `"right_part": "him"`) == "rules[0].right_part"
 }
 
+test "a rule can't be entered twice" {
+  again = `"rules": [{"left_part": "her", "left": "m", "right": "o", "becomes": "mwo"},`
+  expect refused_field(`"rules": [`, again) == "rules[1]"
+  expect refused_field(`"rules": [`, again.replace("mwo", "muo")) is none
+}
+
 test "two slots may have the same meaning" {
   expect refused_field(`"meaning": "them"`, `"meaning": "they"`) is none
 }
