@@ -14,7 +14,9 @@ pub fn add_routes(edit router: http.Router<Text>) {
   router.read("GET /languages/:id", show)
   router.read("GET /languages/:id/forms/:parts", show_form)
   router.write("DELETE /languages/:id", delete)
-  router.with(http.Options { max_body: 2_000_000 }, group => {
+
+  // This has room for the largest valid grammar, so that whatever was read can be sent back.
+  router.with(http.Options { max_body: 16_000_000, cpu: 5s }, group => {
     // allow(mass-assignment): the writer sets every field but `revision`, which is replaced.
     group.write("POST /languages", create)
 

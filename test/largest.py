@@ -44,17 +44,22 @@ def call(token, method, route, *ids, body=None):
     return json.loads(reply) if reply else None
 
 
+def count_items(token, path, cursor=""):
+    page = call(token, "GET", path + "?limit=100&from={}", cursor)
+    return len(page["items"]) + (count_items(token, path, page["next"]) if "next" in page else 0)
+
+
 def log_in(name):
     return call(None, "POST", "/login", body={"name": name, "password": PASSWORD})["token"]
 
 
 def largest_grammar():
     def part(slot, number):
-        spelling = f"i{'ʔę́' * 10}{number}a"
-        return {"id": f"s{slot}p{number}", "spelling": spelling, "meaning": f"meaning {number}"}
+        spelling = f"i{'ʔę́' * 65}{number}a"
+        return {"id": f"s{slot}p{number}", "spelling": spelling, "meaning": f"{number:.>200}"}
 
     slots = [{"name": f"slot {s}", "parts": [part(s, p) for p in range(PARTS)]} for s in range(SLOTS)]
-    rules = [{"left": f"{r}a", "right": "i", "becomes": f"{r}e"} for r in range(RULES)]
+    rules = [dict(left=f"{r}a", right="i", becomes=f"{r}e", note="n" * 1000) for r in range(RULES)]
     return {"name": "Largest", "slots": slots, "rules": rules}
 
 
@@ -94,8 +99,9 @@ try:
 
     game = board["id"]
     while board["status"] != "over":
-        take_turn(tokens[board["turn"]["team"]], board)
-        board = call(head, "GET", "/games/{}", game)
+        token = tokens[board["turn"]["team"]]
+        board = take_turn(token, call(token, "GET", "/games/{}", game))
+    board = call(head, "GET", "/games/{}", game)
     assert all(team["score"] > 0 for team in board["teams"])
     assert len(call(head, "GET", "/games/{}/moves?from=1100&limit=100", game)["items"]) == 100
 
@@ -113,8 +119,8 @@ try:
     server = start()
     assert call(head, "GET", "/games/{}", game) == board
     assert call(head, "GET", "/games/{}", others[0]["id"])["word"]["spelling"] == "sawa"
-    for route in ["/doubts?limit=100", "/games?limit=100"]:
-        assert len(call(head, "GET", route)["items"]) == 100
+    assert count_items(head, "/doubts") == GAMES - 1
+    assert count_items(head, "/games") == GAMES
 
     server.terminate()
     assert server.wait(30) == 0, "the server didn't stop cleanly"
