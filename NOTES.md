@@ -16,3 +16,23 @@
 5. No move makes the shared verb a form that's doubtful, or that a teacher has rejected.
 6. No other team sees our hand or our target.
 7. A move or a decision that the service has acknowledged is never lost.
+
+## Other rules
+- One server is one school. Any teacher sees and runs every language and game, and can reset a
+  pupil's password. Anyone signed in can read the grammars and exceptions.
+- A pupil is in one team of a game at most, and teams don't change once it has begun.
+- A game can't start on a doubtful or rejected verb. If its word is rejected later, it's shown with no
+  spelling until the next move, and points already scored stay.
+- A team with one turn left, or no two moves open to it, is dealt one meaning, for 1 point.
+- A target that rejections have cut off is replaced, along with the hand, by one that's worth as much
+  and is no further away. Nothing is dealt while a move awaits a teacher.
+- A held move waits until its form has an exception, even if a revision removes the doubt. A question
+  about a form that already has one is ignored.
+- Revisions and exceptions show at once in every game and its history.
+- A revision can't remove or move a part, or add, remove or rename a slot, while a game or an
+  exception needs the old ones. A language can't be deleted while it has games.
+- Spellings are compared in Unicode's composed form, and a letter with a mark is a letter of its own.
+- A slot can't have the same meaning twice, nor a grammar the same rule.
+- The limits are 200 languages, each with 20 slots of 500 parts, 1,000 rules and 200 games. A spelling
+  has up to 200 characters. A game has 2 to 12 teams of up to 100 pupils, up to 100 rounds, and hands
+  of 2 to 12 parts.

@@ -2,3 +2,101 @@
 
 An HTTP service for a classroom correspondence game. Teams take turns changing one part of a shared
 verb toward their secret target meanings, using only the parts and rules that their teachers supply.
+
+## Running it
+    stet build
+    ADMIN_NAME=head ADMIN_PASSWORD='a long password' tmp/main
+
+It listens on 127.0.0.1:8080 and saves in data/. Set `HOST`, `PORT` and `DATA` to change those. In
+another shell, this enters a small Swahili grammar, starts a game, and plays a doubtful form:
+
+```sh
+api() { token=$1 method=$2 url=127.0.0.1:8080$3; shift 3; curl -s -H "Authorization: Bearer $token" -X "$method" "$url" "$@"; }
+field() { python3 -c "import json, sys; print(json.load(sys.stdin)$1)"; }
+login() { curl -s 127.0.0.1:8080/login --json '{"name":"'$1'","password":"a long password"}' | field '["token"]'; }
+enroll() { api $head POST /people --json '{"name":"'$1'","password":"a long password","role":"pupil"}' | field '["id"]'; }
+
+head=$(login head)
+language=$(api $head POST /languages --json @examples/swahili.json | field '["id"]')
+game=$(api $head POST /games --json '{
+  "name": "Room 4", "language": "'$language'", "verb": "I,now,none,see", "hand_size": 12,
+  "teams": [{"name": "Red", "pupils": ["'$(enroll ann)'"]}, {"name": "Blue", "pupils": ["'$(enroll bo)'"]}]
+}' | field '["id"]')
+
+ann=$(login ann)
+api $ann GET /games/$game                       # the word "ninaona", and Red's hand and target
+api $ann POST /games/$game/moves --json '{"part":"eat"}' | field '["status"]'    # awaiting_teacher
+api $head GET /doubts | field '["items"][0]["form"]["spelling"]'                 # ninala
+api $head PUT /languages/$language/exceptions/I,now,none,eat \
+  --json '{"verdict":"spelled","spelling":"ninakula","note":"A one-syllable root keeps its ku."}'
+api $ann GET /games/$game | field '["word"]["spelling"]'                         # ninakula
+```
+
+## The language
+A grammar lists a verb's **slots** in order, each with its **parts**, as examples/swahili.json does.
+A verb has one part from each slot, and is named by their ids, as in `we,past,her,see`. To let a slot
+be empty, give it a part whose spelling is `""`.
+
+Parts are joined from left to right. Where the word so far ends with a **rule**'s `left` and the next
+part starts with its `right`, both are replaced by `becomes`. `left_part` and `right_part` limit a
+rule to those parts. One rule applies at each joint: the one that names more parts, and then the one
+that matches more letters.
+
+A form is **doubtful** if it uses a part or a rule marked `is_doubtful`, if two rules tie and
+disagree, or if it has no letters. An **exception** gives one verb's spelling or rejects that verb,
+and outranks all of the above. Recording one is also how a teacher decides a doubtful form, for
+every game at once. To approve a form as it stands, record its spelling.
+
+## The game
+- Teams move in order, and have 24 hours each. A team that passes or runs out of time loses that turn.
+- A move puts one part from the team's hand into the verb. A rejected form is refused, at no cost.
+- A target is two meanings, such as "they" and "past". The team scores 2 points once the verb has
+  both, whoever moved, and is dealt a new hand and target. The most points after the last round win.
+- A played part is spent, unless the target needs it. A team can't play the same part two turns
+  running, unless that scores or it has been dealt again.
+- A move to a doubtful form waits for a teacher, and so does one sent with a `question`. The game and
+  its clock stop meanwhile. If the form is accepted the move is played, and if it's rejected the team
+  has a whole day to move again.
+
+## Routes
+Bodies are JSON, and every route but `/login` and `/healthz` takes a bearer token. An error has an
+`error` code and a `message`. A list has `items`, and a `next` to pass as `?from=` if there are more.
+
+| Route | Who | What |
+|-|-|-|
+| `POST /login`, `POST /logout` | anyone | Logging in takes `name` and `password`, and returns a `token` |
+| `PUT /me/password` | anyone | `old_password`, `password` |
+| `GET /people`, `POST /people` | teachers | `name`, `password`, and a `role` of `pupil`, or from the admin `teacher`. Replies show a role as 0, 1, or 2 for the admin |
+| `PUT /people/:id/password`, `DELETE /people/:id` | teachers | Resets the `password` of someone in a lower role, or removes them |
+| `GET /languages`, `GET /languages/:id` | anyone | The grammars |
+| `POST /languages`, `PUT` or `DELETE /languages/:id` | teachers | A whole grammar. A `PUT` has the `revision` that was last read |
+| `GET /languages/:id/forms/:verb` | anyone | A form, with its pieces, joins and doubts |
+| `GET /languages/:id/exceptions` | anyone | The forms that teachers have recorded |
+| `PUT` or `DELETE /languages/:id/exceptions/:verb` | teachers | A `verdict` of `spelled` with a `spelling`, or `rejected`, and an optional `note` |
+| `GET /doubts` | teachers | The moves awaiting a decision, oldest first |
+| `POST /games`, `DELETE /games/:id` | teachers | As above. `rounds` is 10 and `hand_size` is 5 unless they're given |
+| `POST /games/:id/pause`, `POST /games/:id/resume` | teachers | Stops the clock, as for a weekend |
+| `GET /games`, `GET /games/:id`, `GET /games/:id/moves` | its pupils, teachers | The games, one's board, and its history |
+| `POST /games/:id/moves`, `POST /games/:id/pass` | the team to move | A move has a `part`, and may have a `question` |
+
+## What's checked
+**Proved,** of the functions that make forms and play games:
+- A verb with a recorded exception is shown with that spelling, or as rejected, and never as doubtful.
+- After a game starts, a move is played or a decision is applied, any target that a team has is at
+  most two moves from its hand away, through no rejected form. For a newly dealt target, that holds
+  because it's checked on every deal. That teams are dealt a target at all is only tested.
+- Holding a move changes no score, hand or clock, and no time is used while it waits. A decision
+  lowers no score, and either plays the move or gives the same turn a whole day again.
+- A pupil's move succeeds only on their team's turn. If it changes the verb, it changes one slot to a
+  part from their hand, and the new form is neither doubtful nor rejected. A refusal changes nothing.
+- The clock ends no turn before its deadline.
+- A team's entry on the board has its hand and target only for its own pupils and for teachers.
+
+**Checked on every change to the store:** only teachers change a language, pupils change only their
+own games, and a waiting team loses neither points nor time.
+
+**Only tested:** the joining rules and their doubts; whose turn it is, when a target is met,
+scoring, the repeat rule and pauses, all against a plain model; that a verb has one key however its
+ids are ordered; that the routes give the proved functions the right viewer, time and language;
+accounts; revisions; simultaneous requests; that acknowledged moves and decisions survive crashes
+and disk faults; and the largest grammar and game.
