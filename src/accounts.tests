@@ -1,4 +1,5 @@
 import server/scenarios { anonymous }
+import ./roles { Role }
 import ./school { enroll, signed_in, try_to_enroll, with_server }
 
 with scenarios
@@ -14,6 +15,26 @@ test "people add only those of a lower role" {
     expect try_to_enroll(teacher, "ann", :pupil).status() == 409
     expect teacher.get("/people").int_at("items.size") == 3
     expect pupil.get("/people").status() == 403
+  })
+}
+
+// The access test can't try a new admin, since it only copies requests that work.
+test "an account exists afterward only if it was added by someone who outranks it" {
+  with_server(() => {
+    head = signed_in("head")
+    callers = [enroll(head, "ann", :pupil).client, enroll(head, "tess", :teacher).client, head]
+    allowed = ["tess-pupil", "head-pupil", "head-teacher"]
+    for role in Role.all {
+      expect try_to_enroll(anonymous(), "stranger-{role.name}", role).status() == 401
+      for caller in callers {
+        name = "{caller.name}-{role.name}"
+        expect try_to_enroll(caller, name, role).status()
+          == if allowed.has(name) { 201 } else { 403 }
+        expect head.get("/people").contains(name) == allowed.has(name)
+      }
+    }
+
+    expect head.get("/people").int_at("items.size") == callers.size + allowed.size
   })
 }
 

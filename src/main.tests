@@ -4,7 +4,9 @@ import tasks
 import server/access_test { Customer }
 import server/request_search
 import server/scenarios
-import ./school { Class, enroll, move_json, signed_in, with_server }
+import ./school {
+  Class, TeamJson, enroll, log_in, move_json, signed_in, try_to_enroll, with_server,
+}
 
 with scenarios
 
@@ -60,13 +62,47 @@ test "when a team plays a form as a teacher decides it, the game is never left w
   })
 }
 
+// Each class's accounts are made before the access test starts to watch. It has the pupils try the
+// first POST /people that it sees, so they have to exist by then.
+fn with_accounts(scene: fn()) {
+  with_server(() => {
+    head = signed_in("head")
+    for name in access_test.names {
+      expect try_to_enroll(head, "{name}-teacher", :teacher).status() == 201
+      for pupil in ["red", "blue"] {
+        expect try_to_enroll(head, "{name}-{pupil}", :pupil).status() == 201
+      }
+    }
+
+    scene()
+  })
+}
+
+// Starts a second game, which has a third team with two pupils, and a hand size of its own.
+fn start_larger_game(class: Class, name: Str) {
+  pair = ["one", "two"].map(pupil => enroll(class.teacher, "{name}-{pupil}", :pupil).id)
+  teams = class.pupils.map(pupil => TeamJson { name: pupil.client.name, pupils: [pupil.id] })
+  setup = json.object()
+    .put("name", "{name}'s larger game")
+    .put("language", class.board(0).language)
+    .put("verb", "I,now,you,see")
+    .put("teams", [TeamJson { name: "{name}-pair", pupils: pair }] + teams)
+    .put("rounds", 2)
+    .put("hand_size", 12)
+  expect class.teacher.post("/games", setup.finish()).status() == 201
+}
+
 // The pupils of one game are kept apart from those of another. Teachers may see them all.
 fn set_up_class(name: Str) -> Customer {
-  teacher = enroll(signed_in("head"), "{name}-teacher", :teacher).client
-  class = Class(teacher, names: ["{name}-red", "{name}-blue"])
-  _ = teacher.put(class.language, teacher.get(class.language).body)
+  teacher = signed_in("{name}-teacher")
+  class = Class.of(teacher, ["red", "blue"].map(pupil => log_in("{name}-{pupil}")))
+  grammar = teacher.get(class.language).body
+  revised = grammar.replace(`"left_part":"her"`, `"left_part":"her","right_part":"see"`)
+  expect teacher.put(class.language, revised).status() == 200
   _ = class.record(hold_a_move(class), acceptance)
   _ = class.pupils[1].client.post("{class.game}/pass", "")
+
+  start_larger_game(class, name)
 
   // A new password ends its owner's sessions, so these are shown on someone who isn't playing.
   spare = enroll(teacher, "{name}-spare", :pupil)
@@ -74,6 +110,7 @@ fn set_up_class(name: Str) -> Customer {
     json.object().put("old_password", "{name}-spare password").put("password", "a fresh secret")
   _ = spare.client.put("/me/password", change.finish())
   _ = teacher.put("/people/{spare.id}/password", `{"password":"another secret"}`)
+  expect try_to_enroll(signed_in("head"), "{name}-colleague", :teacher).status() == 201
   Customer {
     people: class.pupils.map(pupil => pupil.client),
     staff: [teacher],
@@ -91,10 +128,10 @@ fn set_up_class(name: Str) -> Customer {
 
 test "each route keeps classes apart, and pupils out of the teachers' routes" {
   set_time_limit(5m)
-  access_test.run(with_server, set_up_class, [:shared("GET /languages/*")])
+  access_test.run(with_accounts, set_up_class, [:shared("GET /languages/*")])
 }
 
 test "no sequence of requests breaks a rule" (seed: request_search.Seed) {
   set_time_limit(120s)
-  request_search.run(with_server, seed, set_up_class)
+  request_search.run(with_accounts, seed, set_up_class)
 }

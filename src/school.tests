@@ -11,12 +11,14 @@ pub fn with_server(scene: fn()) {
   scenarios.run(main.main, settings: ["ADMIN_NAME=head", "ADMIN_PASSWORD=head password"], scene)
 }
 
-pub fn signed_in(name: Str) -> TestClient {
-  as_user(name)
-    .with_login(anonymous().post("/login", "name={name}&password={name}+password", :form))
+pub data Person { id: Text, client: TestClient }
+
+pub fn log_in(name: Str) -> Person {
+  reply = anonymous().post("/login", "name={name}&password={name}+password", :form)
+  Person { id: reply.text_at("id"), client: as_user(name).with_login(reply) }
 }
 
-pub data Person { id: Text, client: TestClient }
+pub fn signed_in(name: Str) -> TestClient { log_in(name).client }
 
 pub fn try_to_enroll(staff: TestClient, name: Str, role: Role) -> Reply {
   body = json.object().put("name", name).put("password", "{name} password").put("role", role.name)
@@ -36,16 +38,19 @@ pub fn add_swahili(teacher: TestClient) -> Text {
 // A game in which Ann, who is team 0, plays Bo. `language` and `game` are paths.
 pub data Class { teacher: TestClient, pupils: List<Person>, language: Text, game: Text }
 
+pub fn Class.new(teacher: TestClient, rounds: Int = 10) -> Class {
+  Class.of(teacher, ["ann", "bo"].map(name => enroll(teacher, name, :pupil)), rounds)
+}
+
 // No form of this class's language is doubtful, so any move goes through.
-pub fn Class.new(teacher: TestClient, rounds: Int = 10, names: [Str] = ["ann", "bo"]) -> Class {
+pub fn Class.of(teacher: TestClient, pupils: [Person], rounds: Int = 10) -> Class {
   grammar = swahili_json().replace(`"is_doubtful": true`, `"is_doubtful": false`)
   language = teacher.post("/languages", grammar).text_at("id")
-  pupils = names.map(name => enroll(teacher, name, :pupil))
   game = teacher.post("/games", game_json(language, pupils, rounds)).text_at("id")
   Class { teacher, pupils, language: "/languages/{language}", game: "/games/{game}" }
 }
 
-data TeamJson is json.Json { name: Text, pupils: List<Text> }
+pub data TeamJson is json.Json { name: Text, pupils: List<Text> }
 
 pub fn game_json(language: Str, pupils: [Person], rounds: Int) -> Text {
   teams = List.filled_by(2, i => TeamJson { name: ["Red", "Blue"][i], pupils: [pupils[i].id] })
