@@ -1,6 +1,6 @@
 // Deals a team its hand, and a target that the hand can reach.
 import random { Rng }
-import ./grammar { Grammar }
+import ./grammar { Grammar, Slot }
 import ./language { Language }
 import ./verb { Piece, Verb }
 
@@ -12,32 +12,51 @@ pub type Steps = Int where 1 <= it <= 2
 // A target is met by any verb that has all of its pieces.
 pub data Target { pieces: List<Piece>, points: Steps }
 
-pub fn Target.is_met_by(self, verb: Verb) -> Bool { @pieces.all(piece => verb.has(piece)) }
+pub fn Target.is_met_by(self, verb: Verb) -> Bool {
+  claim result == every piece in @pieces { verb.pieces.has(piece) }
+
+  @pieces.all(piece => verb.has(piece))
+}
 
 // A team's secrets. It has no target if it has no turn left, or the verb allows no move at all.
 pub data Deal { hand: List<Piece> = [], target: Target? = none }
 
-// What it means for a hand to reach a target: one or two moves from it make a verb that meets the
-// target, and neither makes one that a teacher has rejected.
-pub spec fn reaches(language: Language, verb: Verb, hand: [Piece], target: Target) -> Bool {
-  any first in hand {
-    language.allows(verb.changed(first))
-      and (target.is_met_by(verb.changed(first)) or any second in hand {
-        language.allows(verb.changed(first).changed(second))
-          and target.is_met_by(verb.changed(first).changed(second))
-      })
+// Whether the piece is one of these slots' parts, and putting it into the verb would change that.
+pub spec fn is_change(slots: [Slot], verb: Verb, piece: Piece) -> Bool {
+  piece.is_in(slots) and verb.has_slot(piece.slot) and not verb.has(piece)
+}
+
+// Whether some part of the language would make a new verb that no teacher has rejected.
+pub spec fn has_open_move(language: Language, verb: Verb) -> Bool {
+  any piece: Piece {
+    is_change(language.grammar.slots, verb, piece) and language.allows(verb.changed(piece))
+  }
+}
+
+// What it means for a hand to reach its target in at most that many moves. The target isn't met
+// yet, playing one or two of its own pieces from the hand meets it, and neither makes a rejected
+// verb.
+pub spec fn Deal.reaches_in(self, moves: Int, language: Language, verb: Verb) -> Bool {
+  target = @target else return false
+  moves >= 1 and not target.is_met_by(verb) and any first in @hand {
+    target.pieces.has(first)
+      and language.allows(verb.changed(first))
+      and (target.is_met_by(verb.changed(first))
+        or (moves >= 2 and any second in @hand {
+          target.pieces.has(second)
+            and language.allows(verb.changed(first).changed(second))
+            and target.is_met_by(verb.changed(first).changed(second))
+        }))
   }
 }
 
 pub spec fn Deal.is_fair(self, language: Language, verb: Verb) -> Bool {
-  if @target is some(target) {
-    not target.is_met_by(verb) and reaches(language, verb, @hand, target)
-  }
+  @target is none or @reaches_in(2, language, verb)
 }
 
 // Returns whether there's a target that isn't met yet, and that playing its own pieces would meet.
 pub fn Deal.is_in_reach(self, language: Language, verb: Verb) -> Bool {
-  claim if result { @is_fair(language, verb) }
+  claim result == @reaches_in(2, language, verb)
 
   target = @target else return false
   if target.is_met_by(verb) { return false }
@@ -65,28 +84,30 @@ pub fn deal(
   points: Steps?,
   edit rng: Rng,
 ) -> Deal {
-  claim result.is_fair(language, verb)
-  claim if result.target is some(target) and points is some(owed) { target.points == owed }
+  claim (result.target is not none) == has_open_move(language, verb)
+  claim result.target is none or result.reaches_in(steps, language, verb)
+  claim if result.target is some(target) { target.points == (points else target.pieces.size) }
+  claim result.hand.size <= size
 
   deck = shuffled_deck(language.grammar, verb, edit rng)
   route = find_route(language, verb, deck, steps) else return Deal {}
   spares = deck.filter(piece => not route.has(piece))
   var hand = route + spares.first_items(size - route.size)
   rng.shuffle(edit hand)
-
-  dealt = Deal { hand, target: Target { points: points else route.size, pieces: route } }
-  if not dealt.is_in_reach(language, verb) { panic("a route doesn't reach its own target") }
-  dealt
+  Deal { hand, target: Target { points: points else route.size, pieces: route } }
 }
 
 // Returns every piece that isn't in the verb. The slots take turns, so that a hand isn't all roots.
 fn shuffled_deck(grammar: Grammar, verb: Verb, edit rng: Rng) -> List<Piece> {
+  claim every piece: Piece { result.has(piece) == is_change(grammar.slots, verb, piece) }
+
   var ranked = List<(Int, Piece)>()
-  for slot in grammar.slots {
-    var pile = slot.parts.map(part => Piece { slot: slot.name, part: part.id })
-    pile.retain(piece => not verb.has(piece))
-    rng.shuffle(edit pile)
-    for depth, piece in take pile { ranked.push((depth, piece)) }
+  for at, slot in grammar.slots {
+    invariant every piece: Piece {
+      is_ranked(ranked, piece) == is_change(grammar.slots[..at], verb, piece)
+    }
+
+    ranked.append(shuffled_pile(slot, verb, edit rng))
   }
 
   rng.shuffle(edit ranked)
@@ -94,8 +115,37 @@ fn shuffled_deck(grammar: Grammar, verb: Verb, edit rng: Rng) -> List<Piece> {
   ranked.map(((_, piece)) => piece)
 }
 
+spec fn is_ranked(ranked: [(Int, Piece)], piece: Piece) -> Bool {
+  any entry in ranked { entry.1 == piece }
+}
+
+// Returns the pieces that could replace the verb's in this slot, each with its depth in their pile.
+fn shuffled_pile(slot: Slot, verb: Verb, edit rng: Rng) -> List<(Int, Piece)> {
+  claim every piece: Piece { is_ranked(result, piece) == is_change([slot], verb, piece) }
+
+  if not verb.has_slot(slot.name) { return [] }
+  var pile = slot.parts.map(part => Piece { slot: slot.name, part: part.id })
+  pile.retain(piece => not verb.has(piece))
+  rng.shuffle(edit pile)
+  var ranked = List<(Int, Piece)>()
+  for depth, piece in take pile { ranked.push((depth, piece)) }
+  ranked
+}
+
 // Returns the earliest pieces of the deck that can be played one after the other.
 fn find_route(language: Language, verb: Verb, deck: [Piece], steps: Steps) -> List<Piece>? {
+  claim match result {
+    none => every piece in deck { not language.allows(verb.changed(piece)) }
+    some([only]) => deck.has(only) and language.allows(verb.changed(only))
+    some([first, second]) => steps == 2
+      and deck.has(first)
+      and deck.has(second)
+      and first.slot != second.slot
+      and language.allows(verb.changed(first))
+      and language.allows(verb.changed(first).changed(second))
+    else => false
+  }
+
   if steps == 2 {
     for first in deck {
       halfway = verb.changed(first)

@@ -1,6 +1,6 @@
 // A verb as a choice of parts. It has no spelling here, since teachers may change that at any time.
 import error
-import ./grammar { Grammar, Part }
+import ./grammar { Grammar, Part, Slot }
 
 // A part's id, with the name of the slot that it fills.
 pub data Piece { slot: Text, part: Text }
@@ -30,11 +30,18 @@ pub fn Verb.key(self) -> Text { @pieces.map(piece => piece.part).join(",") }
 
 pub fn Verb.has(self, piece: Piece) -> Bool { @pieces.has(piece) }
 
+pub fn Verb.has_slot(self, name: Str) -> Bool { @pieces.any(piece => piece.slot == name) }
+
 // Returns the verb with `piece` in its slot.
 pub fn Verb.changed(self, piece: Piece) -> Verb {
   claim result.pieces.size == @pieces.size
   claim every at, was in @pieces {
     result.pieces[at] == if was.slot == piece.slot { piece } else { was }
+  }
+
+  claim result.has(piece) == @has_slot(piece.slot)
+  claim every was in @pieces {
+    result.has_slot(was.slot) and (was.slot == piece.slot or result.has(was))
   }
 
   Verb { pieces: @pieces.map(was => if was.slot == piece.slot { piece } else { was }) }
@@ -45,6 +52,12 @@ pub fn Verb.in_order(self, grammar: Grammar) -> List<Piece> {
   grammar.slots.map(slot => {
     @pieces.first_where(piece => piece.slot == slot.name) else panic("a verb has an unfilled slot")
   })
+}
+
+pub spec fn Piece.is_in(self, slots: [Slot]) -> Bool {
+  any slot in slots {
+    slot.name == @slot and any part in slot.parts { part.id == @part }
+  }
 }
 
 // The piece has to be one of this grammar's.
