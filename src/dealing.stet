@@ -50,10 +50,6 @@ pub spec fn Deal.reaches_in(self, moves: Int, language: Language, verb: Verb) ->
   }
 }
 
-pub spec fn Deal.is_fair(self, language: Language, verb: Verb) -> Bool {
-  @target is none or @reaches_in(2, language, verb)
-}
-
 // Returns whether there's a target that isn't met yet, and that playing its own pieces would meet.
 pub fn Deal.is_in_reach(self, language: Language, verb: Verb) -> Bool {
   claim result == @reaches_in(2, language, verb)

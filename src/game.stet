@@ -44,16 +44,28 @@ pub type Game {
   pub readonly sent_back: Piece? = none,
   hand_size: HandSize,
 } where teams.size >= 2
+  // Every team has the same number of turns.
+  claim @clock.total % @teams.size == 0
+
+  // A game can't end while a move is waiting.
+  claim @held is none or @clock.turn < @clock.total
 
 pub Game is store.Row
 
-pub spec fn Game.has_fair_deals(self, language: Language) -> Bool {
-  every team in @teams { team.has_fair_deal(language, @verb) }
+// How many of the turns from this one on are that team's.
+spec fn Game.turns_left_for(self, team: Int) -> Int {
+  range_list(@clock.turn, @clock.total).count(turn => turn % @teams.size == team)
+}
+
+spec fn Game.is_fairly_dealt(self, before: [Team], language: Language) -> Bool {
+  @teams.size == before.size and every at, team in @teams {
+    team.is_fairly_dealt(before[at], language, @verb, @turns_left_for(at))
+  }
 }
 
 pub fn Game.start(take setup: Setup, language: Language, now: Moment, edit rng: Rng) -> Game {
   require setup.teams.size >= 2
-  claim if succeeds { result.has_fair_deals(language) }
+  claim if succeeds { result.is_fairly_dealt(setup.teams, language) }
 
   Setup { name, verb, teams, rounds, hand_size } = take setup
   if is_doubtful(language, verb) { fail Refusal.doubtful_form }
@@ -129,7 +141,7 @@ pub fn Game.play(
   claim if succeeds { (old self).team_to_move().pupils.has(pupil) }
   claim if @verb != old @verb {
     language.form(@verb).status is :generated | :exception
-      and @has_fair_deals(language)
+      and @is_fairly_dealt(old @teams, language)
       and (old self).team_to_move().piece_in_hand(part) is some(piece)
       and (old self).team_to_move().holds(piece)
       and @verb == (old @verb).changed(piece)
@@ -172,7 +184,8 @@ fn Game.check_turn(self, pupil: Str) {
 
 // Every team whose target the new verb meets scores, whoever made the move.
 fn Game.make_move(edit self, language: Language, piece: Piece, edit rng: Rng) {
-  require not @is_over()
+  require not @is_over(), @held is none
+  claim @is_fairly_dealt(old @teams, language)
 
   turn = @clock.turn
   @verb = @verb.changed(piece)
@@ -181,6 +194,10 @@ fn Game.make_move(edit self, language: Language, piece: Piece, edit rng: Rng) {
 
   var awards = List<Award>()
   for edit team in @teams {
+    invariant every at, each in @teams {
+      each.target() is none or each.target() == (old @teams)[at].target()
+    }
+
     if team.collect(@verb) is some(points) { awards.push(Award { team: team.name, points }) }
   }
 
@@ -192,7 +209,11 @@ fn Game.make_move(edit self, language: Language, piece: Piece, edit rng: Rng) {
 // Call this whenever one of the language's exceptions changes. One that's about the held move's
 // form is the teacher's decision on it.
 pub fn Game.follow_exceptions(edit self, language: Language, edit rng: Rng) {
-  claim @held is not none or @has_fair_deals(language)
+  claim @held is not none or @is_fairly_dealt(old @teams, language)
+  claim if @clock.turn == old @clock.turn {
+    every at, team in @teams { team.has_kept_progress((old @teams)[at], language, @verb) }
+  }
+
   claim if old @held is some(held) {
     match language.exception((old @verb).changed(held.piece)) {
       none => identical(self, old self)
@@ -228,12 +249,29 @@ pub fn Game.follow_exceptions(edit self, language: Language, edit rng: Rng) {
 }
 
 fn Game.refresh_deals(edit self, language: Language, edit rng: Rng) {
-  claim @has_fair_deals(language)
+  claim @is_fairly_dealt(old @teams, language)
 
   (team_count, turns_left) = (@teams.size, @clock.total - @clock.turn)
   for at, edit team in @teams {
     // The last team has the game's last turn, so the later teams get those that don't divide
     // evenly.
+    proof share_of_turns(@clock.turn, @clock.total, team_count, at)
     team.refresh(language, @verb, @hand_size, (turns_left + at) / team_count, edit rng)
   }
+}
+
+proof fn share_of_turns(first: Int, total: Int, team_count: Int, team: Int) {
+  require 0 <= first <= total, 0 <= team < team_count, total % team_count == 0
+  claim range_list(first, total).count(turn => turn % team_count == team)
+    == (total - first + team) / team_count
+  decreases total - first
+
+  if first == total { return }
+  share_of_turns(first + 1, total, team_count, team)
+  spec rounds = total / team_count - first / team_count
+  spec place = first % team_count
+  prove total - first + team == rounds * team_count + team - place
+  prove (total - first + team) / team_count == if team >= place { rounds } else { rounds - 1 }
+  prove (total - first - 1 + team) / team_count == if team > place { rounds } else { rounds - 1 }
+  prove range_list(first, total) == [first] + range_list(first + 1, total)
 }

@@ -1,7 +1,7 @@
 // A team in one game. Its hand and target are private to this module.
 import random { Rng }
 import server/store
-import ./dealing { Deal, HandSize, Steps }
+import ./dealing { Deal, HandSize, Steps, Target, has_open_move }
 import ./language { Language }
 import ./roles { Viewer }
 import ./verb { Piece, Verb }
@@ -30,8 +30,29 @@ pub fn Team.holds_any(self, parts: Set<Text>) -> Bool {
 
 pub spec fn Team.holds(self, piece: Piece) -> Bool { @deal.hand.has(piece) }
 
-pub spec fn Team.has_fair_deal(self, language: Language, verb: Verb) -> Bool {
-  @deal.is_fair(language, verb)
+pub spec fn Team.target(self) -> Target? { @deal.target }
+
+// What dealing owes a team that was `before`. It has a target that it can reach, unless it has no
+// turn or no move left. A new one can be met in the turns that are left, and no part is barred from
+// it.
+pub spec fn Team.is_fairly_dealt(
+  self,
+  before: Team,
+  language: Language,
+  verb: Verb,
+  turns_left: Int,
+) -> Bool {
+  if @deal.target is none { return turns_left <= 0 or not has_open_move(language, verb) }
+  if @deal.target == before.deal.target { return @deal.reaches_in(2, language, verb) }
+  @deal.reaches_in(turns_left, language, verb) and @last_played is none
+}
+
+// If the target has been replaced, the new one is worth as much and is no further away.
+pub spec fn Team.has_kept_progress(self, before: Team, language: Language, verb: Verb) -> Bool {
+  if before.deal.target is some(lost) and @deal.target is some(new) and new != lost {
+    missing = lost.pieces.count(piece => not verb.has(piece))
+    new.points == lost.points and @deal.reaches_in(max(missing, 1), language, verb)
+  }
 }
 
 // Returns the hand and target to the team's own pupils, and to teachers.
@@ -74,17 +95,18 @@ pub fn Team.refresh(
   turns_left: Int,
   edit rng: Rng,
 ) {
-  claim @has_fair_deal(language, verb)
+  claim @is_fairly_dealt(old self, language, verb, turns_left)
+  claim @has_kept_progress(old self, language, verb)
+  claim if (old @deal).reaches_in(2, language, verb) { identical(self, old self) }
   claim @score == old @score
-  claim if old @deal.target is some(lost) and @deal.target is some(new) {
-    new.points == lost.points
-  }
 
   if @deal.is_in_reach(language, verb) { return }
   @last_played = none
   distance = @deal.target.map(lost => lost.pieces.count(piece => not verb.has(piece))) else 2
-  @deal = match Steps.of(min(distance, turns_left)) {
-    some(steps) => dealing.deal(language, verb, hand_size, steps, @deal.target?.points, edit rng)
-    none => Deal {}
+  steps: Steps = if min(distance, turns_left) <= 1 { 1 } else { 2 }
+  @deal = if turns_left > 0 {
+    dealing.deal(language, verb, hand_size, steps, @deal.target?.points, edit rng)
+  } else {
+    Deal {}
   }
 }
