@@ -127,6 +127,41 @@ pub fn Game.catch_up(edit self, now: Moment) {
   if @is_clock_running() { @clock.run_until(now) } else { @clock.rest_until(now) }
 }
 
+spec fn Game.is_turn_of(self, pupil: Str) -> Bool {
+  @clock.turn < @clock.total
+    and @held is none
+    and not @is_paused
+    and @teams[@clock.turn % @teams.size].pupils.has(pupil)
+}
+
+// The piece that the pupil is asking to play, if the rules allow it.
+spec fn Game.legal_piece(self, language: Language, pupil: Str, part: Str) -> Piece? {
+  team = @teams[@clock.turn % @teams.size]
+  piece = try team.piece_in_hand(part)
+  is_legal = @is_turn_of(pupil)
+    and not @verb.has(piece)
+    and not team.is_barred_repeat(piece, @clock.turn / @teams.size, @verb)
+    and language.allows(@verb.changed(piece))
+  if is_legal { piece } else { none }
+}
+
+spec fn needs_teacher(language: Language, verb: Verb, question: Text?) -> Bool {
+  status = language.form(verb).status
+  status is :doubtful or (status is :generated and question is not none)
+}
+
+// What a move does, whether it's played at once or after a teacher has accepted it.
+spec fn Game.is_after_move(self, before: Game, piece: Piece, language: Language) -> Bool {
+  @held is none
+    and @verb == before.verb.changed(piece)
+    and @clock.turn == before.clock.turn + 1
+    and @clock.time_left == turn_length
+    and @moves.size == before.moves.size + 1
+    and @moves.last()?.piece == piece
+    and @is_fairly_dealt(before.teams, language)
+    and every at, was in before.teams { @teams[at].score == was.score + was.points_for(@verb) }
+}
+
 // Puts a part from the pupil's team's hand into the verb. If the new form is doubtful, or the team
 // has a question about one that no teacher has recorded, the move is held for a teacher.
 pub fn Game.play(
@@ -138,17 +173,24 @@ pub fn Game.play(
   edit rng: Rng,
 ) {
   claim if fails { identical(self, old self) }
+  claim match (old self).legal_piece(language, pupil, part) {
+    none => fails
+    // Holding a move takes no points, no time and no part from the hand.
+    some(piece) if needs_teacher(language, (old @verb).changed(piece), question) => succeeds
+      and identical(self, Game {
+        ..old self,
+        held: HeldMove { piece, question, since: old @clock.as_of },
+      })
+    some(piece) => succeeds and @is_after_move(old self, piece, language)
+  }
+
   claim if succeeds { (old self).team_to_move().pupils.has(pupil) }
   claim if @verb != old @verb {
     language.form(@verb).status is :generated | :exception
-      and @is_fairly_dealt(old @teams, language)
       and (old self).team_to_move().piece_in_hand(part) is some(piece)
       and (old self).team_to_move().holds(piece)
       and @verb == (old @verb).changed(piece)
   }
-
-  // Holding a move takes no points, no time and no part from the hand.
-  claim if @held is not none { identical(self, Game { ..old self, held: @held }) }
 
   @check_turn(pupil)
   piece = @team_to_move().piece_in_hand(part) else fail Refusal.not_in_hand
@@ -165,6 +207,14 @@ pub fn Game.play(
 }
 
 pub fn Game.pass(edit self, pupil: Str) {
+  claim succeeds == (old self).is_turn_of(pupil)
+  claim if fails { identical(self, old self) }
+  claim if succeeds {
+    identical(self, Game { ..old self, clock: @clock })
+      and @clock.turn == old @clock.turn + 1
+      and @clock.time_left == turn_length
+  }
+
   @check_turn(pupil)
   @clock.next_turn()
 }
@@ -185,7 +235,7 @@ fn Game.check_turn(self, pupil: Str) {
 // Every team whose target the new verb meets scores, whoever made the move.
 fn Game.make_move(edit self, language: Language, piece: Piece, edit rng: Rng) {
   require not @is_over(), @held is none
-  claim @is_fairly_dealt(old @teams, language)
+  claim @is_after_move(old self, piece, language)
 
   turn = @clock.turn
   @verb = @verb.changed(piece)
@@ -193,7 +243,15 @@ fn Game.make_move(edit self, language: Language, piece: Piece, edit rng: Rng) {
   @sent_back = none
 
   var awards = List<Award>()
-  for edit team in @teams {
+  for done, edit team in @teams {
+    invariant every at, was in old @teams {
+      if at < done {
+        @teams[at].score == was.score + was.points_for(@verb)
+      } else {
+        @teams[at].score == was.score and @teams[at].target() == was.target()
+      }
+    }
+
     invariant every at, each in @teams {
       each.target() is none or each.target() == (old @teams)[at].target()
     }
@@ -220,10 +278,8 @@ pub fn Game.follow_exceptions(edit self, language: Language, edit rng: Rng) {
       some(:rejected(_)) => @held is none
         and @verb == old @verb
         and @clock == TurnClock { ..old @clock, time_left: turn_length }
-      some(:spelled(_)) => @held is none
-        and @verb == (old @verb).changed(held.piece)
-        and @clock.turn == old @clock.turn + 1
-        and @clock.time_left == turn_length
+        and every at, team in @teams { team.score == (old @teams)[at].score }
+      some(:spelled(_)) => @is_after_move(old self, held.piece, language)
     }
   }
 
@@ -246,6 +302,35 @@ pub fn Game.follow_exceptions(edit self, language: Language, edit rng: Rng) {
       @refresh_deals(language, edit rng)
     }
   }
+}
+
+// Asking a teacher costs no points: once the form is accepted, however much later, every team has
+// the score that it would have had if the move had been played at once. This is only here to be
+// proved.
+pub fn asking_costs_no_points(
+  game: Game,
+  language: Language,
+  pupil: Str,
+  part: Str,
+  question: Text,
+  later: Moment,
+  later_language: Language,
+  edit rng: Rng,
+) -> Bool {
+  claim succeeds and result
+
+  var prompt = copy game, slow = copy game
+  prompt.play(language, pupil, part, none, edit rng) catch _ { return true }
+  if prompt.held is not none { return true }
+  if later_language.exception(prompt.verb) is not some(:spelled(_)) { return true }
+
+  slow.play(language, pupil, part, question, edit rng)
+  if slow.held is not none {
+    slow.catch_up(later)
+    slow.follow_exceptions(later_language, edit rng)
+  }
+
+  slow.teams.map(team => team.score) == prompt.teams.map(team => team.score)
 }
 
 fn Game.refresh_deals(edit self, language: Language, edit rng: Rng) {

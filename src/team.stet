@@ -21,6 +21,11 @@ pub Team is store.Row
 pub fn Team.new(name: Str, pupils: [Text]) -> Team { Team { name, pupils } }
 
 pub fn Team.piece_in_hand(self, part: Str) -> Piece? {
+  claim match result {
+    some(piece) => @holds(piece) and piece.part == part
+    none => every piece in @deal.hand { piece.part != part }
+  }
+
   @deal.hand.first_where(piece => piece.part == part)
 }
 
@@ -31,6 +36,11 @@ pub fn Team.holds_any(self, parts: Set<Text>) -> Bool {
 pub spec fn Team.holds(self, piece: Piece) -> Bool { @deal.hand.has(piece) }
 
 pub spec fn Team.target(self) -> Target? { @deal.target }
+
+// The points that the team wins if this becomes the shared verb.
+pub spec fn Team.points_for(self, verb: Verb) -> Int {
+  if @deal.target is some(target) and target.is_met_by(verb) { target.points } else { 0 }
+}
 
 // What dealing owes a team that was `before`. It has a target that it can reach, unless it has no
 // turn or no move left. A new one can be met in the turns that are left, and no part is barred from
@@ -65,12 +75,22 @@ pub fn Team.secrets_for(self, viewer: Viewer) -> Deal? {
 // Two teams that want the same slot would otherwise undo each other's move until the game ends.
 // So a piece can't be played in two rounds running, unless that scores.
 pub fn Team.is_barred_repeat(self, piece: Piece, round: Int, verb: Verb) -> Bool {
+  claim if @last_played is none or @points_for(verb.changed(piece)) > 0 { not result }
+  claim if result {
+    @last_played?.piece == piece and @last_played?.round == round - 1
+  }
+
   scores = @deal.target is some(target) and target.is_met_by(verb.changed(piece))
   @last_played == Played { piece, round: round - 1 } and not scores
 }
 
 // A piece that the target needs stays in the hand, to be played again if a rival replaces it.
 pub fn Team.spend(edit self, piece: Piece, round: Int) {
+  claim every held in old @deal.hand {
+    is_needed = @deal.target is some(target) and target.pieces.has(held)
+    @holds(held) == (is_needed or held != piece)
+  }
+
   @last_played = Played { piece, round }
   if @deal.target is some(target) and target.pieces.has(piece) { return }
   @deal.hand.retain(held => held != piece)
