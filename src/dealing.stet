@@ -1,7 +1,7 @@
 // Deals a team its hand, and a target that the hand can reach.
 import random { Rng }
 import ./grammar { Grammar, Slot }
-import ./language { Language }
+import ./language { Language, Rulings }
 import ./verb { Piece, Verb }
 
 pub type HandSize = Int where 2 <= it <= 12
@@ -36,38 +36,38 @@ pub spec fn has_open_move(language: Language, verb: Verb) -> Bool {
 // What it means for a hand to reach its target in at most that many moves. The target isn't met
 // yet, playing one or two of its own pieces from the hand meets it, and neither makes a rejected
 // verb.
-pub spec fn Deal.reaches_in(self, moves: Int, language: Language, verb: Verb) -> Bool {
+pub spec fn Deal.reaches_in(self, moves: Int, rulings: Rulings, verb: Verb) -> Bool {
   target = @target else return false
   moves >= 1 and not target.is_met_by(verb) and any first in @hand {
     target.pieces.has(first)
-      and language.allows(verb.changed(first))
+      and rulings.allows(verb.changed(first))
       and (target.is_met_by(verb.changed(first))
         or (moves >= 2 and any second in @hand {
           target.pieces.has(second)
-            and language.allows(verb.changed(first).changed(second))
+            and rulings.allows(verb.changed(first).changed(second))
             and target.is_met_by(verb.changed(first).changed(second))
         }))
   }
 }
 
 // Returns whether there's a target that isn't met yet, and that playing its own pieces would meet.
-pub fn Deal.is_in_reach(self, language: Language, verb: Verb) -> Bool {
-  claim result == @reaches_in(2, language, verb)
+pub fn Deal.is_in_reach(self, rulings: Rulings, verb: Verb) -> Bool {
+  claim result == @reaches_in(2, rulings, verb)
 
   target = @target else return false
   if target.is_met_by(verb) { return false }
   @hand.any(first => {
     target.pieces.has(first)
-      and language.allows(verb.changed(first))
+      and rulings.allows(verb.changed(first))
       and (target.is_met_by(verb.changed(first)) or @hand.any(second => {
         target.pieces.has(second)
-          and can_finish(language, verb.changed(first).changed(second), target)
+          and can_finish(rulings, verb.changed(first).changed(second), target)
       }))
   })
 }
 
-fn can_finish(language: Language, verb: Verb, target: Target) -> Bool {
-  target.is_met_by(verb) and language.allows(verb)
+fn can_finish(rulings: Rulings, verb: Verb, target: Target) -> Bool {
+  target.is_met_by(verb) and rulings.allows(verb)
 }
 
 // Deals a target that's `steps` moves away, or else one move. It's worth a point for each move,
@@ -81,7 +81,7 @@ pub fn deal(
   edit rng: Rng,
 ) -> Deal {
   claim (result.target is not none) == has_open_move(language, verb)
-  claim result.target is none or result.reaches_in(steps, language, verb)
+  claim result.target is none or result.reaches_in(steps, language.rulings(), verb)
   claim if result.target is some(target) { target.points == (points else target.pieces.size) }
   claim result.hand.size <= size
 
@@ -90,6 +90,14 @@ pub fn deal(
   spares = deck.filter(piece => not route.has(piece))
   var hand = route + spares.first_items(size - route.size)
   rng.shuffle(edit hand)
+
+  // The hand has the whole route, and playing it in order leaves all of it in the verb.
+  prove hand.has(route[0]) and verb.changed(route[0]).has(route[0])
+  prove if route is [first, second] {
+    end = verb.changed(first).changed(second)
+    hand.has(second) and end.has(first) and end.has(second)
+  }
+
   Deal { hand, target: Target { points: points else route.size, pieces: route } }
 }
 

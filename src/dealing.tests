@@ -74,5 +74,5 @@ test "a target is out of reach without its parts, or once each way to it is reje
 
   language = Language { id: "", grammar: swahili(), exceptions }
   dealt = Deal { hand, target: Target { pieces: [we, past], points: 2 } }
-  expect dealt.is_in_reach(language, swahili_verb("I,now,you,see")) == expected
+  expect dealt.is_in_reach(language.rulings(), swahili_verb("I,now,you,see")) == expected
 }

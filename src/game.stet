@@ -4,7 +4,7 @@ import json { Json }
 import random { Rng }
 import server/store
 import ./dealing { HandSize, Steps }
-import ./language { Language }
+import ./language { Exceptions, Language, Rulings }
 import ./team { Team }
 import ./turn_clock { TurnClock, turn_length }
 import ./verb { Piece, Verb }
@@ -109,6 +109,17 @@ pub fn Game.uses_any(self, parts: Set<Text>) -> Bool {
     or @moves.any(move => parts.has(move.piece.part))
     or @teams.any(team => team.holds_any(parts))
     or (@sent_back is some(piece) and parts.has(piece.part))
+}
+
+// Nothing is dealt while a move is held, or after the end, so a target may be cut off then.
+pub fn Game.has_targets_in_reach(self, exceptions: Exceptions) -> Bool {
+  rulings = Rulings { language_id: @language_id, exceptions }
+  @is_over() or @held is not none or not @teams.any(team => team.is_cut_off(rulings, @verb))
+}
+
+pub fn Game.awaits_decided_form(self, exceptions: Exceptions) -> Bool {
+  rulings = Rulings { language_id: @language_id, exceptions }
+  @held is some(held) and rulings.on(@verb.changed(held.piece)) is not none
 }
 
 // The teams with the highest score.

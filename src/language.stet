@@ -18,15 +18,29 @@ pub data Rejected is Json { note: Note = "" }
 // By the language's id and the verb's key.
 pub type Exceptions = store.Table<(Text, Text), Exception>
 
+// One language's exceptions. Whether a target is in reach depends on these alone, so the store's
+// rules can test that without copying a grammar.
+pub data Rulings { language_id: Str, exceptions: read Exceptions }
+
+pub fn Rulings.on(self, verb: Verb) -> Exception? {
+  claim result == @exceptions.row((@language_id, verb.key()))
+
+  @exceptions.get((@language_id, verb.key()))
+}
+
+pub fn Rulings.allows(self, verb: Verb) -> Bool {
+  claim result == (@exceptions.row((@language_id, verb.key())) is not some(:rejected(_)))
+
+  @on(verb) is not some(:rejected(_))
+}
+
 pub data Language { id: Text, grammar: Grammar, exceptions: read Exceptions }
 
-pub fn Language.exception(self, verb: Verb) -> Exception? { @exceptions.get((@id, verb.key())) }
+pub fn Language.rulings(self) -> Rulings { Rulings { language_id: @id, exceptions: @exceptions } }
 
-pub fn Language.allows(self, verb: Verb) -> Bool {
-  claim result == (@exceptions.row((@id, verb.key())) is not some(:rejected(_)))
+pub fn Language.exception(self, verb: Verb) -> Exception? { @rulings().on(verb) }
 
-  @exception(verb) is not some(:rejected(_))
-}
+pub fn Language.allows(self, verb: Verb) -> Bool { @rulings().allows(verb) }
 
 pub type Status = exception | rejected | generated | doubtful
 

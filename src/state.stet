@@ -109,6 +109,13 @@ pub State is saved_state.Stored {
 
     tx.guard_rule("waiting for a teacher costs neither points nor time", is_free)
 
+    are_in_reach = after.all_affected_games(before, game => game.has_targets_in_reach(exceptions))
+    tx.guard_rule("every target is in reach", are_in_reach)
+
+    are_undecided =
+      after.all_affected_games(before, game => not game.awaits_decided_form(exceptions))
+    tx.guard_rule("no move waits on a form that has an exception", are_undecided)
+
     has_room = games.all_new_values(
       before.games,
       game => game.language_id,
@@ -126,6 +133,21 @@ pub State is saved_state.Stored {
       message: "The school has too many languages.",
     )
   }
+}
+
+// Tests each game that was saved since `before`, and each unfinished one whose exceptions changed.
+fn State.all_affected_games(self, before: State, passes: fn(Game) -> Bool) -> Bool {
+  @games.all_changes(before.games, (_, _, saved) => if saved is some(game) {
+    passes(game)
+  } else {
+    true
+  })
+    and @exceptions.all_changes(before.exceptions, (key, _, _) => {
+      @games
+        .all_with_key(it => it.unfinished, key.0)
+        .keys()
+        .all(id => @games.read(id, passes) != false)
+    })
 }
 
 // No time has been used, and a decision starts a whole day from now. A route that forgot to catch

@@ -1,10 +1,11 @@
 // These tests break each rule in `State.rules` on purpose. The routes never do, so nothing else
 // would notice if a rule were weakened or removed.
-import ./language { Rejected }
+import ./language { Exception, Rejected, Spelled }
 import ./roles { Role }
-import ./samples { swahili, swahili_verb }
+import ./samples { spelled, swahili, swahili_verb }
 import ./team { Team }
 import ./game { Setup }
+import ./verb { Verb }
 
 fn game_between(state: State, pupils: [Str]) -> Game {
   teams = pupils.map(pupil => Team(pupil, [pupil]))
@@ -82,4 +83,47 @@ test "a decision can't be saved without excusing the wait" {
   })
 
   expect allowed == is_caught_up
+}
+
+// The verb that would meet Ann's target.
+fn goal_in(game: Game) -> Verb {
+  target = game.teams[0].secrets_for(Viewer("ann", 0))?.target else panic("no target")
+  game.verb.changed(target.pieces[0]).changed(target.pieces[1])
+}
+
+test "a rejection can't be saved without replacing the target that it cuts off" {
+  updates_games = each(true, false)
+  allowed = is_allowed(:teacher, state => {
+    game = state.games.get("hers") else panic("no game")
+    state.exceptions.put(("sw", goal_in(game).key()), :rejected(Rejected {}))
+    if updates_games { state.update_games("sw", Moment.epoch() + 1h) }
+  })
+
+  expect allowed == updates_games
+}
+
+test "an exception can't be saved without settling the move that waits on it" {
+  updates_games = each(true, false)
+  decision: Exception =
+    each(:rejected(Rejected {}), :spelled(Spelled { spelling: spelled("sawa") }))
+  allowed = is_allowed(:teacher, state => {
+    state.exceptions.put(("sw", swahili_verb("I,now,you,eat").key()), decision)
+    if updates_games { state.update_games("sw", Moment.epoch() + 1h) }
+  })
+
+  expect allowed == updates_games
+}
+
+test "a game can't be saved if it ignores an older exception of its own language" {
+  var before = State {}
+  before.grammars.insert("sw", swahili())
+  (is_held, language) = (each(true, false), each("sw", "other"))
+  game = if is_held { held_game(before) } else { game_between(before, ["ann", "bo"]) }
+  verb = if is_held { swahili_verb("I,now,you,eat") } else { goal_in(game) }
+  before.exceptions.put((language, verb.key()), :rejected(Rejected {}))
+
+  var after = copy before, tx = saved_state.fake_tx("tess", Moment.epoch(), Role.teacher.rank)
+  after.games.insert("hers", game)
+  saved_state.run_rules(before, after, edit tx)
+  expect (tx.broken_rule is none) == (language == "other")
 }

@@ -2,7 +2,7 @@
 import random { Rng }
 import server/store
 import ./dealing { Deal, HandSize, Steps, Target, has_open_move }
-import ./language { Language }
+import ./language { Language, Rulings }
 import ./roles { Viewer }
 import ./verb { Piece, Verb }
 
@@ -53,16 +53,22 @@ pub spec fn Team.is_fairly_dealt(
   turns_left: Int,
 ) -> Bool {
   if @deal.target is none { return turns_left <= 0 or not has_open_move(language, verb) }
-  if @deal.target == before.deal.target { return @deal.reaches_in(2, language, verb) }
-  @deal.reaches_in(turns_left, language, verb) and @last_played is none
+  if @deal.target == before.deal.target { return @deal.reaches_in(2, language.rulings(), verb) }
+  @deal.reaches_in(turns_left, language.rulings(), verb) and @last_played is none
 }
 
 // If the target has been replaced, the new one is worth as much and is no further away.
 pub spec fn Team.has_kept_progress(self, before: Team, language: Language, verb: Verb) -> Bool {
   if before.deal.target is some(lost) and @deal.target is some(new) and new != lost {
     missing = lost.pieces.count(piece => not verb.has(piece))
-    new.points == lost.points and @deal.reaches_in(max(missing, 1), language, verb)
+    new.points == lost.points and @deal.reaches_in(max(missing, 1), language.rulings(), verb)
   }
+}
+
+pub fn Team.is_cut_off(self, rulings: Rulings, verb: Verb) -> Bool {
+  claim result == (@deal.target is not none and not @deal.reaches_in(2, rulings, verb))
+
+  @deal.target is not none and not @deal.is_in_reach(rulings, verb)
 }
 
 // Returns the hand and target to the team's own pupils, and to teachers.
@@ -117,10 +123,10 @@ pub fn Team.refresh(
 ) {
   claim @is_fairly_dealt(old self, language, verb, turns_left)
   claim @has_kept_progress(old self, language, verb)
-  claim if (old @deal).reaches_in(2, language, verb) { identical(self, old self) }
+  claim if (old @deal).reaches_in(2, language.rulings(), verb) { identical(self, old self) }
   claim @score == old @score
 
-  if @deal.is_in_reach(language, verb) { return }
+  if @deal.is_in_reach(language.rulings(), verb) { return }
   @last_played = none
   distance = @deal.target.map(lost => lost.pieces.count(piece => not verb.has(piece))) else 2
   steps: Steps = if min(distance, turns_left) <= 1 { 1 } else { 2 }
