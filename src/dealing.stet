@@ -40,11 +40,11 @@ pub spec fn Deal.reaches_in(self, moves: Int, rulings: Rulings, verb: Verb) -> B
   target = @target else return false
   moves >= 1 and not target.is_met_by(verb) and any first in @hand {
     target.pieces.has(first)
-      and rulings.allows(verb.changed(first))
+      and rulings.is_open(verb.changed(first))
       and (target.is_met_by(verb.changed(first))
         or (moves >= 2 and any second in @hand {
           target.pieces.has(second)
-            and rulings.allows(verb.changed(first).changed(second))
+            and rulings.is_open(verb.changed(first).changed(second))
             and target.is_met_by(verb.changed(first).changed(second))
         }))
   }

@@ -66,6 +66,7 @@ spec fn Game.is_fairly_dealt(self, before: [Team], language: Language) -> Bool {
 pub fn Game.start(take setup: Setup, language: Language, now: Moment, edit rng: Rng) -> Game {
   require setup.teams.size >= 2
   claim if succeeds { result.is_fairly_dealt(setup.teams, language) }
+  claim if succeeds { result.follows(language.exceptions) }
 
   Setup { name, verb, teams, rounds, hand_size } = take setup
   if is_doubtful(language, verb) { fail Refusal.doubtful_form }
@@ -120,6 +121,23 @@ pub fn Game.has_targets_in_reach(self, exceptions: Exceptions) -> Bool {
 pub fn Game.awaits_decided_form(self, exceptions: Exceptions) -> Bool {
   rulings = Rulings { language_id: @language_id, exceptions }
   @held is some(held) and rulings.on(@verb.changed(held.piece)) is not none
+}
+
+pub spec fn Game.follows(self, exceptions: Exceptions) -> Bool {
+  rulings = Rulings { language_id: @language_id, exceptions }
+  match @held {
+    some(held) => rulings.is_undecided(@verb.changed(held.piece))
+    none => @is_over() or every team in @teams { team.has_fair_deal(rulings, @verb) }
+  }
+}
+
+// A game is unaffected by the exceptions of other languages.
+pub proof fn follows_its_own_language(game: Game, before: Exceptions, after: Exceptions) {
+  require every key: Text {
+    before.row((game.language_id, key)) == after.row((game.language_id, key))
+  }
+
+  claim game.follows(before) == game.follows(after)
 }
 
 // The teams with the highest score.
@@ -195,6 +213,7 @@ pub fn Game.play(
     some(piece) => succeeds and @is_after_move(old self, piece, language)
   }
 
+  claim if succeeds and @language_id == language.id { @follows(language.exceptions) }
   claim if succeeds { (old self).team_to_move().pupils.has(pupil) }
   claim if @verb != old @verb {
     language.form(@verb).status is :generated | :exception
@@ -278,6 +297,7 @@ fn Game.make_move(edit self, language: Language, piece: Piece, edit rng: Rng) {
 // Call this whenever one of the language's exceptions changes. One that's about the held move's
 // form is the teacher's decision on it.
 pub fn Game.follow_exceptions(edit self, language: Language, edit rng: Rng) {
+  claim if @language_id == language.id { @follows(language.exceptions) }
   claim @held is not none or @is_fairly_dealt(old @teams, language)
   claim if @clock.turn == old @clock.turn {
     every at, team in @teams { team.has_kept_progress((old @teams)[at], language, @verb) }

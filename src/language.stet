@@ -22,14 +22,27 @@ pub type Exceptions = store.Table<(Text, Text), Exception>
 // rules can test that without copying a grammar.
 pub data Rulings { language_id: Str, exceptions: read Exceptions }
 
+// `returns` leaves out a key that wouldn't fit in memory, so that these two have a value for any
+// verb.
+pub spec fn Rulings.is_undecided(self, verb: Verb) -> Bool {
+  if verb.key() returns key { @exceptions.row((@language_id, key)) is none }
+}
+
+pub spec fn Rulings.is_open(self, verb: Verb) -> Bool {
+  if verb.key() returns key {
+    @exceptions.row((@language_id, key)) is not some(:rejected(_))
+  }
+}
+
 pub fn Rulings.on(self, verb: Verb) -> Exception? {
   claim result == @exceptions.row((@language_id, verb.key()))
+  claim (result is none) == @is_undecided(verb)
 
   @exceptions.get((@language_id, verb.key()))
 }
 
 pub fn Rulings.allows(self, verb: Verb) -> Bool {
-  claim result == (@exceptions.row((@language_id, verb.key())) is not some(:rejected(_)))
+  claim result == @is_open(verb)
 
   @on(verb) is not some(:rejected(_))
 }

@@ -19,6 +19,11 @@ pub data GameIndexes {
 
 pub GameIndexes is store.Indexes<Text, Game> {
   fn add_keys(edit self, _id: Text, game: Game) {
+    claim every key: Text {
+      is_added = key == game.language_id and not game.is_over()
+      @unfinished.has(key) == (is_added or (old @unfinished).has(key))
+    }
+
     @language.add(game.language_id)
     if not game.is_over() { @unfinished.add(game.language_id) }
     if game.held is some(held) { @held_since.add(held.since) }
@@ -37,6 +42,15 @@ pub type State {
 pub State is store.Tables
 
 pub const database = saved_state.Database<State>.new()
+
+// No game has a target that's cut off, or a move that waits for a decision which has been made.
+spec fn State.is_valid(self) -> Bool {
+  every id: Text {
+    if @games.row(id) is some(game) { game.follows(@exceptions) }
+  }
+}
+
+pub proof fn new_state_is_valid() { claim State {}.is_valid() }
 
 // Fails with 404 if there's no such language.
 pub fn State.language(self, id: Str) -> Language {
@@ -68,17 +82,48 @@ pub fn State.uses_any(self, language_id: Str, parts: Set<Text>) -> Bool {
 
 // Brings a language's games into line with it. Call this in each change that edits the language.
 pub fn State.update_games(edit self, language_id: Str, now: Moment) {
-  language = @language(language_id)
-  var rng = fresh_rng(), changed = List<(Text, Game)>()
-  for id in @games.all_with_key(it => it.unfinished, language_id).keys() {
-    var game = @games.get(id) else panic("an indexed game is missing")
-    game.catch_up(now)
-    before = copy game
-    if not game.is_over() { game.follow_exceptions(language, edit rng) }
-    if game.is_over() or game != before { changed.push((id, game)) }
+  claim if succeeds {
+    every id: Text {
+      if @games.row(id) is some(game) {
+        game.follows(@exceptions)
+          or (game.language_id != language_id and (old @games).row(id) == game)
+      }
+    }
   }
 
-  for (id, game) in take changed { @games.put(id, game) }
+  grammar = error.found(@grammars.get(language_id))
+  language = Language { id: language_id, grammar, exceptions: @exceptions }
+  ids = @games.all_with_key(it => it.unfinished, language_id).keys()
+  prove every id in ids { @games.row(id)?.language_id == language_id }
+  var rng = fresh_rng()
+  for done, id in ids {
+    invariant every other: Text {
+      if ids[..done].has(other) {
+        @games.row(other) is some(game)
+          and game.language_id == language_id
+          and game.follows(@exceptions)
+      } else {
+        @games.row(other) == (old @games).row(other)
+      }
+    }
+
+    game = @games.get(id) else panic("an indexed game is missing")
+    if updated(game, language, now, edit rng) is some(changed) { @games.put(id, changed) }
+  }
+}
+
+// Returns none if the game needn't be saved again.
+fn updated(take game: Game, language: Language, now: Moment, edit rng: random.Rng) -> Game? {
+  claim if game.language_id == language.id {
+    (result else game).language_id == language.id
+      and (result else game).follows(language.exceptions)
+  }
+
+  game.catch_up(now)
+  if game.is_over() { return game }
+  before = copy game
+  game.follow_exceptions(language, edit rng)
+  if game != before { game } else { none }
 }
 
 pub fn fresh_rng() -> random.Rng { random.new(Random.below(Int.max_value())) }
@@ -132,6 +177,12 @@ pub State is saved_state.Stored {
       grammars.size() <= 200,
       message: "The school has too many languages.",
     )
+
+    // Every route has to prove these, so one that forgets to update the games can't be released.
+    if not tx.skips_proof {
+      proved require if before.is_valid() { after.is_valid() }
+      proved require if before.is_valid() { are_in_reach and are_undecided }
+    }
   }
 }
 

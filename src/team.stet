@@ -65,8 +65,12 @@ pub spec fn Team.has_kept_progress(self, before: Team, language: Language, verb:
   }
 }
 
+pub spec fn Team.has_fair_deal(self, rulings: Rulings, verb: Verb) -> Bool {
+  @deal.target is none or @deal.reaches_in(2, rulings, verb)
+}
+
 pub fn Team.is_cut_off(self, rulings: Rulings, verb: Verb) -> Bool {
-  claim result == (@deal.target is not none and not @deal.reaches_in(2, rulings, verb))
+  claim result == not @has_fair_deal(rulings, verb)
 
   @deal.target is not none and not @deal.is_in_reach(rulings, verb)
 }

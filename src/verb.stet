@@ -34,6 +34,7 @@ pub fn Verb.has_slot(self, name: Str) -> Bool { @pieces.any(piece => piece.slot 
 
 // Returns the verb with `piece` in its slot.
 pub fn Verb.changed(self, piece: Piece) -> Verb {
+  claim never panics
   claim result.pieces.size == @pieces.size
   claim every at, was in @pieces {
     result.pieces[at] == if was.slot == piece.slot { piece } else { was }
