@@ -1,4 +1,6 @@
 import server/scenarios { move_clock, power_loss, start }
+import ./grammar { Grammar }
+import ./samples { swahili }
 import ./school { Class, add_swahili, enroll, game_json, move_json, signed_in, with_server }
 
 with scenarios
@@ -97,5 +99,32 @@ test "a team whose form is rejected after a week and a power loss has lost nothi
     expect class.play_toward_target(0).text_at("error") == "rejected_form"
     expect ann.post("{class.game}/moves", move_json(class.wanted_parts(0)[1])).status() == 200
     expect class.board(0).sent_back is none
+  })
+}
+
+test "a team with no move open is dealt a target once a withdrawal or a revision opens one" {
+  is_withdrawn = each(true, false)
+  with_server(() => {
+    head = signed_in("head")
+    var grammar = swahili()
+    grammar.slots.remove_range(0, 3)
+    wider = Grammar { ..grammar, revision: 1, rules: [] }
+    grammar.slots[0].parts.truncate(2)
+    id = head.post("/languages", json.encode(Grammar { ..grammar, rules: [] })).text_at("id")
+    pupils = ["ann", "bo"].map(name => enroll(head, name, :pupil))
+    setup = game_json(id, pupils, 5).replace("I,now,you,see", "see")
+    game = "/games/{head.post("/games", setup).text_at("id")}"
+
+    expect head.put("/languages/{id}/exceptions/like", `{"verdict":"rejected"}`).status() == 200
+    expect not head.get(game).contains("target")
+    if is_withdrawn {
+      expect head.delete("/languages/{id}/exceptions/like").status() == 204
+    } else {
+      expect head.put("/languages/{id}", json.encode(wider)).status() == 200
+    }
+
+    for team in 0..2 {
+      expect head.get(game).int_at("teams.{team}.target.points") == 1
+    }
   })
 }
