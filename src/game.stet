@@ -8,6 +8,7 @@ import ./language { Exceptions, Language, Rulings }
 import ./team { Team }
 import ./turn_clock { TurnClock, turn_length }
 import ./verb { Piece, Verb }
+import ./roles { Viewer }
 
 pub type Rounds = Int where 1 <= it <= 100
 
@@ -138,6 +139,19 @@ pub proof fn follows_its_own_language(game: Game, before: Exceptions, after: Exc
   }
 
   claim game.follows(before) == game.follows(after)
+}
+
+// Returns the game without the secrets that the viewer may not see. Make every reply from this.
+pub fn Game.seen_by(take self, viewer: Viewer) -> Game {
+  @teams = @teams.map(team => team.seen_by(viewer))
+  self
+}
+
+// Whether the two differ at most in the hands and targets of teams that this pupil isn't in.
+pub spec fn Game.looks_like(self, other: Game, pupil: Str) -> Bool {
+  @teams.size == other.teams.size
+    and identical(self, Game { ..other, teams: @teams })
+    and every at, team in @teams { team.looks_like(other.teams[at], pupil) }
 }
 
 // The teams with the highest score.

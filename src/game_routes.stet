@@ -1,4 +1,6 @@
 // The routes by which teachers set up games, and pupils play them.
+part secrecy
+
 import error
 import json { Json }
 import random { Rng }
@@ -14,7 +16,7 @@ import ./grammar { Label, Note }
 import ./language { Language }
 import ./paging { Page, Wanted }
 import ./roles { Viewer }
-import ./state { database, fresh_rng }
+import ./state { State, database, fresh_rng }
 import ./team { Team }
 import ./verb { Verb }
 
@@ -101,10 +103,12 @@ fn summary(id: Str, take game: Game, now: Moment) -> Summary {
 
 fn show(caller: SignedIn<Text>, request: Request, id: Str) -> Board {
   (viewer, now) = (Viewer(caller.id, caller.role), Clock.now())
-  database.read(request, state => {
-    game = state.game(id, viewer, now)
-    Board(id, game, state.language(game.language_id), viewer)
-  })
+  database.read(request, state => board_for(state, id, viewer, now))
+}
+
+fn board_for(state: State, id: Str, viewer: Viewer, now: Moment) -> Board {
+  game = state.game(id, viewer, now).seen_by(viewer)
+  Board(id, game, state.language(game.language_id), viewer)
 }
 
 fn delete(teacher: Staff<Text>, request: Request, id: Str) -> Response {
@@ -117,10 +121,18 @@ fn delete(teacher: Staff<Text>, request: Request, id: Str) -> Response {
 
 fn list_moves(caller: SignedIn<Text>, request: Request, id: Str, wanted: Wanted) -> Page<MoveView> {
   (viewer, now) = (Viewer(caller.id, caller.role), Clock.now())
-  database.read(request, state => {
-    game = state.game(id, viewer, now)
-    board.history(game, state.language(game.language_id), wanted.position(), wanted.limit)
-  })
+  database.read(request, state => history_for(state, id, viewer, now, wanted))
+}
+
+fn history_for(
+  state: State,
+  id: Str,
+  viewer: Viewer,
+  now: Moment,
+  wanted: Wanted,
+) -> Page<MoveView> {
+  game = state.game(id, viewer, now).seen_by(viewer)
+  board.history(game, state.language(game.language_id), wanted.position(), wanted.limit)
 }
 
 data NewMove is Json { part: Text, question: Note? = none }
@@ -155,7 +167,7 @@ fn change_game(
     var game = state.game(id, viewer, tx.now), rng = fresh_rng()
     language = state.language(game.language_id)
     act(edit game, language, edit rng) catch refusal { fail conflict(refusal) }
-    board = Board(id, game, language, viewer)
+    board = Board(id, game.seen_by(viewer), language, viewer)
     state.games.put(id, game)
     http.json_of(200, board)
   })

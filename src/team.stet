@@ -82,6 +82,17 @@ pub fn Team.secrets_for(self, viewer: Viewer) -> Deal? {
   if viewer.is_teacher or @pupils.has(viewer.id) { @deal } else { none }
 }
 
+// Returns the team without whatever the viewer may not see.
+pub fn Team.seen_by(self, viewer: Viewer) -> Team {
+  Team { name: @name, pupils: @pupils, score: @score, deal: @secrets_for(viewer) else Deal {} }
+}
+
+// Whether the two differ at most in secrets that aren't this pupil's.
+pub spec fn Team.looks_like(self, other: Team, pupil: Str) -> Bool {
+  if @pupils.has(pupil) { return identical(self, other) }
+  @name == other.name and @pupils == other.pupils and @score == other.score
+}
+
 // Two teams that want the same slot would otherwise undo each other's move until the game ends.
 // So a piece can't be played in two rounds running, unless that scores.
 pub fn Team.is_barred_repeat(self, piece: Piece, round: Int, verb: Verb) -> Bool {

@@ -1,0 +1,90 @@
+// Proves that what a pupil is told about a game doesn't depend on another team's hand or target.
+// Nothing calls this code. Each function makes one request of two games that differ only in those.
+part of game_routes
+
+type Outcome<T, E> = replied(T) | refused(E)
+
+fn outcome<T, E>(request: fn() -> T fails E) -> Outcome<T, E> {
+  :replied(request() catch failure { return :refused(failure) })
+}
+
+fn as_pupil(id: Str) -> Viewer { Viewer { id, is_teacher: false } }
+
+pub fn board_keeps_secrets(
+  edit state: State,
+  pupil: Str,
+  id: Str,
+  now: Moment,
+  other: Game,
+) -> ProofOnly<Bool> fails nothing {
+  proved require state.games.row(id) is some(game) and game.looks_like(other, pupil)
+  claim result
+
+  before = outcome(() => board_for(state, id, as_pupil(pupil), now))
+  state.games.put(id, other)
+  after = outcome(() => board_for(state, id, as_pupil(pupil), now))
+  proof_only(identical(before, after))
+}
+
+pub fn history_keeps_secrets(
+  edit state: State,
+  pupil: Str,
+  id: Str,
+  now: Moment,
+  wanted: Wanted,
+  other: Game,
+) -> ProofOnly<Bool> fails nothing {
+  proved require state.games.row(id) is some(game) and game.looks_like(other, pupil)
+  claim result
+
+  before = outcome(() => history_for(state, id, as_pupil(pupil), now, wanted))
+  state.games.put(id, other)
+  after = outcome(() => history_for(state, id, as_pupil(pupil), now, wanted))
+  proof_only(identical(before, after))
+}
+
+pub proof fn summary_keeps_secrets(game: Game, other: Game, pupil: Str, id: Str, now: Moment) {
+  require game.looks_like(other, pupil)
+  claim summary(id, game, now) == summary(id, other, now)
+}
+
+// The reply to a move or a pass is a board that's made from `seen_by`.
+pub proof fn both_are_seen_alike(game: Game, other: Game, pupil: Str) {
+  require game.looks_like(other, pupil)
+  claim identical(game.seen_by(as_pupil(pupil)), other.seen_by(as_pupil(pupil)))
+}
+
+// A move is refused for the same reason in both, or held in both, or makes the same verb. Only then
+// can the two differ, since a rival whose target it meets scores in public.
+pub fn move_keeps_secrets(
+  edit game: Game,
+  edit other: Game,
+  language: Language,
+  pupil: Str,
+  part: Str,
+  question: Text?,
+  edit rng: Rng,
+) -> ProofOnly<Bool> fails nothing {
+  proved require game.looks_like(other, pupil)
+  claim result
+
+  here = outcome(() => game.play(language, pupil, part, question, edit rng))
+  there = outcome(() => other.play(language, pupil, part, question, edit rng))
+  is_played = here is :replied(_) and game.held is none
+  proof_only(
+    identical(here, there)
+      and game.verb == other.verb
+      and game.held == other.held
+      and (is_played or game.looks_like(other, pupil))
+  )
+}
+
+pub fn pass_keeps_secrets(edit game: Game, edit other: Game, pupil: Str) -> ProofOnly<Bool>
+    fails nothing {
+  proved require game.looks_like(other, pupil)
+  claim result
+
+  here = outcome(() => game.pass(pupil))
+  there = outcome(() => other.pass(pupil))
+  proof_only(identical(here, there) and game.looks_like(other, pupil))
+}
