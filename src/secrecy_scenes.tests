@@ -1,0 +1,66 @@
+// Plays each scene in two worlds, in which Blue has different hands and targets, and expects Red to
+// be sent the same bytes in both. This covers the handlers, which the proofs in secrecy.stet trust.
+import json
+import server/scenarios { Reply, anonymous }
+import server/two_worlds
+import ./samples { swahili }
+import ./school { Class, signed_in, with_server }
+
+with scenarios
+
+const rejection = `{"verdict":"rejected"}`
+
+// Rejecting Blue's goal has it dealt again, and withdrawing that leaves no public trace.
+fn deal_to_blue_again(class: Class) -> Reply {
+  goal = class.verb_with(class.wanted_parts(1))
+  _ = class.record(goal, rejection)
+  class.teacher.delete("{class.language}/exceptions/{goal}")
+}
+
+fn every_part() -> List<Text> {
+  swahili().slots.flat_map(slot => slot.parts.map(part => Text(part.id)))
+}
+
+// Red sends each part as a move. The first that's legal is taken, and the others are refused.
+fn try_parts(class: Class, parts: [Text], question: Text? = none) {
+  for part in parts {
+    move = json.object().put("part", part).put("question", question)
+    expect class.pupils[0].client.post("{class.game}/moves", move.finish()).status() is 200 | 409
+  }
+}
+
+type Situation = to_move | moved | waiting | accepted | sent_back | paused | over
+
+test "Red can't tell what Blue holds or wants" {
+  set_time_limit(5m)
+  situation = each(Situation.all)
+  two_worlds.run(with_server, worlds => {
+    class = Class(signed_in("head"))
+    (red, blue) = (class.pupils[0].client, class.pupils[1].client)
+    _ = worlds.secretly(owner: blue, outsiders: [red], () => deal_to_blue_again(class))
+    match situation {
+      :to_move => {}
+      :moved => try_parts(class, every_part())
+      :waiting => try_parts(class, every_part(), "Is it right?")
+      :accepted | :sent_back => {
+        try_parts(class, every_part(), "Is it right?")
+        decision = if situation == :accepted {
+          `{"verdict":"spelled","spelling":"sawa"}`
+        } else {
+          rejection
+        }
+
+        _ = class.record(red.get(class.game).text_at("awaiting.verb"), decision)
+      }
+      :paused => { _ = class.teacher.post("{class.game}/pause", "") }
+      :over => scenarios.move_clock(24h * 20)
+    }
+
+    // Red asks for the parts that it doesn't hold, and then for every part when it can't move.
+    hand = class.board(0).teams[0].hand else panic("Red can't see its own hand")
+    try_parts(class, every_part().filter(part => not hand.any(held => held.part == part)))
+    _ = red.post("{class.game}/pass", "")
+    try_parts(class, every_part())
+    worlds.also_get(["{class.game}/moves?limit=1"])
+  })
+}
