@@ -128,3 +128,20 @@ test "a team with no move open is dealt a target once a withdrawal or a revision
     }
   })
 }
+
+test "a scoring move that's accepted a week later wins its points, and the next team has its day" {
+  with_server(() => {
+    class = Class(signed_in("head"))
+    _ = class.play_toward_target(0)
+    _ = class.pupils[1].client.post("{class.game}/pass", "")
+    move = move_json(class.wanted_parts(0)[0]).replace("}", `,"question":"Is it right?"}`)
+    held = class.pupils[0].client.post("{class.game}/moves", move)
+    expect held.int_at("teams.0.score") == 0
+
+    move_clock(24h * 7)
+    _ = class.record(held.text_at("awaiting.verb"), `{"verdict":"spelled","spelling":"sawa"}`)
+    board = class.pupils[1].client.get(class.game)
+    expect board.int_at("teams.0.score") == 2 and board.int_at("turn.number") == 4
+    expect board.int_at("turn.seconds_left") >= (24h - 1s).seconds()
+  })
+}

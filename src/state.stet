@@ -84,10 +84,7 @@ pub fn State.uses_any(self, language_id: Str, parts: Set<Text>) -> Bool {
 pub fn State.update_games(edit self, language_id: Str, now: Moment) {
   claim if succeeds {
     every id: Text {
-      if @games.row(id) is some(game) {
-        game.follows(@exceptions)
-          or (game.language_id != language_id and (old @games).row(id) == game)
-      }
+      is_updated((old @games).row(id), @games.row(id), language_id, @exceptions, now)
     }
   }
 
@@ -99,9 +96,7 @@ pub fn State.update_games(edit self, language_id: Str, now: Moment) {
   for done, id in ids {
     invariant every other: Text {
       if ids[..done].has(other) {
-        @games.row(other) is some(game)
-          and game.language_id == language_id
-          and game.follows(@exceptions)
+        is_updated((old @games).row(other), @games.row(other), language_id, @exceptions, now)
       } else {
         @games.row(other) == (old @games).row(other)
       }
@@ -112,11 +107,25 @@ pub fn State.update_games(edit self, language_id: Str, now: Moment) {
   }
 }
 
+// What `update_games` does to one row.
+spec fn is_updated(
+  was: Game?,
+  row: Game?,
+  language_id: Str,
+  exceptions: Exceptions,
+  now: Moment,
+) -> Bool {
+  earlier = was else return row is none
+  later = row else return false
+  if earlier.language_id != language_id { return later == earlier }
+  later.follows(exceptions)
+    and (earlier.held is none or later == earlier or has_lost_nothing(earlier, later, now))
+}
+
 // Returns none if the game needn't be saved again.
 fn updated(take game: Game, language: Language, now: Moment, edit rng: random.Rng) -> Game? {
   claim if game.language_id == language.id {
-    (result else game).language_id == language.id
-      and (result else game).follows(language.exceptions)
+    is_updated(game, result else game, language.id, language.exceptions, now)
   }
 
   game.catch_up(now)
@@ -152,7 +161,8 @@ pub State is saved_state.Stored {
       else => true
     })
 
-    tx.guard_rule("waiting for a teacher costs neither points nor time", is_free)
+    kept_is_free = tx.keeps_rule("waiting for a teacher costs neither points nor time", is_free)
+    proved require kept_is_free
 
     are_in_reach = after.all_affected_games(before, game => game.has_targets_in_reach(exceptions))
     tx.guard_rule("every target is in reach", are_in_reach)
