@@ -66,6 +66,8 @@ spec fn Game.is_fairly_dealt(self, before: [Team], language: Language) -> Bool {
 
 pub fn Game.start(take setup: Setup, language: Language, now: Moment, edit rng: Rng) -> Game {
   require setup.teams.size >= 2
+  claim succeeds == (language.form(setup.verb).status is :generated | :exception)
+  claim if succeeds { result.verb == setup.verb }
   claim if succeeds { result.is_fairly_dealt(setup.teams, language) }
   claim if succeeds { result.follows(language.exceptions) }
 

@@ -1,6 +1,7 @@
 // Plays random games beside a plain model of the rules in README.md. The model reads each deal from
 // the real game, since those are random, and works out everything else itself.
 import random
+import ./board { Board }
 import ./dealing { Deal }
 import ./game { Game, Setup }
 import ./language { Exception, Exceptions, Language, Rejected, Spelled }
@@ -120,6 +121,19 @@ fn Model.expect_to_match(self, game: Game) {
   }
 }
 
+// A revision may drop any part that isn't in use, and the board and history panic without theirs.
+fn expect_shown_parts_in_use(game: Game, language: Language) {
+  shown = Board("", game, language, Viewer { id: "", is_teacher: true })
+  history = board.history(game, language, 0, 100).items.map(move => move.word)
+  forms = [language.form(game.first_verb), shown.word]
+    + history
+    + [shown.awaiting, shown.sent_back].filter_map(form => form)
+  pieces = forms.flat_map(form => form.pieces) + shown.teams.flat_map(team => team.hand else [])
+  for part in language.grammar.slots.flat_map(slot => slot.parts) {
+    expect game.uses_any(Set.of([Text(part.id)])) == pieces.any(piece => piece.part == part.id)
+  }
+}
+
 test "a game agrees with the model" (seed: u32) {
   (grammar, verb) = (swahili(), swahili_verb("I,now,you,see"))
   teams = List.filled_by(team_count, i => Team("{i}", ["{i}"]))
@@ -128,7 +142,7 @@ test "a game agrees with the model" (seed: u32) {
   var game = Game.start(setup, Language { id: "", grammar, exceptions }, now, edit rng)
   var model = Model { word: verb.pieces }
 
-  for _ in 0..100 {
+  for step in 0..100 {
     deals = deals_in(game)
     team = if rng.chance(0.9) { model.turn % team_count } else { rng.below(team_count) }
     owner = if rng.chance(0.9) { team } else { rng.below(team_count) }
@@ -180,6 +194,9 @@ test "a game agrees with the model" (seed: u32) {
 
     model.note_new_deals(deals)
     model.expect_to_match(game)
+    if step % 10 == 0 {
+      expect_shown_parts_in_use(game, Language { id: "", grammar, exceptions })
+    }
   }
 }
 

@@ -16,6 +16,7 @@ test "a game is played to its end, and survives a crash" {
 
     end = class.board(1)
     expect end.status == :over and end.teams[0].score == 2 and end.turn is none
+    expect end.winners == ["Red"]
     expect class.teacher.get("/games").text_at("items.0.status") == "over"
     expect class.pupils[0].client.post("{class.game}/pass", "").text_at("error") == "game_over"
     expect class.teacher.delete(class.game).status() == 204
