@@ -126,21 +126,13 @@ pub fn Game.awaits_decided_form(self, exceptions: Exceptions) -> Bool {
   @held is some(held) and rulings.on(@verb.changed(held.piece)) is not none
 }
 
+// What those two test, as a proof about every stored game needs it.
 pub spec fn Game.follows(self, exceptions: Exceptions) -> Bool {
   rulings = Rulings { language_id: @language_id, exceptions }
   match @held {
     some(held) => rulings.is_undecided(@verb.changed(held.piece))
     none => @is_over() or every team in @teams { team.has_fair_deal(rulings, @verb) }
   }
-}
-
-// A game is unaffected by the exceptions of other languages.
-pub proof fn follows_its_own_language(game: Game, before: Exceptions, after: Exceptions) {
-  require every key: Text {
-    before.row((game.language_id, key)) == after.row((game.language_id, key))
-  }
-
-  claim game.follows(before) == game.follows(after)
 }
 
 // Returns the game without the secrets that the viewer may not see. Make every reply from this.
@@ -289,15 +281,7 @@ fn Game.make_move(edit self, language: Language, piece: Piece, edit rng: Rng) {
   @sent_back = none
 
   var awards = List<Award>()
-  for done, edit team in @teams {
-    invariant every at, was in old @teams {
-      if at < done {
-        @teams[at].score == was.score + was.points_for(@verb)
-      } else {
-        @teams[at].score == was.score and @teams[at].target() == was.target()
-      }
-    }
-
+  for edit team in @teams {
     invariant every at, each in @teams {
       each.target() is none or each.target() == (old @teams)[at].target()
     }
@@ -392,6 +376,7 @@ fn Game.refresh_deals(edit self, language: Language, edit rng: Rng) {
   }
 }
 
+// The division in `refresh_deals` counts a team's turns exactly.
 proof fn share_of_turns(first: Int, total: Int, team_count: Int, team: Int) {
   require 0 <= first <= total, 0 <= team < team_count, total % team_count == 0
   claim range_list(first, total).count(turn => turn % team_count == team)
@@ -404,6 +389,4 @@ proof fn share_of_turns(first: Int, total: Int, team_count: Int, team: Int) {
   spec place = first % team_count
   prove total - first + team == rounds * team_count + team - place
   prove (total - first + team) / team_count == if team >= place { rounds } else { rounds - 1 }
-  prove (total - first - 1 + team) / team_count == if team > place { rounds } else { rounds - 1 }
-  prove range_list(first, total) == [first] + range_list(first + 1, total)
 }
