@@ -96,10 +96,11 @@ pub spec fn Team.looks_like(self, other: Team, pupil: Str) -> Bool {
 // Two teams that want the same slot would otherwise undo each other's move until the game ends.
 // So a piece can't be played in two rounds running, unless that scores.
 pub fn Team.is_barred_repeat(self, piece: Piece, round: Int, verb: Verb) -> Bool {
-  claim if @last_played is none or @points_for(verb.changed(piece)) > 0 { not result }
-  claim if result {
-    @last_played?.piece == piece and @last_played?.round == round - 1
-  }
+  claim result
+    == (@last_played is some(last)
+      and last.piece == piece
+      and last.round + 1 == round
+      and @points_for(verb.changed(piece)) == 0)
 
   scores = @deal.target is some(target) and target.is_met_by(verb.changed(piece))
   @last_played == Played { piece, round: round - 1 } and not scores
