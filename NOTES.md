@@ -6,6 +6,8 @@
 - **Is a target the meaning of a whole verb?** No, it names two meanings, such as "they" and "past".
   Every rival's move would spoil a whole verb, so hardly anyone would score.
 - **Can a hand "reach" a target through a doubtful form?** Yes, until a teacher rejects that form.
+- **Is a part that's been played still secret while a teacher decides?** No. Every team sees the form
+  that's waiting or was sent back, and so learns that one part of the mover's hand.
 - **Are curriculum writers and teachers different roles?** No. Both have a teacher's account.
 
 ## Rules that must always hold
@@ -23,7 +25,9 @@
 - A pupil is in one team of a game at most, and teams don't change once it has begun.
 - A game can't start on a doubtful or rejected verb. If its word is rejected later, it's shown with no
   spelling until the next move, and points already scored stay.
-- A team with one turn left, or no two moves open to it, is dealt one meaning, for 1 point.
+- A team with one turn left, or no two moves open to it, is dealt one meaning, for 1 point. With no
+  move open it loses its hand and target, and is dealt afresh once a move opens.
+- A team keeps a target that its hand can reach, even when it has too few turns left to meet it.
 - A target that rejections have cut off is replaced, along with the hand, by one that's worth as much
   and is no further away. Nothing is dealt while a move awaits a teacher.
 - A held move waits until its form has an exception, even if a revision removes the doubt. A question

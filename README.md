@@ -80,23 +80,50 @@ Bodies are JSON, and every route but `/login` and `/healthz` takes a bearer toke
 | `POST /games/:id/moves`, `POST /games/:id/pass` | the team to move | A move has a `part`, and may have a `question` |
 
 ## What's checked
-**Proved,** of the functions that make forms and play games:
+The proofs cover calls that return, and take the store's word for what its tables do.
+
+**Proved of the saved data,** whichever route changes it, and also checked on every change:
+- In a game that isn't over or waiting for a teacher, each target is at most two moves from its team's
+  hand, through no rejected form.
+- No move waits on a form that has an exception.
+- A waiting team loses no points and no time, and a decision starts a whole day.
+
+The first two are proved of a new store, and of each change to a store that has them.
+
+**Proved of the functions that make forms and play games:**
 - A verb with a recorded exception is shown with that spelling, or as rejected, and never as doubtful.
-- After a game starts, a move is played or a decision is applied, any target that a team has is at
-  most two moves from its hand away, through no rejected form. For a newly dealt target, that holds
-  because it's checked on every deal. That teams are dealt a target at all is only tested.
-- Holding a move changes no score, hand or clock, and no time is used while it waits. A decision
-  lowers no score, and either plays the move or gives the same turn a whole day again.
-- A pupil's move succeeds only on their team's turn. If it changes the verb, it changes one slot to a
-  part from their hand, and the new form is neither doubtful nor rejected. A refusal changes nothing.
+- A game starts on any verb but one that's doubtful or rejected.
+- After a game starts, a move is played or a decision is applied, every team with a turn left has a
+  target, unless no part would make a new verb that isn't rejected. A new target can be met from the
+  hand in the turns that its team has left, if nobody else changes the verb. An older one may not be.
+- A target that's replaced when an exception changes, with no move played, is worth as much and is no
+  further away.
+- A legal move is held if its form is doubtful, or is questioned and has no exception, and is otherwise
+  played. Any other move is refused, and so is a pass out of turn. A refusal changes nothing. Which
+  forms are doubtful is only tested.
+- A move changes one slot to a part from the hand, makes no doubtful or rejected form, and gives each
+  team exactly the points of a target that it meets.
+- Holding a move changes no score, hand or clock, and no time is used while it waits. If it's accepted,
+  every team gets the score that it would have had at once. If it's rejected, no score changes and
+  the same turn has a whole day again.
 - The clock ends no turn before its deadline.
-- A team's entry on the board has its hand and target only for its own pupils and for teachers.
 
-**Checked on every change to the store:** only teachers change a language, pupils change only their
-own games, and a waiting team loses neither points nor time.
+**Proved of secrets,** in src/secrecy.stet. Whatever hands and targets the other teams have, a pupil
+gets the same board, history, entry in the list of games and refusals, and their move is held or makes
+the same verb. The proof stops at what follows from a move that's played, since a rival's target then
+scores in public and new hands are drawn. It says nothing of timing, and trusts each handler to call
+the proved functions with the real caller. A test covers the handlers, by comparing all that a team is
+sent on two servers that differ only in its rival's deal.
 
-**Only tested:** the joining rules and their doubts; whose turn it is, when a target is met,
-scoring, the repeat rule and pauses, all against a plain model; that a verb has one key however its
-ids are ordered; that the routes give the proved functions the right viewer, time and language;
-accounts; revisions; simultaneous requests; that acknowledged moves and decisions survive crashes
-and disk faults; and the largest grammar and game.
+**Only checked on every change to the store:** only teachers change a language, pupils change only
+their own games, and the limits on languages and games.
+
+**Only tested:** the joining rules and their doubts; that a target is two moves away when it can be;
+that one keeps its worth when a move cuts it off; whole games with pauses and repeats, against a plain
+model; the winners and the history's contents; that a verb has one key however its ids are ordered;
+that the routes give the proved functions the right viewer and time, and deal to a team that had no
+move once one opens; accounts, and who may call each route; revisions; simultaneous requests; that
+acknowledged moves and decisions survive crashes and disk faults; and the largest grammar and game.
+
+The access test notes that no request added an admin. None may, and src/accounts.tests tries that as
+every kind of caller.
