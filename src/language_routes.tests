@@ -32,6 +32,20 @@ test "a pupil looks up a form, with its pieces, joins and doubts" with scenarios
   })
 }
 
+test "a rule that names an empty part changes the forms that have that part" with scenarios {
+  with_server(() => {
+    head = signed_in("head")
+    rule = `{"left_part": "none", "left": "", "right": "o", "becomes": "kwo", "is_doubtful": true}`
+    grammar = swahili_json().replace(`"rules": [`, "\"rules\": [{rule},")
+    forms = "/languages/{head.post("/languages", grammar).text_at("id")}/forms"
+
+    form = head.get("{forms}/we,past,none,see")
+    expect form.text_at("spelling") == "tulikwona" and form.text_at("status") == "doubtful"
+    expect form.json_at("joins.0.at") == `{"left_part":"none","right_part":"see"}`
+    expect head.get("{forms}/we,past,them,see").text_at("spelling") == "tuliwaona"
+  })
+}
+
 test "a revision shows in a running game, and leaves its exceptions in force" with scenarios {
   with_server(() => {
     class = Class(signed_in("head"))
