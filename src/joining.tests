@@ -76,14 +76,51 @@ table Sound | letters: Str {
   ka        | "ka"
 }
 
+fn spellings_of(sounds: [Sound]) -> List<Text> { sounds.map(sound => Text(sound.letters)) }
+
 test "the order of the rules never changes a form that pupils are shown as right" (
   sounds: List<Sound>,
   drawn: List<(Sound, Sound, Sound, Bool)>,
 ) {
-  spellings = sounds.map(sound => sound.letters)
+  spellings = spellings_of(sounds)
   rules = drawn.map(((left, right, becomes, is_doubtful)) => {
     Rule { ..rule(left.letters, right.letters, becomes.letters), is_doubtful }
   })
 
   expect sure(spellings, rules) == sure(spellings, rules.reversed())
+}
+
+test "a rule applies between the parts that it names, whatever their letters" (
+  before: List<Sound>,
+  left: Sound,
+  right: Sound,
+  after: List<Sound>,
+) {
+  (head, tail) = (spellings_of(before + [left]), spellings_of([right] + after))
+  (names_left, names_right) = each((true, true), (true, false), (false, true))
+  var hyphen = Rule { ..rule("", "", "-"), is_doubtful: true }
+  if names_left { hyphen.left_part = "{before.size}" }
+  if names_right { hyphen.right_part = "{before.size + 1}" }
+
+  // On a side where it names no part, a rule needs one that has letters.
+  (start, end) = (head.join(""), tail.join(""))
+  has_both_sides = (names_left or start != "") and (names_right or end != "")
+  word = generate(parts_of(head + tail), [hyphen])
+  expect word.spelling == if has_both_sides { "{start}-{end}" } else { start + end }
+  expect word.doubts.any(doubt => doubt is :doubtful_rule(_)) == has_both_sides
+}
+
+test "an empty part that no rule names changes nothing" (
+  sounds: List<Sound>,
+  drawn: List<(Sound, Sound, Sound, u8?, u8?)>,
+) {
+  parts = parts_of(spellings_of(sounds))
+  written = parts.filter(part => not part.spelling.letters.is_empty())
+  rules = drawn.map(((left, right, becomes, left_at, right_at)) => Rule {
+    ..rule(left.letters, right.letters, becomes.letters),
+    left_part: if left_at is some(at) { written.get(at % 4)?.id } else { none },
+    right_part: if right_at is some(at) { written.get(at % 4)?.id } else { none },
+  })
+
+  expect generate(parts, rules) == generate(written, rules)
 }
