@@ -40,7 +40,8 @@ be empty, give it a part whose spelling is `""`.
 Parts are joined from left to right. Where the word so far ends with a **rule**'s `left` and the next
 part starts with its `right`, both are replaced by `becomes`. `left_part` and `right_part` limit a
 rule to those parts. One rule applies at each joint: the one that names more parts, and then the one
-that matches more letters.
+that matches more letters. A rule passes over an empty part unless it names it, so the parts on either
+side of that one meet.
 
 A form is **doubtful** if it uses a part or a rule marked `is_doubtful`, if two rules tie and
 disagree, or if it has no letters. An **exception** gives one verb's spelling or rejects that verb,

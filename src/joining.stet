@@ -1,7 +1,7 @@
 // Spells a verb from its parts and the joining rules, and notes each reason to doubt the result.
 import json { Json }
 import unicode
-import ./grammar { Part, Rule }
+import ./grammar { Part, PartId, Rule }
 
 // Two neighboring parts, by id.
 pub data Joint { left_part: Text, right_part: Text }
@@ -14,33 +14,36 @@ pub Doubt is Json
 
 pub data Generated { spelling: Text = "", joins: List<Join> = [], doubts: List<Doubt> = [] }
 
-// Joins the parts from left to right. One with no letters is passed over, so its neighbors meet.
+// Joins the parts from left to right. Each meets the last one with letters, and the empty ones
+// since.
 pub fn generate(parts: [Part], rules: [Rule]) -> Generated {
-  var word = Generated {}, previous: Str? = none
-  for part in parts {
+  var word = Generated {}, first_neighbor = 0
+  for at, part in parts {
     if part.is_doubtful { word.doubts.push(:doubtful_part(part.id)) }
-    letters = part.spelling.letters
-    if letters.is_empty() { continue }
-
-    match previous {
-      some(left_part) => word.attach(letters, Joint { left_part, right_part: part.id }, rules)
-      none => word.spelling = letters
-    }
-
-    previous = part.id
+    word.attach(parts[first_neighbor..at], part, rules)
+    if not part.spelling.letters.is_empty() { first_neighbor = at }
   }
 
   if word.spelling.is_blank() { word.doubts.push(:no_letters) }
   word
 }
 
-fn Generated.attach(edit self, next: Str, joint: Joint, rules: [Rule]) {
-  matching = rules.filter(rule => applies(rule, @spelling, next, joint))
+fn Generated.attach(edit self, neighbors: [Part], part: Part, rules: [Rule]) {
+  next = part.spelling.letters
+  matching = rules.filter(rule => {
+    fits(part, rule.right_part)
+      and neighbors.any(neighbor => fits(neighbor, rule.left_part))
+      and matches_letters(rule, @spelling, next)
+  })
+
   best = matching.max_by(specificity) else {
     @spelling = unicode.nfc(@spelling + next)
     return
   }
 
+  left = neighbors.first_where(neighbor => fits(neighbor, best.left_part))
+    else panic("a matching rule has a part on its left")
+  joint = Joint { left_part: left.id, right_part: part.id }
   spelling = apply(best, @spelling, next)
   is_contested = matching.any(rule => {
     specificity(rule) == specificity(best) and apply(rule, @spelling, next) != spelling
@@ -54,13 +57,19 @@ fn Generated.attach(edit self, next: Str, joint: Joint, rules: [Rule]) {
   @spelling = spelling
 }
 
+// Whether a part can be on one side of a rule. An empty one is passed over unless it's named there.
+fn fits(part: Part, named: PartId?) -> Bool {
+  match named {
+    some(id) => id == part.id
+    none => not part.spelling.letters.is_empty()
+  }
+}
+
 // A rule matches whole letters only, so one for "a" leaves alone an "a" that carries a mark.
-fn applies(rule: Rule, word: Str, next: Str, joint: Joint) -> Bool {
+fn matches_letters(rule: Rule, word: Str, next: Str) -> Bool {
   (left, right) = (rule.left.letters[..], rule.right.letters[..])
   word.ends_with(left)
     and next.starts_with(right)
-    and (rule.left_part is none or rule.left_part == joint.left_part)
-    and (rule.right_part is none or rule.right_part == joint.right_part)
     and is_between_letters(word, word.size - left.size)
     and is_between_letters(next, right.size)
 }
