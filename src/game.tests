@@ -191,3 +191,26 @@ test "two teams can't tug one slot back and forth" {
 
   expect tugs > 0
 }
+
+test "a team whose move is sent back can still score in the turns that it had" {
+  var tugs = 0
+  for seed in 0..20 {
+    var lesson = Lesson(seed, rounds: 3)
+    [first, second] = lesson.target(0).pieces else panic("the target isn't two moves away")
+    theirs = lesson.deal(1).hand.first_where(piece => piece.slot == first.slot and piece != first)
+      else continue
+    lesson.play(0, first)
+    lesson.play(1, theirs)
+
+    // The team has two turns left, and means to play `second` and then `first`.
+    lesson.play(0, second, "Is this right?")
+    lesson.record(lesson.game.verb.changed(second), rejection)
+    lesson.play(0, first)
+    lesson.game.pass("1")
+    lesson.play(0, second)
+    expect lesson.game.teams[0].score == 2
+    tugs += 1
+  }
+
+  expect tugs > 0
+}
