@@ -214,3 +214,44 @@ test "a team whose move is sent back can still score in the turns that it had" {
 
   expect tugs > 0
 }
+
+// The most that team 0 can win for one target in that many turns, starting with this piece, if its
+// rival passes. It tries real moves, so every rule that could refuse one is counted.
+fn Lesson.best_award(self, piece: Piece, turns: Int) -> Int {
+  var next = copy self
+  next.play(0, piece) catch _ { return 0 }
+  award = next.game.teams[0].score - @game.teams[0].score
+  if award > 0 or turns == 1 { return award }
+  next.wait(turn_length)
+  next.best_award_in_hand(turns - 1)
+}
+
+fn Lesson.best_award_in_hand(self, turns: Int) -> Int {
+  @deal(0).hand.map(piece => @best_award(piece, turns)).max() else 0
+}
+
+// The team plays some part of its hand, or else lets its day go by.
+fn Lesson.take_any_turn(edit self, team: Int) {
+  piece = @rng.choice(@deal(team).hand) else return @wait(turn_length)
+  @play(team, piece) catch _ { @wait(turn_length) }
+}
+
+test "whichever move is sent back, its team can still win as much, as soon" (seed: u32) {
+  var lesson = Lesson(seed, rounds: 4), rng = random.new(seed)
+  for _ in 0..rng.below(4) {
+    for team in 0..2 { lesson.take_any_turn(team) }
+    if rng.choice(lesson.deal(0).hand) is some(piece) {
+      lesson.record(lesson.game.verb.changed(piece), rejection)
+    }
+  }
+
+  for piece in lesson.deal(0).hand {
+    var asked = copy lesson
+    asked.play(0, piece, "Is this right?") catch _ { continue }
+    asked.record(lesson.game.verb.changed(piece), rejection)
+    for turns in 1..=2 {
+      hoped_for = lesson.best_award(piece, turns)
+      if hoped_for > 0 { expect asked.best_award_in_hand(turns) >= hoped_for }
+    }
+  }
+}
