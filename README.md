@@ -54,7 +54,7 @@ every game at once. To approve a form as it stands, record its spelling.
 - A target is two meanings, such as "they" and "past". The team scores 2 points once the verb has
   both, whoever moved, and is dealt a new hand and target. The most points after the last round win.
 - A played part is spent, unless the target needs it. A team can't play the same part two turns
-  running, unless that scores or it has been dealt again.
+  running, unless that scores, or it has since been dealt again or had a move sent back by a teacher.
 - A move to a doubtful form waits for a teacher, and so does one sent with a `question`. The game and
   its clock stop meanwhile. If the form is accepted the move is played, and if it's rejected the team
   has a whole day to move again.

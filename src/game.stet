@@ -310,6 +310,7 @@ pub fn Game.follow_exceptions(edit self, language: Language, edit rng: Rng) {
         and @verb == old @verb
         and @clock == TurnClock { ..old @clock, time_left: turn_length }
         and every at, team in @teams { team.score == (old @teams)[at].score }
+        and every piece: Piece { not @team_to_move().is_barred_repeat(piece, @round(), @verb) }
       some(:spelled(_)) => @is_after_move(old self, held.piece, language)
     }
   }
@@ -329,6 +330,9 @@ pub fn Game.follow_exceptions(edit self, language: Language, edit rng: Rng) {
     :rejected(_) => {
       // With only the minutes that it had left, a team would lose its turn to a decision at night.
       @clock.restart_turn()
+
+      // The only way left to the team's target may start with the part that it played last turn.
+      @teams[@clock.turn % @teams.size].allow_repeat()
       @sent_back = held.piece
       @refresh_deals(language, edit rng)
     }

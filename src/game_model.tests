@@ -20,7 +20,7 @@ type Model {
   scores: List<Int> = [0, 0, 0],
   waiting: List<Piece>? = none,
   is_paused: Bool = false,
-  played: Map<Int, Piece> = Map(),          // by turn, until that team is dealt again
+  played: Map<Int, Piece> = Map(),          // by turn, until that team is dealt again or sent back
   is_word: Map<List<Piece>, Bool> = Map(),  // what teachers have recorded
 }
 
@@ -78,7 +78,9 @@ fn Model.record(edit self, word: List<Piece>, is_word: Bool, deals: [Deal]) {
   @is_word[word] = is_word
   if @waiting != word { return }
   @waiting = none
-  if is_word { @move_to(word, deals) } else { @hours_left = 24 }
+  if is_word { return @move_to(word, deals) }
+  @hours_left = 24
+  _ = @played.swap_remove(@turn - team_count)
 }
 
 fn Model.reaches(self, word: [Piece], hand: [Piece], goal: [Piece], moves: Int) -> Bool {

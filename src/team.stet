@@ -13,7 +13,7 @@ pub type Team {
   pub readonly pupils: List<Text>,
   pub readonly score: Int = 0,
   deal: Deal = Deal {},
-  last_played: Played? = none,  // since its latest deal
+  last_played: Played? = none,  // since its latest deal, or move that was sent back
 }
 
 pub Team is store.Row
@@ -106,6 +106,8 @@ pub fn Team.is_barred_repeat(self, piece: Piece, round: Int, verb: Verb) -> Bool
   @last_played == Played { piece, round: round - 1 } and not scores
 }
 
+pub fn Team.allow_repeat(edit self) { @last_played = none }
+
 // A piece that the target needs stays in the hand, to be played again if a rival replaces it.
 pub fn Team.spend(edit self, piece: Piece, round: Int) {
   claim every held in old @deal.hand {
@@ -143,7 +145,7 @@ pub fn Team.refresh(
   claim @score == old @score
 
   if @deal.is_in_reach(language.rulings(), verb) { return }
-  @last_played = none
+  @allow_repeat()
   distance = @deal.target.map(lost => lost.pieces.count(piece => not verb.has(piece))) else 2
   steps: Steps = if min(distance, turns_left) <= 1 { 1 } else { 2 }
   @deal = if turns_left > 0 {
