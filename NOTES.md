@@ -7,7 +7,18 @@
   Every rival's move would spoil a whole verb, so hardly anyone would score.
 - **Can a hand "reach" a target through a doubtful form?** Yes, until a teacher rejects that form.
 - **Is a part that's been played still secret while a teacher decides?** No. Every team sees the form
-  that's waiting or was sent back, and so learns that one part of the mover's hand.
+  that's waiting or was sent back, and so learns that one part of the mover's hand. Hiding it would
+  also take hiding rejected forms from the list of exceptions.
+- **Should a team lose its target when teachers reject every move?** It does, even if it was one move
+  from 2 points, and the clock runs on. The game could instead stop until a move opens.
+- **Should a target be replaced when its team has too few turns left for it?** It isn't, since a rival
+  may still complete it. The team could instead be dealt a nearer one, for 1 point.
+- **Should a word that becomes doubtful in mid-game go to a teacher?** After a withdrawal or a revision
+  it's shown as doubtful and play goes on. `/doubts` lists only the moves that are waiting.
+- **Should a rule match a tone mark or a vowel sign by itself?** It doesn't, so a rule for Devanagari's
+  "ा" is accepted but misses "खा". A writer needs a rule for each letter that carries the mark.
+- **Is a blank `question` a question?** Yes, it holds the move. It could instead be ignored or refused.
+- **Should turns run out while the server is down?** They do, unless the game was paused first.
 - **Are curriculum writers and teachers different roles?** No. Both have a teacher's account.
 
 ## Rules that must always hold
@@ -16,7 +27,7 @@
 3. Waiting for a teacher costs us neither points nor time, whatever the teacher decides.
 4. The shared verb changes one part at a time, by the team whose turn it is, from its own hand.
 5. No move makes the shared verb a form that's doubtful, or that a teacher has rejected.
-6. No other team sees our hand or our target.
+6. No other team sees our target, or a part of our hand that we haven't tried to play.
 7. A move or a decision that the service has acknowledged is never lost.
 
 ## Other rules
@@ -26,7 +37,8 @@
 - A game can't start on a doubtful or rejected verb. If its word is rejected later, it's shown with no
   spelling until the next move, and points already scored stay.
 - A team with one turn left, or no two moves open to it, is dealt one meaning, for 1 point. With no
-  move open it loses its hand and target, and is dealt afresh once a move opens.
+  move open it loses its hand and target, and is dealt afresh once a move opens. With no turn left
+  it's dealt nothing.
 - A team keeps a target that its hand can reach, even when it has too few turns left to meet it.
 - A target that rejections have cut off is replaced, along with the hand, by one that's worth as much
   and is no further away. Nothing is dealt while a move awaits a teacher.
@@ -39,4 +51,5 @@
 - A slot can't have the same meaning twice, nor a grammar the same rule.
 - The limits are 200 languages, each with 20 slots of 500 parts, 1,000 rules and 200 games. A spelling
   has up to 200 characters. A game has 2 to 12 teams of up to 100 pupils, up to 100 rounds, and hands
-  of 2 to 12 parts.
+  of 2 to 12 parts. A name or a meaning has up to 200 bytes, a note or a question 1,000, and a
+  grammar's JSON 16 MB.

@@ -85,9 +85,9 @@ The proofs cover calls that return, and take the store's word for what its table
 
 **Proved of the saved data,** whichever route changes it, and also checked on every change:
 - In a game that isn't over or waiting for a teacher, each target is at most two moves from its team's
-  hand, through no rejected form.
+  hand, through no rejected form. The bar on repeats may delay the first of them by a turn.
 - No move waits on a form that has an exception.
-- A waiting team loses no points and no time, and a decision starts a whole day.
+- A waiting team's score doesn't fall, its clock doesn't run, and a decision starts a whole day.
 
 The first two are proved of a new store, and of each change to a store that has them.
 
@@ -98,15 +98,15 @@ The first two are proved of a new store, and of each change to a store that has 
   target, unless no part would make a new verb that isn't rejected. A new target can be met from the
   hand in the turns that its team has left, if nobody else changes the verb. An older one may not be.
 - A target that's replaced when an exception changes, with no move played, is worth as much and is no
-  further away.
+  further away. A team with no turn left, or no move open, may lose its target and get none.
 - A legal move is held if its form is doubtful, or is questioned and has no exception, and is otherwise
   played. Any other move is refused, and so is a pass out of turn. A refusal changes nothing. Which
   forms are doubtful is only tested.
 - A move changes one slot to a part from the hand, makes no doubtful or rejected form, and gives each
   team exactly the points of a target that it meets.
 - Holding a move changes no score, hand or clock, and no time is used while it waits. If it's accepted,
-  every team gets the score that it would have had at once. If it's rejected, no score changes and
-  the same turn has a whole day again.
+  every team gets the score that it would have had at once. If it's rejected, no score changes, and
+  the same turn has a whole day again, with no part barred as a repeat.
 - The clock ends no turn before its deadline.
 
 **Proved of secrets,** in src/secrecy.stet. Whatever hands and targets the other teams have, a pupil
@@ -120,11 +120,13 @@ sent on two servers that differ only in its rival's deal.
 their own games, and the limits on languages and games.
 
 **Only tested:** the joining rules and their doubts; that a target is two moves away when it can be;
-that one keeps its worth when a move cuts it off; whole games with pauses and repeats, against a plain
-model; the winners and the history's contents; that a verb has one key however its ids are ordered;
-that the routes give the proved functions the right viewer and time, and deal to a team that had no
-move once one opens; accounts, and who may call each route; revisions; simultaneous requests; that
-acknowledged moves and decisions survive crashes and disk faults; and the largest grammar and game.
+that one is kept while it's in reach, and keeps its worth when a move cuts it off; that a team whose
+move is sent back can still win as much, as soon, if it has a move open; whole games with pauses and
+repeats, against a plain model; the winners and the history's contents; that a verb has one key
+however its ids are ordered; that the routes give the proved functions the right viewer and time, and
+deal to a team that had no move once one opens; accounts, and who may call each route; revisions;
+simultaneous requests; that acknowledged moves and decisions survive crashes and disk faults; and the
+largest grammar and game.
 
 The access test notes that no request added an admin. None may, and src/accounts.tests tries that as
 every kind of caller.

@@ -15,7 +15,7 @@ pub fn add_routes(edit router: http.Router<Text>) {
   router.read("GET /languages/:id/forms/:parts", show_form)
   router.write("DELETE /languages/:id", delete)
 
-  // This has room for the largest valid grammar, so that whatever was read can be sent back.
+  // This has room for the largest valid grammar, unless much of its text is escaped.
   router.with(http.Options { max_body: 16_000_000, cpu: 5s }, group => {
     // allow(mass-assignment): the writer sets every field but `revision`, which is replaced.
     group.write("POST /languages", create)
