@@ -1,7 +1,9 @@
 import server/scenarios { move_clock, power_loss, start }
 import ./grammar { Grammar }
 import ./samples { swahili }
-import ./school { Class, add_swahili, enroll, game_json, move_json, signed_in, with_server }
+import ./school {
+  Class, add_swahili, enroll, game_json, move_json, signed_in, spelled_as, with_server,
+}
 
 with scenarios
 
@@ -143,5 +145,51 @@ test "a scoring move that's accepted a week later wins its points, and the next 
     board = class.pupils[1].client.get(class.game)
     expect board.int_at("teams.0.score") == 2 and board.int_at("turn.number") == 4
     expect board.int_at("turn.seconds_left") >= (24h - 1s).seconds()
+  })
+}
+
+test "a word whose exception is withdrawn goes to a teacher, and play goes on" {
+  with_server(() => {
+    class = Class.with_whole_hands(signed_in("head"))
+    _ = class.record("I,now,none,eat", spelled_as("ninakula"))
+    _ = class.play(0, "eat")
+    _ = class.withdraw("I,now,none,eat")
+
+    (doubts, board) = (class.teacher.get("/doubts"), class.board(1))
+    expect doubts.int_at("items.size") == 1 and doubts.text_at("items.0.form.spelling") == "ninala"
+    entry = json.object().put("game", board.id).put("language", board.language)
+    expect doubts.json_at("items.0") == entry.put("form", board.word).finish()
+    expect board.status == :playing and board.turn?.team == "Blue"
+    move_clock(1h)
+    expect class.teacher.get(class.game).int_at("turn.seconds_left") <= (23h).seconds()
+
+    power_loss()
+    start([])
+    expect class.teacher.get("/doubts").body == doubts.body
+    _ = class.record("I,now,none,eat", spelled_as("ninakula"))
+    expect class.teacher.get("/doubts").int_at("items.size") == 0
+  })
+}
+
+test "a word that a revision puts in doubt is listed after the waiting moves" {
+  with_server(() => {
+    class = Class.with_whole_hands(signed_in("head"))
+    class.doubt_only("see")
+    expect class.teacher.get("/doubts").text_at("items.0.form.spelling") == "ninaona"
+    expect class.play(0, "we").text_at("status") == "awaiting_teacher"
+
+    both = class.teacher.get("/doubts")
+    expect both.int_at("items.size") == 2 and both.text_at("items.0.team") == "Red"
+    expect both.text_at("items.0.form.spelling") == "tunaona"
+    expect both.text_at("items.1.form.spelling") == "ninaona"
+
+    first = class.teacher.get("/doubts?limit=1")
+    second = class.teacher.get("/doubts?limit=1&from={first.text_at("next")}")
+    expect first.json_at("items") == "[{both.json_at("items.0")}]"
+    expect second.json_at("items") == "[{both.json_at("items.1")}]" and not second.contains("next")
+
+    _ = class.record("we,now,none,see", spelled_as("tunaona"))
+    expect class.board(0).word.spelling == "tunaona"
+    expect class.teacher.get("/doubts").int_at("items.size") == 0
   })
 }

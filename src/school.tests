@@ -2,6 +2,7 @@
 import json
 import server/scenarios { Reply, TestClient, anonymous, as_user }
 import ./board { Board }
+import ./grammar { Grammar }
 import ./language { Explained }
 import ./main
 import ./roles { Role }
@@ -50,6 +51,20 @@ pub fn Class.of(teacher: TestClient, pupils: [Person], rounds: Int = 10) -> Clas
   Class { teacher, pupils, language: "/languages/{language}", game: "/games/{game}" }
 }
 
+// This class's game starts on "ninaona", and each hand has every other part. "eat" is doubtful.
+pub fn Class.with_whole_hands(teacher: TestClient) -> Class {
+  (language, pupils) =
+    (add_swahili(teacher), ["ann", "bo"].map(name => enroll(teacher, name, :pupil)))
+  game = start_with_whole_hands(teacher, language, pupils)
+  Class { teacher, pupils, language: "/languages/{language}", game }
+}
+
+// Returns the new game's path.
+pub fn start_with_whole_hands(teacher: TestClient, language: Str, pupils: [Person]) -> Text {
+  setup = game_json(language, pupils, 10).replace(`you,see"`, `none,see","hand_size":12`)
+  "/games/{teacher.post("/games", setup).text_at("id")}"
+}
+
 pub data TeamJson is json.Json { name: Text, pupils: List<Text> }
 
 pub fn game_json(language: Str, pupils: [Person], rounds: Int) -> Text {
@@ -77,6 +92,11 @@ pub fn Class.wanted_parts(self, team: Int) -> List<Explained> {
   })
 }
 
+pub fn Class.play(self, team: Int, part: Str, question: Text? = none) -> Reply {
+  move = json.object().put("part", part).put("question", question)
+  @pupils[team].client.post("{@game}/moves", move.finish())
+}
+
 pub fn Class.play_toward_target(self, team: Int) -> Reply {
   @pupils[team].client.post("{@game}/moves", move_json(@wanted_parts(team)[0]))
 }
@@ -91,4 +111,22 @@ pub fn Class.verb_with(self, parts: [Explained]) -> Text {
 
 pub fn Class.record(self, verb: Str, exception: Str) -> Reply {
   @teacher.put("{@language}/exceptions/{verb}", exception)
+}
+
+pub fn Class.withdraw(self, verb: Str) -> Reply { @teacher.delete("{@language}/exceptions/{verb}") }
+
+// Revises the grammar, so that this is its only doubtful part.
+pub fn Class.doubt_only(self, id: Str) {
+  var grammar = json.decode<Grammar>(@teacher.get(@language).body)
+  for edit slot in grammar.slots {
+    for edit part in slot.parts { part.is_doubtful = part.id == id }
+  }
+
+  expect @teacher.put(@language, json.encode(grammar)).status() == 200
+}
+
+pub const rejection = `{"verdict":"rejected"}`
+
+pub fn spelled_as(spelling: Str) -> Text {
+  json.object().put("verdict", "spelled").put("spelling", spelling).finish()
 }

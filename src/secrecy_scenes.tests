@@ -4,11 +4,9 @@ import json
 import server/scenarios { Reply, anonymous }
 import server/two_worlds
 import ./samples { swahili }
-import ./school { Class, signed_in, with_server }
+import ./school { Class, rejection, signed_in, with_server }
 
 with scenarios
-
-const rejection = `{"verdict":"rejected"}`
 
 // Rejecting Blue's goal has it dealt again, and withdrawing that leaves no public trace.
 fn deal_to_blue_again(class: Class) -> Reply {
