@@ -1,0 +1,106 @@
+// Does random things to a school, and after each expects /doubts to list exactly what the teacher
+// would find by opening every game.
+import json { Json }
+import random { Rng }
+import server/scenarios { TestClient, kill, move_clock, start }
+import ./board { Board }
+import ./language { Form }
+import ./school {
+  Class, add_swahili, enroll, rejection, signed_in, spelled_as, start_with_whole_hands, with_server,
+}
+
+with scenarios
+
+data Entry is Json { game: Text, language: Text, team: Text?, form: Form }
+data Listing is Json { items: List<Entry>, next: Text? }
+
+fn read_doubts(teacher: TestClient, limit: Int) -> List<Entry> {
+  var entries = List<Entry>(), cursor = ""
+  loop {
+    page = json.decode<Listing>(teacher.get("/doubts?limit={limit}&from={cursor}").body)
+    entries.extend(page.items)
+    expect cursor.is_empty() or not page.items.is_empty()
+    cursor = page.next else return entries
+    expect page.items.size == limit
+  }
+}
+
+fn teachers_board(class: Class) -> Board { json.decode<Board>(class.teacher.get(class.game).body) }
+
+fn doubts_on(board: Board) -> List<Entry> {
+  word = Entry { game: board.id, language: board.language, team: none, form: board.word }
+  var entries = List<Entry>()
+  if board.awaiting is some(form) { entries.push(Entry { ..word, team: board.turn?.team, form }) }
+  if board.word.status == :doubtful { entries.push(word) }
+  entries
+}
+
+// Two languages, with two games each.
+fn open_school(teacher: TestClient) -> List<Class> {
+  pupils = ["ann", "bo"].map(name => enroll(teacher, name, :pupil))
+  languages = [add_swahili(teacher), add_swahili(teacher)]
+  List.filled_by(4, i => Class {
+    teacher,
+    pupils,
+    language: "/languages/{languages[i % 2]}",
+    game: start_with_whole_hands(teacher, languages[i % 2], pupils),
+  })
+}
+
+fn act_at_random(class: Class, edit rng: Rng) {
+  board = teachers_board(class)
+  part = ["I", "we", "now", "past", "see", "eat"][rng.below(6)]
+  form = if rng.chance(0.5) and board.awaiting is some(held) { held } else { board.word }
+  question: Text? = if rng.chance(0.3) { "Is it right?" } else { none }
+  match rng.below(24) {
+    0..=7 => {
+      _ = class.play(if board.turn?.team == "Red" { 0 } else { 1 }, part, question)
+    }
+    8..=12 => class.doubt_only(part)
+    13..=15 => { _ = class.record(form.verb, spelled_as("sawa")) }
+    16 => { _ = class.record(form.verb, rejection) }
+    17..=19 => { _ = class.withdraw(form.verb) }
+    20 => { _ = class.teacher.post("{class.game}/pause", "") }
+    21 => { _ = class.teacher.post("{class.game}/resume", "") }
+    22 => move_clock(24h * 3)
+    else => {
+      kill()
+      start([])
+    }
+  }
+}
+
+fn expect_every_doubt_listed(classes: [Class], limit: Int) {
+  listed = read_doubts(classes[0].teacher, 100)
+  shown = classes.flat_map(class => doubts_on(teachers_board(class)))
+  expect listed.size == shown.size and shown.all(entry => listed.has(entry))
+  expect listed.map(entry => entry.team is none).is_sorted()
+  expect read_doubts(classes[0].teacher, limit) == listed
+}
+
+test "whatever happens, teachers' list has each waiting move and then each doubtful word" {
+  set_time_limit(120s)
+  seed = each(0..5)
+  with_server(() => {
+    classes = open_school(signed_in("head"))
+    var rng = random.new(seed)
+    for _ in 0..40 {
+      act_at_random(classes[rng.below(classes.size)], edit rng)
+      expect_every_doubt_listed(classes, rng.between(1, 3))
+    }
+  })
+}
+
+test "a doubtful word is listed when its game is paused or over" {
+  is_paused = each(true, false)
+  with_server(() => {
+    class = Class.with_whole_hands(signed_in("head"))
+    if is_paused { _ = class.teacher.post("{class.game}/pause", "") }
+    move_clock(24h * 20)
+    class.doubt_only("see")
+    expect class.board(0).status == if is_paused { :paused } else { :over }
+    expect read_doubts(class.teacher, 1).map(entry => entry.form) == [class.board(0).word]
+    _ = class.record("I,now,none,see", rejection)
+    expect read_doubts(class.teacher, 1).is_empty()
+  })
+}
