@@ -13,8 +13,6 @@
   from 2 points, and the clock runs on. The game could instead stop until a move opens.
 - **Should a target be replaced when its team has too few turns left for it?** It isn't, since a rival
   may still complete it. The team could instead be dealt a nearer one, for 1 point.
-- **Should a word that becomes doubtful in mid-game go to a teacher?** After a withdrawal or a revision
-  it's shown as doubtful and play goes on. `/doubts` lists only the moves that are waiting.
 - **Should a rule match a tone mark or a vowel sign by itself?** It doesn't, so a rule for Devanagari's
   "ा" is accepted but misses "खा". A writer needs a rule for each letter that carries the mark.
 - **Is a blank `question` a question?** Yes, it holds the move. It could instead be ignored or refused.
@@ -29,6 +27,7 @@
 5. No move makes the shared verb a form that's doubtful, or that a teacher has rejected.
 6. No other team sees our target, or a part of our hand that we haven't tried to play.
 7. A move or a decision that the service has acknowledged is never lost.
+8. If a game's word or its waiting move is doubtful, teachers find it in their list.
 
 ## Other rules
 - One server is one school. Any teacher sees and runs every language and game, and can reset a

@@ -58,6 +58,8 @@ every game at once. To approve a form as it stands, record its spelling.
 - A move to a doubtful form waits for a teacher, and so does one sent with a `question`. The game and
   its clock stop meanwhile. If the form is accepted the move is played, and if it's rejected the team
   has a whole day to move again.
+- A revision or a withdrawn exception can make a game's word doubtful. That stops neither play nor the
+  clock. Teachers find it in `/doubts` for as long as it's so, even if the game is paused or over.
 
 ## Routes
 Bodies are JSON, and every route but `/login` and `/healthz` takes a bearer token. An error has an
@@ -74,7 +76,7 @@ Bodies are JSON, and every route but `/login` and `/healthz` takes a bearer toke
 | `GET /languages/:id/forms/:verb` | anyone | A form, with its pieces, joins and doubts |
 | `GET /languages/:id/exceptions` | anyone | The forms that teachers have recorded |
 | `PUT` or `DELETE /languages/:id/exceptions/:verb` | teachers | A `verdict` of `spelled` with a `spelling`, or `rejected`, and an optional `note` |
-| `GET /doubts` | teachers | The moves awaiting a decision, oldest first |
+| `GET /doubts` | teachers | The moves awaiting a decision, oldest first, and then the games whose word is doubtful. Each has its `game`, `language` and `form`, and a move also has `team`, `since` and any `question` |
 | `POST /games`, `DELETE /games/:id` | teachers | As above. `rounds` is 10 and `hand_size` is 5 unless they're given |
 | `POST /games/:id/pause`, `POST /games/:id/resume` | teachers | Stops the clock, as for a weekend |
 | `GET /games`, `GET /games/:id`, `GET /games/:id/moves` | its pupils, teachers | The games, one's board, and its history |
@@ -119,7 +121,8 @@ sent on two servers that differ only in its rival's deal.
 **Only checked on every change to the store:** only teachers change a language, pupils change only
 their own games, and the limits on languages and games.
 
-**Only tested:** the joining rules and their doubts; that a target is two moves away when it can be;
+**Only tested:** the joining rules and their doubts; that `/doubts` lists every waiting move and
+doubtful word, in pages; that a target is two moves away when it can be;
 that one is kept while it's in reach, and keeps its worth when a move cuts it off; that a team whose
 move is sent back can still win as much, as soon, if it has a move open; whole games with pauses and
 repeats, against a plain model; the winners and the history's contents; that a verb has one key

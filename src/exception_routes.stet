@@ -3,9 +3,9 @@ import error
 import json { Json }
 import server/http { Request, Response, SignedIn, Staff }
 import server/verbs { Verbs }
-import ./language { Exception, Form }
-import ./paging { Page, Wanted }
-import ./state { database }
+import ./language { Exception, Form, Language }
+import ./paging { Page, PageSize, Wanted }
+import ./state { State, database }
 import ./verb { Verb }
 
 pub fn add_routes(edit router: http.Router<Text>) {
@@ -17,30 +17,65 @@ pub fn add_routes(edit router: http.Router<Text>) {
   router.write("DELETE /languages/:id/exceptions/:parts", withdraw)
 }
 
-data Awaiting is Json {
+// A waiting move, or else a game's doubtful word, which has no `team`, `since` or `question`.
+data Undecided is Json {
   game: Text,
   language: Text,
-  team: Text,
-  since: Moment,
-  question: Text?,
+  team: Text? = none,
+  since: Moment? = none,
+  question: Text? = none,
   form: Form,
 }
 
-// The moves that are waiting for a teacher, oldest first.
-fn list_doubts(_: Staff<Text>, request: Request, wanted: Wanted) -> Page<Awaiting> {
+// A cursor starts with this once the waiting moves are behind it.
+const among_words = "words."
+
+// The moves that are waiting for a teacher, and then the doubtful words.
+fn list_doubts(_: Staff<Text>, request: Request, wanted: Wanted) -> Page<Undecided> {
   database.read(request, state => {
-    Page(state.games.all_by(it => it.held_since).page(wanted.from, wanted.limit, (id, game) => {
-      held = game.held else panic("a game with no held move is indexed as having one")
-      Awaiting {
-        game: id,
-        language: game.language_id,
-        team: game.team_to_move().name,
-        since: held.since,
-        question: held.question,
-        form: state.language(game.language_id).form(game.verb.changed(held.piece)),
-      }
-    }))
+    if wanted.from.strip_prefix(among_words) is some(cursor) {
+      return doubtful_words(state, cursor, wanted.limit)
+    }
+
+    moves = waiting_moves(state, wanted)
+    if moves.next is not none { return moves }
+    room = PageSize.of(wanted.limit - moves.items.size) else {
+      has_words = not doubtful_words(state, "", 1).items.is_empty()
+      return Page { items: moves.items, next: if has_words { among_words } else { none } }
+    }
+
+    words = doubtful_words(state, "", room)
+    Page { items: moves.items + words.items, next: words.next }
   })
+}
+
+// Oldest first.
+fn waiting_moves(state: State, wanted: Wanted) -> Page<Undecided> {
+  Page(state.games.all_by(it => it.held_since).page(wanted.from, wanted.limit, (id, game) => {
+    held = game.held else panic("a game with no held move is indexed as having one")
+    Undecided {
+      game: id,
+      language: game.language_id,
+      team: game.team_to_move().name,
+      since: held.since,
+      question: held.question,
+      form: state.language(game.language_id).form(game.verb.changed(held.piece)),
+    }
+  }))
+}
+
+// Nothing saved says that a word is doubtful, so this spells every game's. It goes a language at a
+// time, so that each grammar is copied once.
+fn doubtful_words(state: State, cursor: Str, limit: PageSize) -> Page<Undecided> {
+  var latest: Language? = none
+  page = state.games.all_by(it => it.language).page<Undecided>(cursor, limit, (id, game) => {
+    if latest?.id != game.language_id { latest = state.language(game.language_id) }
+    form = (latest else panic("it was just read")).form(game.verb)
+    if form.status is not :doubtful { return none }
+    Undecided { game: id, language: game.language_id, form }
+  })
+
+  Page { items: page.items, next: page.next.map(next => "{among_words}{next}") }
 }
 
 fn list(_: SignedIn<Text>, request: Request, id: Str, wanted: Wanted) -> Page<Form> {

@@ -122,6 +122,14 @@ try:
     assert count_items(head, "/doubts") == GAMES - 1
     assert count_items(head, "/games") == GAMES
 
+    # Every word turns doubtful, even the one in the game that's over.
+    grammar = call(head, "GET", "/languages/{}", language)
+    for part in grammar["slots"][0]["parts"]:
+        part["is_doubtful"] = True
+    call(head, "PUT", "/languages/{}", language, body=grammar)
+    call(head, "DELETE", "/languages/{}/exceptions/{}", language, verb)
+    assert count_items(head, "/doubts") == (GAMES - 1) + GAMES
+
     server.terminate()
     assert server.wait(30) == 0, "the server didn't stop cleanly"
 finally:
