@@ -69,6 +69,26 @@ test "a letter with a mark is a letter of its own, however it was typed" {
   expect sure(["ka", "\u{301}"], []) == "k\u{e1}"
 }
 
+test "a rule for a vowel sign applies to the letter that carries it" {
+  (parts, glide) = (parts_of(["खा", "आ"]), rule("ा", "आ", "ाया"))
+  word = generate(parts, [glide])
+  expect word.spelling == "खाया" and word.joins.size == 1 and word.doubts.is_empty()
+  unsure = generate(parts, [Rule { ..glide, is_doubtful: true }])
+  expect unsure.spelling == "खाया" and unsure.doubts == [:doubtful_rule(first_joint)]
+}
+
+test "a rule for an accent beats one for no letter, and loses to one for the whole letter" {
+  lower = rule("\u{301}", "a", "\u{300}")
+  (glide, whole) = (rule("", "a", "ya"), rule("\u{e1}", "a", "\u{e2}"))
+  typed = each("k\u{e1}", "ka\u{301}")
+  expect sure([typed, "a"], [lower]) == "k\u{e0}"
+  expect sure(["k\u{105}\u{301}", "a"], [lower]) == "k\u{105}\u{300}"
+  expect sure(["ka", "a"], [lower]) == "kaa"
+  expect sure([typed, "a"], [lower, glide]) == "k\u{e0}"
+  expect sure(["ka", "a"], [lower, glide]) == "kaya"
+  expect sure([typed, "a"], [lower, glide, whole]) == "k\u{e2}"
+}
+
 table Sound | letters: Str {
   nothing   | ""
   a         | "a"
