@@ -144,3 +144,82 @@ test "an empty part that no rule names changes nothing" (
 
   expect generate(parts, rules) == generate(written, rules)
 }
+
+// Letters of several scripts, each written out as a base and then its marks in Unicode's order.
+table Letter       | characters: Str {
+  a                | "a"
+  a_acute          | "a\u{301}"
+  a_ogonek_acute   | "a\u{328}\u{301}"
+  e_dot_circumflex | "e\u{323}\u{302}"
+  greek_iota       | "\u{3b9}\u{308}\u{301}"
+  devanagari_khaa  | "\u{916}\u{93e}"
+  devanagari_kem   | "\u{915}\u{947}\u{902}"
+  tamil_ko         | "\u{b95}\u{bc6}\u{bbe}"
+  thai_nam         | "\u{e19}\u{e49}\u{e33}"
+  japanese_ga      | "\u{304b}\u{3099}"
+}
+
+data Ending { characters: Text, half_letters: Int }
+
+// Each way for a word to end, from nothing to all of it, and how much that counts for.
+fn endings_of(word: [Letter]) -> List<Ending> {
+  var endings: List<Ending> = [Ending { characters: "", half_letters: 0 }]
+  for letter in word.reversed() {
+    after = endings.last() else panic("there's always the empty ending")
+    for (at, _) in unicode.char_indices(letter.characters).list().reversed() {
+      endings.push(Ending {
+        characters: "{letter.characters[at..]}{after.characters}",
+        half_letters: after.half_letters + if at == 0 { 2 } else { 1 },
+      })
+    }
+  }
+
+  endings
+}
+
+fn written(word: [Letter]) -> Text { word.map(letter => Text(letter.characters)).join("") }
+
+test "a rule replaces its `left` if the word ends with that, and otherwise does nothing" (
+  start: Letter,
+  end: Letter,
+  other: Letter,
+) {
+  word = written([start, end])
+  lefts = endings_of([start, end]) + endings_of([other, end]) + endings_of([other])
+  for left in lefts.map(ending => ending.characters) + [Text("\u{323}"), Text("e\u{323}")] {
+    expected = if word.strip_suffix(left) is some(stem) { "{stem}-o" } else { "{word}io" }
+    expect sure([word, "io"], [rule(left, "i", "-")]) == unicode.nfc(expected)
+  }
+}
+
+test "of two rules, the one that matches more wins, and leading marks are half a letter" (
+  start: Letter,
+  end: Letter,
+) {
+  (word, endings) = (written([start, end]), endings_of([start, end]))
+  for first in endings {
+    for second in endings {
+      for right in ["", "i"] {
+        (one, two) = (rule(first.characters, "", "1"), rule(second.characters, right, "2"))
+        lead = first.half_letters - (second.half_letters + 2 * right.size)
+        form = sure([word, "i"], [one, two])
+        if lead == 0 { expect form is none }
+        if lead != 0 {
+          expect form == sure([word, "i"], [if lead > 0 { one } else { two }])
+        }
+      }
+    }
+  }
+}
+
+test "a `left` that doesn't begin with a mark never takes part of a letter" {
+  (word, left) = each(
+    ("k\u{e1}", "a"),
+    ("ka\u{331}", "a"),
+    ("\u{915}\u{94d}\u{937}", "\u{937}"),  // the last consonant of a Devanagari conjunct
+    ("\u{d55c}", "\u{11ab}"),              // the last sound of a Korean syllable
+    ("\u{d28}\u{d4d}\u{200d}", "\u{200d}"),
+  )
+
+  expect sure([word, "i"], [rule(left, "i", "-"), rule("\u{300}", "i", "+")]) == "{word}i"
+}
