@@ -13,8 +13,6 @@
   from 2 points, and the clock runs on. The game could instead stop until a move opens.
 - **Should a target be replaced when its team has too few turns left for it?** It isn't, since a rival
   may still complete it. The team could instead be dealt a nearer one, for 1 point.
-- **Should a rule match a tone mark or a vowel sign by itself?** It doesn't, so a rule for Devanagari's
-  "ा" is accepted but misses "खा". A writer needs a rule for each letter that carries the mark.
 - **Is a blank `question` a question?** Yes, it holds the move. It could instead be ignored or refused.
 - **Should turns run out while the server is down?** They do, unless the game was paused first.
 - **Are curriculum writers and teachers different roles?** No. Both have a teacher's account.
@@ -28,6 +26,7 @@
 6. No other team sees our target, or a part of our hand that we haven't tried to play.
 7. A move or a decision that the service has acknowledged is never lost.
 8. If a game's word or its waiting move is doubtful, teachers find it in their list.
+9. Unless a rule's `left` begins with a mark, it matches whole letters only.
 
 ## Other rules
 - One server is one school. Any teacher sees and runs every language and game, and can reset a
@@ -46,7 +45,8 @@
 - Revisions and exceptions show at once in every game and its history.
 - A revision can't remove or move a part, or add, remove or rename a slot, while a game or an
   exception needs the old ones. A language can't be deleted while it has games.
-- Spellings are compared in Unicode's composed form, and a letter with a mark is a letter of its own.
+- Spellings are kept in Unicode's composed form, and a letter with a mark is a letter of its own.
+- A mark is whatever Unicode calls one, or the Thai or Lao vowel sign "am", which it calls a letter.
 - A slot can't have the same meaning twice, nor a grammar the same rule.
 - The limits are 200 languages, each with 20 slots of 500 parts, 1,000 rules and 200 games. A spelling
   has up to 200 characters. A game has 2 to 12 teams of up to 100 pupils, up to 100 rounds, and hands

@@ -14,13 +14,24 @@ pub Doubt is Json
 
 pub data Generated { spelling: Text = "", joins: List<Join> = [], doubts: List<Doubt> = [] }
 
+// A rule, with its `left` in Unicode's decomposed form if that begins with a mark.
+data Pattern { rule: read Rule, marked_left: Text? }
+
+// A rule that applies at a joint, and what it keeps of the word so far.
+data Match { rule: read Rule, stem: Str }
+
 // Joins the parts from left to right. Each meets the last one with letters, and the empty ones
 // since.
 pub fn generate(parts: [Part], rules: [Rule]) -> Generated {
+  patterns = rules.map(rule => {
+    left = rule.left.letters
+    Pattern { rule, marked_left: if begins_with_mark(left) { unicode.nfd(left) } else { none } }
+  })
+
   var word = Generated {}, first_neighbor = 0
   for at, part in parts {
     if part.is_doubtful { word.doubts.push(:doubtful_part(part.id)) }
-    word.attach(parts[first_neighbor..at], part, rules)
+    word.attach(parts[first_neighbor..at], part, patterns)
     if not part.spelling.letters.is_empty() { first_neighbor = at }
   }
 
@@ -28,30 +39,32 @@ pub fn generate(parts: [Part], rules: [Rule]) -> Generated {
   word
 }
 
-fn Generated.attach(edit self, neighbors: [Part], part: Part, rules: [Rule]) {
-  next = part.spelling.letters
-  matching = rules.filter(rule => {
-    fits(part, rule.right_part)
-      and neighbors.any(neighbor => fits(neighbor, rule.left_part))
-      and matches_letters(rule, @spelling, next)
-  })
+fn Generated.attach(edit self, neighbors: [Part], part: Part, patterns: [Pattern]) {
+  (word, next) = (copy @spelling, part.spelling.letters)
+  has_marks = patterns.any(pattern => pattern.marked_left is not none)
+  decomposed = if has_marks { unicode.nfd(word) } else { Text("") }
+  var matching = List<Match>()
+  for pattern in patterns {
+    rule = pattern.rule
+    if not fits(part, rule.right_part) { continue }
+    if not neighbors.any(neighbor => fits(neighbor, rule.left_part)) { continue }
+    stem = pattern.stem_of(word, decomposed) else continue
+    if starts_with_letters(next, rule.right.letters) { matching.push(Match { rule, stem }) }
+  }
 
-  best = matching.max_by(specificity) else {
-    @spelling = unicode.nfc(@spelling + next)
+  chosen = matching.max_by(each => specificity(each.rule)) else {
+    @spelling = unicode.nfc(word + next)
     return
   }
 
+  (best, top) = (chosen.rule, specificity(chosen.rule))
   left = neighbors.first_where(neighbor => fits(neighbor, best.left_part))
     else panic("a matching rule has a part on its left")
   joint = Joint { left_part: left.id, right_part: part.id }
-  spelling = apply(best, @spelling, next)
-  is_contested = matching.any(rule => {
-    specificity(rule) == specificity(best) and apply(rule, @spelling, next) != spelling
-  })
-
-  is_doubted = matching.any(rule => rule.is_doubtful and specificity(rule) == specificity(best))
-  if is_contested { @doubts.push(:rules_disagree(joint)) }
-  if is_doubted { @doubts.push(:doubtful_rule(joint)) }
+  spelling = chosen.apply(next)
+  tied = matching.filter(each => specificity(each.rule) == top)
+  if tied.any(each => each.apply(next) != spelling) { @doubts.push(:rules_disagree(joint)) }
+  if tied.any(each => each.rule.is_doubtful) { @doubts.push(:doubtful_rule(joint)) }
   was = "{best.left}{best.right}"
   @joins.push(Join { at: joint, was, becomes: best.becomes.letters, note: best.note })
   @spelling = spelling
@@ -65,25 +78,39 @@ fn fits(part: Part, named: PartId?) -> Bool {
   }
 }
 
-// A rule matches whole letters only, so one for "a" leaves alone an "a" that carries a mark.
-fn matches_letters(rule: Rule, word: Str, next: Str) -> Bool {
-  (left, right) = (rule.left.letters[..], rule.right.letters[..])
-  word.ends_with(left)
-    and next.starts_with(right)
-    and is_between_letters(word, word.size - left.size)
-    and is_between_letters(next, right.size)
+// Returns the word without the rule's `left`, if it ends with that. Leading marks come off the
+// letter that carries them. Otherwise only whole letters match, so a rule for "a" leaves "á" alone.
+fn Pattern.stem_of(self, word: Str, decomposed: Str) -> Str? {
+  if @marked_left is some(left) { return decomposed.strip_suffix(left) }
+  stem = try word.strip_suffix(@rule.left.letters)
+  if is_between_letters(word, stem.size) { stem } else { none }
+}
+
+fn starts_with_letters(text: Str, letters: Str) -> Bool {
+  text.starts_with(letters) and is_between_letters(text, letters.size)
 }
 
 fn is_between_letters(text: Str, at: Int) -> Bool { unicode.grapheme_start(text, at) == at }
 
-// The rule that names more parts wins, and then the one that matches more letters.
-fn specificity(rule: Rule) -> (Int, Int) {
-  named = [rule.left_part is not none, rule.right_part is not none].count(is_named => is_named)
-  (named, unicode.grapheme_count(rule.left.letters) + unicode.grapheme_count(rule.right.letters))
+// Unicode files the Thai and Lao vowel sign "am" under letters, though a consonant carries it too.
+fn begins_with_mark(text: Str) -> Bool {
+  (first, _) = text.decode_char(0) else return false
+  unicode.category(first) is :nonspacing_mark | :spacing_mark | :enclosing_mark
+    or first is '\u{e33}' | '\u{eb3}'
 }
 
-fn apply(rule: Rule, word: Str, next: Str) -> Text {
-  unicode.nfc(
-    "{word.trim_suffix(rule.left.letters)}{rule.becomes}{next.trim_prefix(rule.right.letters)}"
-  )
+// The rule that names more parts wins, and then the one that matches more letters. Those are
+// counted in halves, since the marks that begin a `left` together count as half a letter.
+fn specificity(rule: Rule) -> (Int, Int) {
+  named = [rule.left_part is not none, rule.right_part is not none].count(is_named => is_named)
+  var halves = 0
+  for letter in unicode.graphemes(rule.left.letters) {
+    halves = if halves <= 1 and begins_with_mark(letter) { 1 } else { halves + 2 }
+  }
+
+  (named, halves + 2 * unicode.grapheme_count(rule.right.letters))
+}
+
+fn Match.apply(self, next: Str) -> Text {
+  unicode.nfc("{@stem}{@rule.becomes}{next.trim_prefix(@rule.right.letters)}")
 }
