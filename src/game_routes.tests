@@ -1,6 +1,6 @@
 import tasks
 import server/scenarios { kill, move_clock, start }
-import ./school { Class, enroll, game_json, move_json, signed_in, with_server }
+import ./school { Class, enroll, game_json, move_json, rejection, signed_in, with_server }
 
 with scenarios
 
@@ -50,6 +50,35 @@ test "a team sees only its own secrets, a teacher sees all, and other pupils see
     expect outsider.get("{class.game}/moves").status() == 404
     expect outsider.post("{class.game}/pass", "").status() == 404
     expect outsider.get("/games").int_at("items.size") == 0
+  })
+}
+
+test "only its own team and teachers see a move that waits, or that was sent back" {
+  with_server(() => {
+    class = Class.with_whole_hands(signed_in("head"))
+    (red, blue) = (class.pupils[0].client, class.pupils[1].client)
+    expect class.play(0, "eat").text_at("awaiting.spelling") == "ninala"
+    expect class.teacher.get(class.game).text_at("awaiting.spelling") == "ninala"
+    rival = class.board(1)
+    expect rival.status == :awaiting_teacher and rival.turn?.team == "Red"
+    expect rival.awaiting is none and not blue.get(class.game).contains("deadline")
+
+    _ = class.record("I,now,none,eat", rejection)
+    for to_move in ["Red", "Blue", "Red"] {
+      for client in [red, class.teacher] {
+        expect client.get(class.game).text_at("sent_back.verb") == "I,now,none,eat"
+      }
+
+      expect class.board(1).sent_back is none and class.board(1).turn?.team == to_move
+      passed = (if to_move == "Red" { red } else { blue }).post("{class.game}/pass", "")
+      expect passed.status() == 200 and passed.contains("sent_back") == (to_move == "Red")
+    }
+
+    // Blue's move is hidden from Red in turn, and takes the place of Red's once it's sent back.
+    expect class.play(1, "we", "Is it right?").text_at("awaiting.spelling") == "tunaona"
+    expect class.board(0).awaiting is none and class.board(0).sent_back?.verb == "I,now,none,eat"
+    _ = class.record("we,now,none,see", rejection)
+    expect class.board(0).sent_back is none and class.board(1).sent_back?.verb == "we,now,none,see"
   })
 }
 
