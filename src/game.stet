@@ -141,10 +141,13 @@ pub fn Game.seen_by(take self, viewer: Viewer) -> Game {
   self
 }
 
-// Whether the two differ at most in the hands and targets of teams that this pupil isn't in.
+// Whether the two differ at most in the secrets of teams that this pupil isn't in. Those are their
+// hands, their targets, and which move is waiting.
 pub spec fn Game.looks_like(self, other: Game, pupil: Str) -> Bool {
   @teams.size == other.teams.size
-    and identical(self, Game { ..other, teams: @teams })
+    and (@held is none) == (other.held is none)
+    and identical(self, Game { ..other, teams: @teams, held: @held })
+    and (@held == other.held or not @teams[@clock.turn % @teams.size].pupils.has(pupil))
     and every at, team in @teams { team.looks_like(other.teams[at], pupil) }
 }
 

@@ -1,5 +1,6 @@
-// Proves that what a pupil is told about a game doesn't depend on another team's hand or target.
-// Nothing calls this code. Each function makes one request of two games that differ only in those.
+// Proves that what a pupil is told about a game doesn't depend on another team's secrets, which
+// `Game.looks_like` lists. Nothing calls this code. Each function makes one request of two games
+// that differ only in those.
 part of game_routes
 
 type Outcome<T, E> = replied(T) | refused(E)
@@ -74,7 +75,7 @@ pub fn move_keeps_secrets(
   proof_only(
     identical(here, there)
       and game.verb == other.verb
-      and game.held == other.held
+      and (game.held is none) == (other.held is none)
       and (is_played or game.looks_like(other, pupil))
   )
 }

@@ -1,5 +1,5 @@
-// Plays each scene in two worlds, in which Blue has different hands and targets, and expects Red to
-// be sent the same bytes in both. This covers the handlers, which the proofs in secrecy.stet trust.
+// Plays each scene in two worlds, in which Blue has different secrets, and expects Red to be sent
+// the same bytes in both. This covers the handlers, which the proofs in secrecy.stet trust.
 import json
 import server/scenarios { Reply, anonymous }
 import server/two_worlds
@@ -60,5 +60,31 @@ test "Red can't tell what Blue holds or wants" {
     _ = red.post("{class.game}/pass", "")
     try_parts(class, every_part())
     worlds.also_get(["{class.game}/moves?limit=1"])
+  })
+}
+
+test "Red can't tell which part Blue is waiting on, or had sent back" {
+  set_time_limit(5m)
+  is_sent_back = each(false, true)
+  two_worlds.run(with_server, worlds => {
+    class = Class.with_whole_hands(signed_in("head"))
+    (red, blue) = (class.pupils[0].client, class.pupils[1].client)
+    _ = red.post("{class.game}/pass", "")
+    _ = worlds.secretly_either(
+      owner: blue,
+      outsiders: [red],
+      () => class.play(1, "eat"),
+      () => class.play(1, "like", "Is it right?"),
+    )
+
+    try_parts(class, every_part())
+    if is_sent_back {
+      // The exceptions are public, so both forms are rejected in both worlds.
+      for verb in ["I,now,none,eat", "I,now,none,like"] { _ = class.record(verb, rejection) }
+      _ = red.get(class.game)
+      expect blue.post("{class.game}/pass", "").contains("sent_back")
+      try_parts(class, ["eat", "like"])
+      expect class.play(0, "we", "Is it right?").text_at("status") == "awaiting_teacher"
+    }
   })
 }
