@@ -6,9 +6,6 @@
 - **Is a target the meaning of a whole verb?** No, it names two meanings, such as "they" and "past".
   Every rival's move would spoil a whole verb, so hardly anyone would score.
 - **Can a hand "reach" a target through a doubtful form?** Yes, until a teacher rejects that form.
-- **Is a part that's been played still secret while a teacher decides?** No. Every team sees the form
-  that's waiting or was sent back, and so learns that one part of the mover's hand. Hiding it would
-  also take hiding rejected forms from the list of exceptions.
 - **Should a team lose its target when teachers reject every move?** It does, even if it was one move
   from 2 points, and the clock runs on. The game could instead stop until a move opens.
 - **Should a target be replaced when its team has too few turns left for it?** It isn't, since a rival
@@ -23,10 +20,11 @@
 3. Waiting for a teacher costs us neither points nor time, whatever the teacher decides.
 4. The shared verb changes one part at a time, by the team whose turn it is, from its own hand.
 5. No move makes the shared verb a form that's doubtful, or that a teacher has rejected.
-6. No other team sees our target, or a part of our hand that we haven't tried to play.
+6. No other team sees our hand or our target.
 7. A move or a decision that the service has acknowledged is never lost.
 8. If a game's word or its waiting move is doubtful, teachers find it in their list.
 9. Unless a rule's `left` begins with a mark, it matches whole letters only.
+10. No reply about our game shows another team which part we're waiting on or had sent back.
 
 ## Other rules
 - One server is one school. Any teacher sees and runs every language and game, and can reset a
@@ -42,6 +40,8 @@
   and is no further away. Nothing is dealt while a move awaits a teacher.
 - A held move waits until its form has an exception, even if a revision removes the doubt. A question
   about a form that already has one is ignored.
+- A game keeps only the latest move that was sent back, whichever team's it was, and only until the
+  verb next changes.
 - Revisions and exceptions show at once in every game and its history.
 - A revision can't remove or move a part, or add, remove or rename a slot, while a game or an
   exception needs the old ones. A language can't be deleted while it has games.

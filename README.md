@@ -65,6 +65,9 @@ every game at once. To approve a form as it stands, record its spelling.
 - A move to a doubtful form waits for a teacher, and so does one sent with a `question`. The game and
   its clock stop meanwhile. If the form is accepted the move is played, and if it's rejected the team
   has a whole day to move again.
+- A board shows the waiting form as `awaiting`, and a rejected one as `sent_back`, only to teachers
+  and the team that made the move. Rivals see the status `awaiting_teacher`, and whose turn it is. The
+  exceptions are public, and name no game or team, but a rival may guess the part from them.
 - A revision or a withdrawn exception can make a game's word doubtful. That stops neither play nor the
   clock. Teachers find it in `/doubts` for as long as it's so, even if the game is paused or over.
 
@@ -118,12 +121,13 @@ The first two are proved of a new store, and of each change to a store that has 
   the same turn has a whole day again, with no part barred as a repeat.
 - The clock ends no turn before its deadline.
 
-**Proved of secrets,** in src/secrecy.stet. Whatever hands and targets the other teams have, a pupil
-gets the same board, history, entry in the list of games and refusals, and their move is held or makes
-the same verb. The proof stops at what follows from a move that's played, since a rival's target then
-scores in public and new hands are drawn. It says nothing of timing, and trusts each handler to call
-the proved functions with the real caller. A test covers the handlers, by comparing all that a team is
-sent on two servers that differ only in its rival's deal.
+**Proved of secrets,** in src/secrecy.stet. Whatever hands and targets the other teams have, and
+whichever part they're waiting on or had sent back, a pupil gets the same board, history, entry in the
+list of games and refusals, and their move is held or makes the same verb. The proof stops at what
+follows from a move that's played, since a rival's target then scores in public and new hands are
+drawn. It takes the exceptions as public, says nothing of timing, and trusts each handler to call the
+proved functions with the real caller. Tests cover the handlers, by comparing all that a team is sent
+on two servers that differ only in its rival's deal, or in the move that its rival sent to a teacher.
 
 **Only checked on every change to the store:** only teachers change a language, pupils change only
 their own games, and the limits on languages and games.

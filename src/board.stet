@@ -43,14 +43,21 @@ pub data Board is Json {
 }
 
 pub fn Board.new(id: Str, game: Game, language: Language, viewer: Viewer) -> Board {
+  claim (result.awaiting is not none)
+    == (game.held is not none
+      and (viewer.is_teacher or game.is_own_turn(game.clock.turn, viewer.id)))
+  claim (result.sent_back is not none)
+    == (game.sent_back is some(move)
+      and (viewer.is_teacher or game.is_own_turn(move.turn, viewer.id)))
+
   Board {
     id,
     name: game.name,
     language: game.language_id,
     status: status_of(game),
     word: language.form(game.verb),
-    awaiting: game.held.map(held => language.form(game.verb.changed(held.piece))),
-    sent_back: game.sent_back.map(piece => language.form(game.verb.changed(piece))),
+    awaiting: game.held_for(viewer).map(held => language.form(game.verb.changed(held.piece))),
+    sent_back: game.sent_back_for(viewer).map(move => language.form(game.verb.changed(move.piece))),
     turn: if game.is_over() { none } else { turn_view(game) },
     teams: game.teams.map(team => team_view(team, language, viewer)),
     winners: if game.is_over() { game.leaders() } else { none },

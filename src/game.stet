@@ -20,6 +20,16 @@ pub data Move { turn: Size, piece: Piece, awards: List<Award> }
 // A move that's waiting for a teacher. It has a `question` if the team asked for it to be checked.
 pub data HeldMove { piece: Piece, question: Text?, since: Moment }
 
+// What a rival has in place of a held move, since it may know only that there is one.
+const hidden_move = HeldMove {
+  piece: Piece { slot: "", part: "" },
+  question: none,
+  since: Moment.epoch(),
+}
+
+// A held move that a teacher rejected. Its `turn` says whose it was.
+pub data SentBack { turn: Size, piece: Piece }
+
 pub type Refusal =
   | game_over
   | paused
@@ -41,8 +51,7 @@ pub type Game {
   pub readonly moves: List<Move> = [],
   pub readonly is_paused: Bool = false,
   pub readonly held: HeldMove? = none,
-  // A held move that was rejected, until the verb next changes.
-  pub readonly sent_back: Piece? = none,
+  pub readonly sent_back: SentBack? = none,  // the latest, until the verb next changes
   hand_size: HandSize,
 } where teams.size >= 2
   // Every team has the same number of turns.
@@ -51,7 +60,11 @@ pub type Game {
   // A game can't end while a move is waiting.
   claim @held is none or @clock.turn < @clock.total
 
-pub Game is store.Row
+// What was saved as "sent_back" named no team, so nobody could be shown it.
+pub Game is store.Row {
+  sent_back as "sent_back_move"
+  removed = ["sent_back"]
+}
 
 // How many of the turns from this one on are that team's.
 spec fn Game.turns_left_for(self, team: Int) -> Int {
@@ -112,7 +125,7 @@ pub fn Game.uses_any(self, parts: Set<Text>) -> Bool {
   @first_verb.pieces.any(piece => parts.has(piece.part))
     or @moves.any(move => parts.has(move.piece.part))
     or @teams.any(team => team.holds_any(parts))
-    or (@sent_back is some(piece) and parts.has(piece.part))
+    or (@sent_back is some(move) and parts.has(move.piece.part))
 }
 
 // Nothing is dealt while a move is held, or after the end, so a target may be cut off then.
@@ -135,19 +148,43 @@ pub spec fn Game.follows(self, exceptions: Exceptions) -> Bool {
   }
 }
 
+// Returns the held move to its own team's pupils, and to teachers.
+pub fn Game.held_for(self, viewer: Viewer) -> HeldMove? {
+  if @team_to_move().shares_secrets_with(viewer) { @held } else { none }
+}
+
+// The same for the move that was sent back, whoever's turn it is now.
+pub fn Game.sent_back_for(self, viewer: Viewer) -> SentBack? {
+  move = try @sent_back
+  if @team_at(move.turn).shares_secrets_with(viewer) { move } else { none }
+}
+
 // Returns the game without the secrets that the viewer may not see. Make every reply from this.
 pub fn Game.seen_by(take self, viewer: Viewer) -> Game {
+  if @held is not none { @held = @held_for(viewer) else hidden_move }
+  @sent_back = @sent_back_for(viewer)
   @teams = @teams.map(team => team.seen_by(viewer))
   self
 }
 
+// Whether that turn belongs to a team that this pupil is in.
+pub spec fn Game.is_own_turn(self, turn: Int, pupil: Str) -> Bool {
+  @teams[turn % @teams.size].pupils.has(pupil)
+}
+
+spec fn Game.has_own_sent_back(self, pupil: Str) -> Bool {
+  @sent_back is some(move) and @is_own_turn(move.turn, pupil)
+}
+
 // Whether the two differ at most in the secrets of teams that this pupil isn't in. Those are their
-// hands, their targets, and which move is waiting.
+// hands, their targets, which move is waiting, and which was sent back, if any.
 pub spec fn Game.looks_like(self, other: Game, pupil: Str) -> Bool {
   @teams.size == other.teams.size
     and (@held is none) == (other.held is none)
-    and identical(self, Game { ..other, teams: @teams, held: @held })
-    and (@held == other.held or not @teams[@clock.turn % @teams.size].pupils.has(pupil))
+    and identical(self, Game { ..other, teams: @teams, held: @held, sent_back: @sent_back })
+    and (@held == other.held or not @is_own_turn(@clock.turn, pupil))
+    and (@sent_back == other.sent_back
+      or not (@has_own_sent_back(pupil) or other.has_own_sent_back(pupil)))
     and every at, team in @teams { team.looks_like(other.teams[at], pupil) }
 }
 
@@ -311,6 +348,7 @@ pub fn Game.follow_exceptions(edit self, language: Language, edit rng: Rng) {
       none => identical(self, old self)
       some(:rejected(_)) => @held is none
         and @verb == old @verb
+        and @sent_back == SentBack { turn: old @clock.turn, piece: held.piece }
         and @clock == TurnClock { ..old @clock, time_left: turn_length }
         and every at, team in @teams { team.score == (old @teams)[at].score }
         and every piece: Piece { not @team_to_move().is_barred_repeat(piece, @round(), @verb) }
@@ -336,7 +374,7 @@ pub fn Game.follow_exceptions(edit self, language: Language, edit rng: Rng) {
 
       // The only way left to the team's target may start with the part that it played last turn.
       @teams[@clock.turn % @teams.size].allow_repeat()
-      @sent_back = held.piece
+      @sent_back = SentBack { turn: @clock.turn, piece: held.piece }
       @refresh_deals(language, edit rng)
     }
   }

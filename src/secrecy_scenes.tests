@@ -79,8 +79,13 @@ test "Red can't tell which part Blue is waiting on, or had sent back" {
 
     try_parts(class, every_part())
     if is_sent_back {
-      // The exceptions are public, so both forms are rejected in both worlds.
-      for verb in ["I,now,none,eat", "I,now,none,like"] { _ = class.record(verb, rejection) }
+      // The exceptions are public, and so is the moment when the clock starts again. So both worlds
+      // reject both forms, and the waiting one last.
+      held = blue.get(class.game).text_at("awaiting.verb")
+      for verb in ["I,now,none,eat", "I,now,none,like"].sorted_by(verb => verb == held) {
+        _ = class.record(verb, rejection)
+      }
+
       _ = red.get(class.game)
       expect blue.post("{class.game}/pass", "").contains("sent_back")
       try_parts(class, ["eat", "like"])

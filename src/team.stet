@@ -75,11 +75,15 @@ pub fn Team.is_cut_off(self, rulings: Rulings, verb: Verb) -> Bool {
   @deal.target is not none and not @deal.is_in_reach(rulings, verb)
 }
 
+pub fn Team.shares_secrets_with(self, viewer: Viewer) -> Bool {
+  viewer.is_teacher or @pupils.has(viewer.id)
+}
+
 // Returns the hand and target to the team's own pupils, and to teachers.
 pub fn Team.secrets_for(self, viewer: Viewer) -> Deal? {
   claim (result is not none) == (viewer.is_teacher or @pupils.has(viewer.id))
 
-  if viewer.is_teacher or @pupils.has(viewer.id) { @deal } else { none }
+  if @shares_secrets_with(viewer) { @deal } else { none }
 }
 
 // Returns the team without whatever the viewer may not see.
