@@ -2,7 +2,7 @@ import server/scenarios { move_clock, power_loss, start }
 import ./grammar { Grammar }
 import ./samples { swahili }
 import ./school {
-  Class, add_swahili, enroll, game_json, move_json, signed_in, spelled_as, with_server,
+  Class, add_swahili, enroll, game_json, move_json, rejection, signed_in, spelled_as, with_server,
 }
 
 with scenarios
@@ -191,5 +191,22 @@ test "a word that a revision puts in doubt is listed after the waiting moves" {
     _ = class.record("we,now,none,see", spelled_as("tunaona"))
     expect class.board(0).word.spelling == "tunaona"
     expect class.teacher.get("/doubts").int_at("items.size") == 0
+  })
+}
+
+test "a form is no longer shown as sent back once a teacher has spelled it" {
+  with_server(() => {
+    class = Class.with_whole_hands(signed_in("head"))
+    _ = class.play(0, "eat")
+    _ = class.record("I,now,none,eat", rejection)
+    _ = class.record("I,now,none,eat", spelled_as("ninakula"))
+    for client in [class.teacher, class.pupils[0].client, class.pupils[1].client] {
+      board = client.get(class.game)
+      expect not board.contains("sent_back")
+      expect board.text_at("word.spelling") == "ninaona" and board.text_at("turn.team") == "Red"
+    }
+
+    played = class.play(0, "eat")
+    expect played.text_at("word.spelling") == "ninakula" and played.text_at("status") == "playing"
   })
 }
