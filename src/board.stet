@@ -46,9 +46,11 @@ pub fn Board.new(id: Str, game: Game, language: Language, viewer: Viewer) -> Boa
   claim (result.awaiting is not none)
     == (game.held is not none
       and (viewer.is_teacher or game.is_own_turn(game.clock.turn, viewer.id)))
+  claim if result.sent_back is some(form) { form.status is :rejected }
   claim (result.sent_back is not none)
     == (game.sent_back is some(move)
-      and (viewer.is_teacher or game.is_own_turn(move.turn, viewer.id)))
+      and (viewer.is_teacher or game.is_own_turn(move.turn, viewer.id))
+      and language.exception(game.verb.changed(move.piece)) is some(:rejected(_)))
 
   Board {
     id,
