@@ -41,7 +41,7 @@
 - A held move waits until its form has an exception, even if a revision removes the doubt. A question
   about a form that already has one is ignored.
 - A game keeps only the latest move that was sent back, whichever team's it was, and only until the
-  verb next changes.
+  verb next changes. It's shown whenever its form is rejected, so also if that's rejected anew.
 - Revisions and exceptions show at once in every game and its history.
 - A revision can't remove or move a part, or add, remove or rename a slot, while a game or an
   exception needs the old ones. A language can't be deleted while it has games.

@@ -65,9 +65,10 @@ every game at once. To approve a form as it stands, record its spelling.
 - A move to a doubtful form waits for a teacher, and so does one sent with a `question`. The game and
   its clock stop meanwhile. If the form is accepted the move is played, and if it's rejected the team
   has a whole day to move again.
-- A board shows the waiting form as `awaiting`, and a rejected one as `sent_back`, only to teachers
-  and the team that made the move. Rivals see the status `awaiting_teacher`, and whose turn it is. The
-  exceptions are public, and name no game or team, but a rival may guess the part from them.
+- A board shows the waiting form as `awaiting`, and then as `sent_back` while it's rejected. Only
+  teachers and the team that made the move get those. Rivals see the status `awaiting_teacher`, and
+  whose turn it is. The exceptions are public, since they name no game or team, so a rival may guess
+  the part from them.
 - A revision or a withdrawn exception can make a game's word doubtful. That stops neither play nor the
   clock. Teachers find it in `/doubts` for as long as it's so, even if the game is paused or over.
 
@@ -119,6 +120,8 @@ The first two are proved of a new store, and of each change to a store that has 
 - Holding a move changes no score, hand or clock, and no time is used while it waits. If it's accepted,
   every team gets the score that it would have had at once. If it's rejected, no score changes, and
   the same turn has a whole day again, with no part barred as a repeat.
+- A board shows the game's waiting move to teachers and that move's team, and to nobody else. The same
+  goes for the move that it has as sent back, exactly while that form is rejected.
 - The clock ends no turn before its deadline.
 
 **Proved of secrets,** in src/secrecy.stet. Whatever hands and targets the other teams have, and

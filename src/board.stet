@@ -59,11 +59,18 @@ pub fn Board.new(id: Str, game: Game, language: Language, viewer: Viewer) -> Boa
     status: status_of(game),
     word: language.form(game.verb),
     awaiting: game.held_for(viewer).map(held => language.form(game.verb.changed(held.piece))),
-    sent_back: game.sent_back_for(viewer).map(move => language.form(game.verb.changed(move.piece))),
+    sent_back: sent_back_form(game, language, viewer),
     turn: if game.is_over() { none } else { turn_view(game) },
     teams: game.teams.map(team => team_view(team, language, viewer)),
     winners: if game.is_over() { game.leaders() } else { none },
   }
+}
+
+// A teacher may have changed or withdrawn the decision since.
+fn sent_back_form(game: Game, language: Language, viewer: Viewer) -> Form? {
+  move = try game.sent_back_for(viewer)
+  form = language.form(game.verb.changed(move.piece))
+  if form.status is :rejected { form } else { none }
 }
 
 fn turn_view(game: Game) -> TurnView {

@@ -127,9 +127,12 @@ fn Model.expect_to_match(self, game: Game) {
 fn expect_shown_parts_in_use(game: Game, language: Language) {
   shown = Board("", game, language, Viewer { id: "", is_teacher: true })
   history = board.history(game, language, 0, 100).items.map(move => move.word)
+
+  // A move that was sent back is shown again if its form is rejected again.
+  sent_back = game.sent_back.map(move => language.form(game.verb.changed(move.piece)))
   forms = [language.form(game.first_verb), shown.word]
     + history
-    + [shown.awaiting, shown.sent_back].filter_map(form => form)
+    + [shown.awaiting, shown.sent_back, sent_back].filter_map(form => form)
   pieces = forms.flat_map(form => form.pieces) + shown.teams.flat_map(team => team.hand else [])
   for part in language.grammar.slots.flat_map(slot => slot.parts) {
     expect game.uses_any(Set.of([Text(part.id)])) == pieces.any(piece => piece.part == part.id)
