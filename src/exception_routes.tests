@@ -210,3 +210,16 @@ test "a form is no longer shown as sent back once a teacher has spelled it" {
     expect played.text_at("word.spelling") == "ninakula" and played.text_at("status") == "playing"
   })
 }
+
+test "a blank question holds no move, and isn't passed on to a teacher" {
+  with_server(() => {
+    class = Class.with_whole_hands(signed_in("head"))
+    expect class.play(0, "we", "").text_at("status") == "playing"
+    expect class.play(1, "past", "  ").text_at("status") == "playing"
+    expect class.board(0).word.spelling == "tuliona"
+
+    expect class.play(0, "eat", "").text_at("status") == "awaiting_teacher"
+    doubts = class.teacher.get("/doubts")
+    expect doubts.text_at("items.0.team") == "Red" and not doubts.contains("question")
+  })
+}
