@@ -224,7 +224,7 @@ spec fn Game.legal_piece(self, language: Language, pupil: Str, part: Str) -> Pie
 
 spec fn needs_teacher(language: Language, verb: Verb, question: Text?) -> Bool {
   status = language.form(verb).status
-  status is :doubtful or (status is :generated and question is not none)
+  status is :doubtful or (status is :generated and question is some(text) and not text.is_blank())
 }
 
 // What a move does, whether it's played at once or after a teacher has accepted it.

@@ -12,6 +12,8 @@ import ./verb { Piece, Verb }
 
 const team_count = 3
 const rounds = 8
+const questions: List<Text> = ["?", " ? ", "\u{3000}\u{ff1f}"]
+const blanks: List<Text> = ["", "  ", "\t\r\n", "\u{85}\u{a0}\u{2003}\u{2028}\u{3000}"]
 
 type Model {
   word: List<Piece>,
@@ -165,8 +167,16 @@ test "a game agrees with the model" (seed: u32) {
     // A refusal shows as a game that hasn't changed, which is then compared with the model.
     match rng.below(20) {
       0..=8 => {
-        question: Text? = if rng.chance(0.2) { "?" } else { none }
-        model.play(team, piece, question is not none, deals)
+        asks = rng.chance(0.2)
+        question = if asks {
+          rng.choice(questions)
+        } else if rng.chance(0.5) {
+          rng.choice(blanks)
+        } else {
+          none
+        }
+
+        model.play(team, piece, asks, deals)
         language = Language { id: "", grammar, exceptions }
         game.play(language, "{team}", piece.part, question, edit rng) catch _ {}
       }
