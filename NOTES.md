@@ -10,7 +10,6 @@
   from 2 points, and the clock runs on. The game could instead stop until a move opens.
 - **Should a target be replaced when its team has too few turns left for it?** It isn't, since a rival
   may still complete it. The team could instead be dealt a nearer one, for 1 point.
-- **Is a blank `question` a question?** Yes, it holds the move. It could instead be ignored or refused.
 - **Should turns run out while the server is down?** They do, unless the game was paused first.
 - **Are curriculum writers and teachers different roles?** No. Both have a teacher's account.
 

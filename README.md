@@ -64,7 +64,7 @@ every game at once. To approve a form as it stands, record its spelling.
   running, unless that scores, or it has since been dealt again or had a move sent back by a teacher.
 - A move to a doubtful form waits for a teacher, and so does one sent with a `question`. The game and
   its clock stop meanwhile. If the form is accepted the move is played, and if it's rejected the team
-  has a whole day to move again.
+  has a whole day to move again. A question that's empty or all white space is no question.
 - A board shows the waiting form as `awaiting`, and then as `sent_back` while it's rejected. Only
   teachers and the team that made the move get those. Rivals see the status `awaiting_teacher`, and
   whose turn it is. The exceptions are public, since they name no game or team, so a rival may guess

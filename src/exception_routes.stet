@@ -3,6 +3,7 @@ import error
 import json { Json }
 import server/http { Request, Response, SignedIn, Staff }
 import server/verbs { Verbs }
+import ./game { asked }
 import ./language { Exception, Form, Language }
 import ./paging { Page, PageSize, Wanted }
 import ./state { State, database }
@@ -58,7 +59,7 @@ fn waiting_moves(state: State, wanted: Wanted) -> Page<Undecided> {
       language: game.language_id,
       team: game.team_to_move().name,
       since: held.since,
-      question: held.question,
+      question: asked(held.question),
       form: state.language(game.language_id).form(game.verb.changed(held.piece)),
     }
   }))

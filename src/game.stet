@@ -17,8 +17,15 @@ pub data Setup { name: Text, verb: Verb, teams: List<Team>, rounds: Rounds, hand
 pub data Award is Json { team: Text, points: Steps }
 pub data Move { turn: Size, piece: Piece, awards: List<Award> }
 
-// A move that's waiting for a teacher. It has a `question` if the team asked for it to be checked.
+// A move that's waiting for a teacher. Its `question` is as the team sent it, so read it by
+// `asked`.
 pub data HeldMove { piece: Piece, question: Text?, since: Moment }
+
+// A question that's empty or all white space is no question.
+pub fn asked(question: Text?) -> Text? {
+  text = try question
+  if text.is_blank() { none } else { text }
+}
 
 // What a rival has in place of a held move, since it may know only that there is one.
 const hidden_move = HeldMove {
@@ -276,7 +283,7 @@ pub fn Game.play(
   if @team_to_move().is_barred_repeat(piece, @round(), @verb) { fail Refusal.repeated_part }
 
   next = @verb.changed(piece)
-  is_questioned = question is not none and language.exception(next) is none
+  is_questioned = asked(question) is not none and language.exception(next) is none
   if is_doubtful(language, next) or is_questioned {
     @held = HeldMove { piece, question, since: @clock.as_of }
   } else {
