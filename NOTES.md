@@ -1,17 +1,7 @@
 # Notes
 
 ## Open questions
-- **Is a "daily turn" a day for each move, or one move on each calendar day?** It's a day for each
-  move, as in correspondence chess. The next team's 24 hours start as soon as a team has moved.
-- **Is a target the meaning of a whole verb?** No, it names two meanings, such as "they" and "past".
-  Every rival's move would spoil a whole verb, so hardly anyone would score.
-- **Can a hand "reach" a target through a doubtful form?** Yes, until a teacher rejects that form.
-- **Should a team lose its target when teachers reject every move?** It does, even if it was one move
-  from 2 points, and the clock runs on. The game could instead stop until a move opens.
-- **Should a target be replaced when its team has too few turns left for it?** It isn't, since a rival
-  may still complete it. The team could instead be dealt a nearer one, for 1 point.
-- **Should turns run out while the server is down?** They do, unless the game was paused first.
-- **Are curriculum writers and teachers different roles?** No. Both have a teacher's account.
+None.
 
 ## Rules that must always hold
 1. What a teacher has recorded for a verb is what we see, whatever the joining rules would make.
@@ -28,12 +18,18 @@
 ## Other rules
 - One server is one school. Any teacher sees and runs every language and game, and can reset a
   pupil's password. Anyone signed in can read the grammars and exceptions.
+- Curriculum writers and teachers have the same role.
+- A "daily turn" is a day for each move: the next team's 24 hours start as soon as a team has moved.
+- Turns run out while the server is down, unless the game was paused first.
+- A target names two meanings, and not a whole verb.
+- A hand can reach a target through a doubtful form, until a teacher rejects that form.
 - A pupil is in one team of a game at most, and teams don't change once it has begun.
 - A game can't start on a doubtful or rejected verb. If its word is rejected later, it's shown with no
   spelling until the next move, and points already scored stay.
 - A team with one turn left, or no two moves open to it, is dealt one meaning, for 1 point. With no
-  move open it loses its hand and target, and is dealt afresh once a move opens. With no turn left
-  it's dealt nothing.
+  turn left it's dealt nothing.
+- When teachers have rejected every move, a team loses its hand and target, however near that was, and
+  the clock runs on. It's dealt afresh once a move opens.
 - A team keeps a target that its hand can reach, even when it has too few turns left to meet it.
 - A target that rejections have cut off is replaced, along with the hand, by one that's worth as much
   and is no further away. Nothing is dealt while a move awaits a teacher.
