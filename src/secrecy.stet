@@ -9,6 +9,11 @@ fn outcome<T, E>(request: fn() -> T fails E) -> Outcome<T, E> {
   :replied(request() catch failure { return :refused(failure) })
 }
 
+fn caught_up(take game: Game, now: Moment) -> Game {
+  game.catch_up(now)
+  game
+}
+
 fn as_pupil(id: Str) -> Viewer { Viewer { id, is_teacher: false } }
 
 pub fn board_keeps_secrets(
@@ -21,6 +26,8 @@ pub fn board_keeps_secrets(
   proved require state.games.row(id) is some(game) and game.looks_like(other, pupil)
   claim result
 
+  spec game = state.games.row(id) else other
+  proof both_are_seen_alike(caught_up(game, now), caught_up(other, now), pupil)
   before = outcome(() => board_for(state, id, as_pupil(pupil), now))
   state.games.put(id, other)
   after = outcome(() => board_for(state, id, as_pupil(pupil), now))
