@@ -120,8 +120,9 @@ The first two are proved of a new store, and of each change to a store that has 
 - Holding a move changes no score, hand or clock, and no time is used while it waits. If it's accepted,
   every team gets the score that it would have had at once. If it's rejected, no score changes, and
   the same turn has a whole day again, with no part barred as a repeat.
-- A board shows the game's waiting move to teachers and that move's team, and to nobody else. The same
-  goes for the move that it has as sent back, exactly while that form is rejected.
+- While a move waits, teachers and its team get `awaiting`, and nobody else does. The same goes for
+  `sent_back`, exactly while the form of the move that the game keeps is rejected. That each shows the
+  right form, and how long a game keeps a move that was sent back, are only tested.
 - The clock ends no turn before its deadline.
 
 **Proved of secrets,** in src/secrecy.stet. Whatever hands and targets the other teams have, and

@@ -168,6 +168,11 @@ pub fn Game.sent_back_for(self, viewer: Viewer) -> SentBack? {
 
 // Returns the game without the secrets that the viewer may not see. Make every reply from this.
 pub fn Game.seen_by(take self, viewer: Viewer) -> Game {
+  // Nobody loses sight of their own move, or of the fact that one is waiting.
+  claim result.held_for(viewer) == (old self).held_for(viewer)
+  claim result.sent_back_for(viewer) == (old self).sent_back_for(viewer)
+  claim (result.held is none) == (old @held is none)
+
   if @held is not none { @held = @held_for(viewer) else hidden_move }
   @sent_back = @sent_back_for(viewer)
   @teams = @teams.map(team => team.seen_by(viewer))

@@ -26,6 +26,7 @@ pub fn board_keeps_secrets(
   proved require state.games.row(id) is some(game) and game.looks_like(other, pupil)
   claim result
 
+  // A board is made from `seen_by`, once the clock has caught up.
   spec game = state.games.row(id) else other
   proof both_are_seen_alike(caught_up(game, now), caught_up(other, now), pupil)
   before = outcome(() => board_for(state, id, as_pupil(pupil), now))
