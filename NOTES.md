@@ -43,6 +43,8 @@ None.
 - Spellings are kept in Unicode's composed form, and a letter with a mark is a letter of its own.
 - A mark is whatever Unicode calls one, or the Thai or Lao vowel sign "am", which it calls a letter.
 - A slot can't have the same meaning twice, nor a grammar the same rule.
+- `/doubts` spells every game's word as it's read, and is given 10 minutes for that. A full school of
+  small grammars takes under a second, but 200 games of a largest grammar can take over a second.
 - The limits are 200 languages, each with 20 slots of 500 parts, 1,000 rules and 200 games. A spelling
   has up to 200 characters. A game has 2 to 12 teams of up to 100 pupils, up to 100 rounds, and hands
   of 2 to 12 parts. A name or a meaning has up to 200 bytes, a note or a question 1,000, and a

@@ -10,7 +10,8 @@ import ./state { State, database }
 import ./verb { Verb }
 
 pub fn add_routes(edit router: http.Router<Text>) {
-  router.read("GET /doubts", list_doubts)
+  // This may spell every game's word, which takes minutes if each of 200 grammars is the largest.
+  router.with(http.Options { time_limit: 10m }, group => group.read("GET /doubts", list_doubts))
   router.read("GET /languages/:id/exceptions", list)
 
   // allow(mass-assignment): every field of an Exception is the teacher's to set.
