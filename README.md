@@ -137,14 +137,14 @@ on two servers that differ only in its rival's deal, or in the move that its riv
 their own games, and the limits on languages and games.
 
 **Only tested:** the joining rules and their doubts; that `/doubts` lists every waiting move and
-doubtful word, in pages; that a target is two moves away when it can be;
-that one is kept while it's in reach, and keeps its worth when a move cuts it off; that a team whose
-move is sent back can still win as much, as soon, if it has a move open; whole games with pauses and
-repeats, against a plain model; the winners and the history's contents; that a verb has one key
-however its ids are ordered; that the routes give the proved functions the right viewer and time, and
-deal to a team that had no move once one opens; accounts, and who may call each route; revisions;
-simultaneous requests; that acknowledged moves and decisions survive crashes and disk faults; and the
-largest grammar and game.
+doubtful word, in pages; that a target is two moves away when it can be; that one is kept while it's
+in reach, and keeps its worth when a move cuts it off; that a team whose move is sent back can still
+win as much, as soon, if it has a move open; whole games with pauses and repeats, against a plain
+model; the winners and the history's contents; that a verb has one key however its ids are ordered;
+that the routes give the proved functions the right viewer and time, and deal to a team that had no
+move once one opens; accounts, and who may call each route; revisions; simultaneous requests; that
+acknowledged moves and decisions survive crashes and disk faults; and the largest grammar and game.
+The gate plays 50 rounds of that game, and slow/longest_game.sh plays all 100.
 
 The access test notes that no request added an admin. None may, and src/accounts.tests tries that as
 every kind of caller.

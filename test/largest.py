@@ -7,7 +7,8 @@ import time
 import urllib.error
 import urllib.request
 
-SLOTS, PARTS, RULES, TEAMS, ROUNDS, GAMES = 20, 500, 1000, 12, 100, 200
+SLOTS, PARTS, RULES, TEAMS, GAMES = 20, 500, 1000, 12, 200
+ROUNDS = int(os.environ.get("ROUNDS", 50))  # slow/longest_game.sh plays the most, which is 100.
 PASSWORD = "a long password"
 slowest = {}
 
@@ -103,7 +104,8 @@ try:
         board = take_turn(token, call(token, "GET", "/games/{}", game))
     board = call(head, "GET", "/games/{}", game)
     assert all(team["score"] > 0 for team in board["teams"])
-    assert len(call(head, "GET", "/games/{}/moves?from=1100&limit=100", game)["items"]) == 100
+    last_page = call(head, "GET", "/games/{}/moves?from={}&limit=100", game, TEAMS * ROUNDS - 100)
+    assert len(last_page["items"]) == 100
 
     # These two look at every game that's still running.
     call(head, "PUT", "/languages/{}", language, body=call(head, "GET", "/languages/{}", language))
