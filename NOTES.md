@@ -1,7 +1,9 @@
 # Notes
 
 ## Open questions
-None.
+- Does renaming a slot move its parts "to another slot"? We take it that it doesn't, so families let it
+  through. A slot counts as renamed if its name is gone, and a slot with a new name has most of its
+  remaining parts, and got most of its old parts from it. Swapping two slots' names moves their parts.
 
 ## Rules that must always hold
 1. What a teacher has recorded for a verb is what we see, whatever the joining rules would make.
@@ -14,10 +16,15 @@ None.
 8. If a game's word or its waiting move is doubtful, teachers find it in their list.
 9. Unless a rule's `left` begins with a mark, it matches whole letters only.
 10. No reply about our game shows another team which part we're waiting on or had sent back.
+11. Unless it has its own exception, a verb in a rejected family is never made by a move, and no target
+    is dealt that needs it.
+12. A form never depends on a family that it isn't in, or on the order in which families were recorded.
+13. No change to a language leaves a move waiting, unless its form is doubtful or the team asked a
+    question.
 
 ## Other rules
 - One server is one school. Any teacher sees and runs every language and game, and can reset a
-  pupil's password. Anyone signed in can read the grammars and exceptions.
+  pupil's password. Anyone signed in can read the grammars, exceptions and families.
 - Curriculum writers and teachers have the same role.
 - A "daily turn" is a day for each move: the next team's 24 hours start as soon as a team has moved.
 - Turns run out while the server is down, unless the game was paused first.
@@ -33,19 +40,27 @@ None.
 - A team keeps a target that its hand can reach, even when it has too few turns left to meet it.
 - A target that rejections have cut off is replaced, along with the hand, by one that's worth as much
   and is no further away. Nothing is dealt while a move awaits a teacher.
-- A held move waits until its form has an exception, even if a revision removes the doubt. A question
-  about a form that already has one is ignored.
+- After any change to a language, each of its waiting moves is sent back if its form is rejected. It's
+  played if its form has a recorded spelling, or isn't doubtful and the team asked no question. A move
+  that an earlier version left waiting on a form with no doubt waits for the next such change.
+- A question about a form that already has an exception is ignored. A shape answers no question.
+- A verb's own exception comes first, then any rejected family that it's in, and then the shapes.
+- A part whose shapes tie and disagree keeps its ordinary spelling and its own `is_doubtful`, and takes
+  no shape from a family that names fewer slots.
+- A form's `shapes_disagree` doubts come after its others. A rejected form's pieces have no shapes.
 - A game keeps only the latest move that was sent back, whichever team's it was, and only until the
   verb next changes. It's shown whenever its form is rejected, so also if that's rejected anew.
-- Revisions and exceptions show at once in every game and its history.
+- Revisions, exceptions and families show at once in every game and its history.
 - A revision can't remove or move a part, or add, remove or rename a slot, while a game or an
   exception needs the old ones. A language can't be deleted while it has games.
+- A revision can't remove a part that a family names, or move it to another slot.
+- Withdrawing a family whose name has an unknown or repeated id gets 400, as recording it would.
 - Spellings are kept in Unicode's composed form, and a letter with a mark is a letter of its own.
 - A mark is whatever Unicode calls one, or the Thai or Lao vowel sign "am", which it calls a letter.
 - A slot can't have the same meaning twice, nor a grammar the same rule.
 - `/doubts` spells every game's word as it's read, and is given 10 minutes for that. A full school of
   small grammars takes under a second, but 200 games of a largest grammar can take over a second.
-- The limits are 200 languages, each with 20 slots of 500 parts, 1,000 rules and 200 games. A spelling
-  has up to 200 characters. A game has 2 to 12 teams of up to 100 pupils, up to 100 rounds, and hands
-  of 2 to 12 parts. A name or a meaning has up to 200 bytes, a note or a question 1,000, and a
-  grammar's JSON 16 MB.
+- The limits are 200 languages, each with 20 slots of 500 parts, 1,000 rules, 500 families of up to 50
+  parts, and 200 games. A spelling or a shape has up to 200 characters. A game has 2 to 12 teams of up
+  to 100 pupils, up to 100 rounds, and hands of 2 to 12 parts. A name or a meaning has up to 200 bytes,
+  a note or a question 1,000, and a grammar's JSON 16 MB.
