@@ -92,7 +92,12 @@ pub fn Game.start(take setup: Setup, language: Language, now: Moment, edit rng: 
   claim if succeeds { result.follows(language.exceptions) }
 
   Setup { name, verb, teams, rounds, hand_size } = take setup
-  if is_doubtful(language, verb) { fail Refusal.doubtful_form }
+  match language.form(verb).status {
+    :rejected => fail Refusal.rejected_form
+    :doubtful => fail Refusal.doubtful_form
+    :generated | :exception => {}
+  }
+
   clock = TurnClock { total: rounds * teams.size, as_of: now }
   var game = Game {
     name,
@@ -106,15 +111,6 @@ pub fn Game.start(take setup: Setup, language: Language, now: Moment, edit rng: 
 
   game.refresh_deals(language, edit rng)
   game
-}
-
-// Fails if a teacher has rejected the verb.
-fn is_doubtful(language: Language, verb: Verb) -> Bool {
-  match language.form(verb).status {
-    :rejected => fail Refusal.rejected_form
-    :doubtful => true
-    :generated | :exception => false
-  }
 }
 
 pub fn Game.is_over(self) -> Bool { @clock.is_over() }
@@ -153,6 +149,13 @@ pub spec fn Game.follows(self, exceptions: Exceptions) -> Bool {
     some(held) => rulings.is_undecided(@verb.changed(held.piece))
     none => @is_over() or every team in @teams { team.has_fair_deal(rulings, @verb) }
   }
+}
+
+// Only a doubt or a question is a reason to wait.
+pub fn Game.waits_needlessly(self, language: Language) -> Bool {
+  @held is some(held)
+    and asked(held.question) is none
+    and language.form(@verb.changed(held.piece)).status is not :doubtful
 }
 
 // Returns the held move to its own team's pupils, and to teachers.
@@ -239,6 +242,12 @@ spec fn needs_teacher(language: Language, verb: Verb, question: Text?) -> Bool {
   status is :doubtful or (status is :generated and question is some(text) and not text.is_blank())
 }
 
+// The verb mustn't be rejected. Only an exception answers a question.
+fn must_wait(language: Language, verb: Verb, question: Text?) -> Bool {
+  if asked(question) is not none { return language.exception(verb) is none }
+  language.form(verb).status is :doubtful
+}
+
 // What a move does, whether it's played at once or after a teacher has accepted it.
 spec fn Game.is_after_move(self, before: Game, piece: Piece, language: Language) -> Bool {
   @held is none
@@ -288,8 +297,8 @@ pub fn Game.play(
   if @team_to_move().is_barred_repeat(piece, @round(), @verb) { fail Refusal.repeated_part }
 
   next = @verb.changed(piece)
-  is_questioned = asked(question) is not none and language.exception(next) is none
-  if is_doubtful(language, next) or is_questioned {
+  if not language.allows(next) { fail Refusal.rejected_form }
+  if must_wait(language, next, question) {
     @held = HeldMove { piece, question, since: @clock.as_of }
   } else {
     @make_move(language, piece, edit rng)
@@ -346,9 +355,9 @@ fn Game.make_move(edit self, language: Language, piece: Piece, edit rng: Rng) {
   @refresh_deals(language, edit rng)
 }
 
-// Call this whenever one of the language's exceptions changes. One that's about the held move's
-// form is the teacher's decision on it.
-pub fn Game.follow_exceptions(edit self, language: Language, edit rng: Rng) {
+// Call this after any change to the language. It looks again at the held move, which is sent back,
+// is played or goes on waiting.
+pub fn Game.follow_language(edit self, language: Language, edit rng: Rng) {
   claim if @language_id == language.id { @follows(language.exceptions) }
   claim @held is not none or @is_fairly_dealt(old @teams, language)
   claim if @clock.turn == old @clock.turn {
@@ -356,17 +365,24 @@ pub fn Game.follow_exceptions(edit self, language: Language, edit rng: Rng) {
   }
 
   claim if old @held is some(held) {
-    match language.exception((old @verb).changed(held.piece)) {
-      none => identical(self, old self)
-      some(:rejected(_)) => @held is none
+    next = (old @verb).changed(held.piece)
+    if not language.allows(next) {
+      @held is none
         and @verb == old @verb
         and @sent_back == SentBack { turn: old @clock.turn, piece: held.piece }
         and @clock == TurnClock { ..old @clock, time_left: turn_length }
         and every at, team in @teams { team.score == (old @teams)[at].score }
         and every piece: Piece { not @team_to_move().is_barred_repeat(piece, @round(), @verb) }
-      some(:spelled(_)) => @is_after_move(old self, held.piece, language)
+    } else if needs_teacher(language, next, held.question) {
+      identical(self, old self)
+    } else {
+      @is_after_move(old self, held.piece, language)
     }
   }
+
+  // Nobody is left waiting for nothing, and ending a wait never makes a word that's unfit to show.
+  claim not @waits_needlessly(language)
+  claim if @verb != old @verb { language.form(@verb).status is :generated | :exception }
 
   // No decision takes points from anyone.
   claim @teams.size == (old @teams).size
@@ -374,22 +390,24 @@ pub fn Game.follow_exceptions(edit self, language: Language, edit rng: Rng) {
 
   held = copy @held else return @refresh_deals(language, edit rng)
 
-  // Until it's decided, nothing is dealt, since the move was chosen for the target that its team
-  // has.
-  decision = language.exception(@verb.changed(held.piece)) else return
-  @held = none
-  match decision {
-    :spelled(_) => @make_move(language, held.piece, edit rng)
-    :rejected(_) => {
-      // With only the minutes that it had left, a team would lose its turn to a decision at night.
-      @clock.restart_turn()
-
-      // The only way left to the team's target may start with the part that it played last turn.
-      @teams[@clock.turn % @teams.size].allow_repeat()
-      @sent_back = SentBack { turn: @clock.turn, piece: held.piece }
-      @refresh_deals(language, edit rng)
-    }
+  next = @verb.changed(held.piece)
+  if language.allows(next) {
+    // Until it's decided, nothing is dealt, since the move was chosen for the target that its team
+    // has.
+    if must_wait(language, next, held.question) { return }
+    @held = none
+    return @make_move(language, held.piece, edit rng)
   }
+
+  @held = none
+
+  // With only the minutes that it had left, a team would lose its turn to a decision at night.
+  @clock.restart_turn()
+
+  // The only way left to the team's target may start with the part that it played last turn.
+  @teams[@clock.turn % @teams.size].allow_repeat()
+  @sent_back = SentBack { turn: @clock.turn, piece: held.piece }
+  @refresh_deals(language, edit rng)
 }
 
 // Asking a teacher costs no points: once the form is accepted, however much later, every team has
@@ -415,7 +433,7 @@ pub fn asking_costs_no_points(
   slow.play(language, pupil, part, question, edit rng)
   if slow.held is not none {
     slow.catch_up(later)
-    slow.follow_exceptions(later_language, edit rng)
+    slow.follow_language(later_language, edit rng)
   }
 
   slow.teams.map(team => team.score) == prompt.teams.map(team => team.score)

@@ -23,10 +23,7 @@ fn Lesson.play(edit self, team: Int, piece: Piece, question: Text? = none) {
 
 fn Lesson.record(edit self, verb: Verb, exception: Exception) {
   @exceptions.put(("", verb.key()), exception)
-  @game.follow_exceptions(
-    Language { id: "", grammar: @grammar, exceptions: @exceptions },
-    edit @rng,
-  )
+  @game.follow_language(Language { id: "", grammar: @grammar, exceptions: @exceptions }, edit @rng)
 }
 
 fn Lesson.wait(edit self, time: Duration) { @game.catch_up(@game.clock.as_of + time) }

@@ -197,13 +197,13 @@ test "a game agrees with the model" (seed: u32) {
       14 => {
         _ = model.is_word.swap_remove(form)
         exceptions.remove(key)
-        game.follow_exceptions(Language { id: "", grammar, exceptions }, edit rng)
+        game.follow_language(Language { id: "", grammar, exceptions }, edit rng)
       }
       else => {
         is_word = rng.chance(0.5)
         model.record(form, is_word, deals)
         exceptions.put(key, decision(is_word))
-        game.follow_exceptions(Language { id: "", grammar, exceptions }, edit rng)
+        game.follow_language(Language { id: "", grammar, exceptions }, edit rng)
       }
     }
 

@@ -81,3 +81,22 @@ test "a part or a language can't be removed while a game or an exception needs i
     expect teacher.get(class.language).status() == 404
   })
 }
+
+test "a revision plays a waiting move once it clears the doubt, unless the team asked"
+    with scenarios {
+  (question, is_played): (Text?, Bool) = each((none, true), (" ", true), ("Is it right?", false))
+  with_server(() => {
+    class = Class.with_whole_hands(signed_in("head"))
+    _ = class.play(0, "eat", question)
+    expect class.revise(grammar => grammar.name = "Kiswahili").status() == 200
+    expect class.board(0).status == :awaiting_teacher
+
+    expect class.revise(grammar => grammar.slots[3].parts[3].is_doubtful = false).status() == 200
+    (board, doubts) = (class.board(0), class.teacher.get("/doubts").int_at("items.size"))
+    if is_played {
+      expect board.word.spelling == "ninala" and board.turn?.team == "Blue" and doubts == 0
+    } else {
+      expect board.word.spelling == "ninaona" and board.status == :awaiting_teacher and doubts == 1
+    }
+  })
+}

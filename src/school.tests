@@ -115,14 +115,21 @@ pub fn Class.record(self, verb: Str, exception: Str) -> Reply {
 
 pub fn Class.withdraw(self, verb: Str) -> Reply { @teacher.delete("{@language}/exceptions/{verb}") }
 
+pub fn Class.revise(self, change: fn(edit Grammar)) -> Reply {
+  var grammar = json.decode<Grammar>(@teacher.get(@language).body)
+  change(edit grammar)
+  @teacher.put(@language, json.encode(grammar))
+}
+
 // Revises the grammar, so that this is its only doubtful part.
 pub fn Class.doubt_only(self, id: Str) {
-  var grammar = json.decode<Grammar>(@teacher.get(@language).body)
-  for edit slot in grammar.slots {
-    for edit part in slot.parts { part.is_doubtful = part.id == id }
-  }
+  reply = @revise(
+    grammar => for edit slot in grammar.slots {
+      for edit part in slot.parts { part.is_doubtful = part.id == id }
+    }
+  )
 
-  expect @teacher.put(@language, json.encode(grammar)).status() == 200
+  expect reply.status() == 200
 }
 
 pub const rejection = `{"verdict":"rejected"}`

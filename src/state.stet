@@ -131,7 +131,7 @@ fn updated(take game: Game, language: Language, now: Moment, edit rng: random.Rn
   game.catch_up(now)
   if game.is_over() { return game }
   before = copy game
-  game.follow_exceptions(language, edit rng)
+  game.follow_language(language, edit rng)
   if game != before { game } else { none }
 }
 
@@ -171,6 +171,10 @@ pub State is saved_state.Stored {
       after.all_affected_games(before, game => not game.awaits_decided_form(exceptions))
     tx.guard_rule("no move waits on a form that has an exception", are_undecided)
 
+    // Only a change to the language is tested, since older data may have such a move.
+    are_waits_needed = after.all_changed_languages(before, id => not after.has_needless_wait(id))
+    tx.guard_rule("a change to a language ends each needless wait", are_waits_needed)
+
     has_room = games.all_new_values(
       before.games,
       game => game.language_id,
@@ -209,6 +213,17 @@ fn State.all_affected_games(self, before: State, passes: fn(Game) -> Bool) -> Bo
         .keys()
         .all(id => @games.read(id, passes) != false)
     })
+}
+
+fn State.all_changed_languages(self, before: State, passes: fn(Str) -> Bool) -> Bool {
+  @grammars.all_changes(before.grammars, (id, _, _) => passes(id))
+    and @exceptions.all_changes(before.exceptions, (key, _, _) => passes(key.0))
+}
+
+fn State.has_needless_wait(self, language_id: Str) -> Bool {
+  language = @language(language_id) catch _ { return false }  // It has just been deleted.
+  ids = @games.all_with_key(it => it.unfinished, language_id).keys()
+  ids.any(id => @games.read(id, game => game.waits_needlessly(language)) == true)
 }
 
 // No time has been used, and a decision starts a whole day from now. A route that forgot to catch

@@ -78,7 +78,7 @@ test "a decision can't be saved without excusing the wait" {
     var game = state.games.get("held") else panic("no game"), rng = random.new(1)
     state.exceptions.put(("sw", swahili_verb("I,now,you,eat").key()), :rejected(Rejected {}))
     if is_caught_up { game.catch_up(Moment.epoch() + 1h) }
-    game.follow_exceptions(state.language("sw"), edit rng)
+    game.follow_language(state.language("sw"), edit rng)
     state.games.put("held", game)
   })
 
@@ -108,6 +108,16 @@ test "an exception can't be saved without settling the move that waits on it" {
     each(:rejected(Rejected {}), :spelled(Spelled { spelling: spelled("sawa") }))
   allowed = is_allowed(:teacher, state => {
     state.exceptions.put(("sw", swahili_verb("I,now,you,eat").key()), decision)
+    if updates_games { state.update_games("sw", Moment.epoch() + 1h) }
+  })
+
+  expect allowed == updates_games
+}
+
+test "a revision can't be saved without playing the move whose doubt it clears" {
+  updates_games = each(true, false)
+  allowed = is_allowed(:teacher, state => {
+    expect state.grammars.update("sw", grammar => grammar.slots[3].parts[3].is_doubtful = false)
     if updates_games { state.update_games("sw", Moment.epoch() + 1h) }
   })
 
