@@ -83,6 +83,7 @@ fn delete(teacher: Staff<Text>, request: Request, id: Str) -> Response {
 
     state.grammars.remove(id)
     _ = state.exceptions.remove_range(:under(id))
+    _ = state.families.remove_range(:under(id))
     http.empty(204)
   })
 }

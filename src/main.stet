@@ -11,6 +11,7 @@ import server/members
 import server/saved_state
 import ./accounts
 import ./exception_routes
+import ./family_routes
 import ./game_routes
 import ./language_routes
 import ./roles { Role }
@@ -20,6 +21,7 @@ fn add_routes(edit router: http.Router<Text>) {
   accounts.add_routes(edit router)
   language_routes.add_routes(edit router)
   exception_routes.add_routes(edit router)
+  family_routes.add_routes(edit router)
   game_routes.add_routes(edit router)
   router.health("/healthz", () => true)
 }

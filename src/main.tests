@@ -104,6 +104,12 @@ fn set_up_class(name: Str) -> Customer {
 
   start_larger_game(class, name)
 
+  // The test takes a part that's been played for one class's id, so these are of the first verb.
+  shaped = `{"verdict":"shaped","shapes":{"you":"kw","see":"ona"},"note":"Before a vowel."}`
+  expect class.decide("you,see", shaped).status() == 200
+  _ = class.record("I,now,you,see", acceptance)
+  expect class.withdraw("I,now,you,see").status() == 204
+
   // A new password ends its owner's sessions, so these are shown on someone who isn't playing.
   spare = enroll(teacher, "{name}-spare", :pupil)
   change =

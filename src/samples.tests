@@ -1,6 +1,8 @@
 // What the tests play with.
 import json
+import ./family { Decision, Family }
 import ./grammar { Grammar }
+import ./language { Rejected }
 import ./spelling { Spelling }
 import ./verb { Verb }
 
@@ -13,3 +15,7 @@ pub fn swahili() -> Grammar { json.decode<Grammar>(swahili_bytes) }
 pub fn swahili_verb(ids: Str) -> Verb { Verb.parse(swahili(), ids) }
 
 pub fn spelled(letters: Str) -> Spelling { Spelling.read(letters) else panic("too long") }
+
+pub fn rejected_family(grammar: Grammar, ids: Str) -> Frozen<Decision> {
+  Frozen.of(Decision(Family.parse(grammar, ids), :rejected(Rejected {})))
+}

@@ -115,6 +115,14 @@ pub fn Class.record(self, verb: Str, exception: Str) -> Reply {
 
 pub fn Class.withdraw(self, verb: Str) -> Reply { @teacher.delete("{@language}/exceptions/{verb}") }
 
+pub fn Class.decide(self, family: Str, verdict: Str) -> Reply {
+  @teacher.put("{@language}/families/{family}", verdict)
+}
+
+pub fn Class.withdraw_family(self, family: Str) -> Reply {
+  @teacher.delete("{@language}/families/{family}")
+}
+
 pub fn Class.revise(self, change: fn(edit Grammar)) -> Reply {
   var grammar = json.decode<Grammar>(@teacher.get(@language).body)
   change(edit grammar)
@@ -136,4 +144,8 @@ pub const rejection = `{"verdict":"rejected"}`
 
 pub fn spelled_as(spelling: Str) -> Text {
   json.object().put("verdict", "spelled").put("spelling", spelling).finish()
+}
+
+pub fn shaped_as(part: Str, shape: Str) -> Text {
+  json.object().put("verdict", "shaped").object("shapes", json.object().put(part, shape)).finish()
 }

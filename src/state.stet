@@ -3,6 +3,7 @@ import error
 import random
 import server/saved_state { Tx }
 import server/store
+import ./family { Families }
 import ./game { Game }
 import ./grammar { Grammar }
 import ./language { Exceptions, Language }
@@ -36,6 +37,7 @@ pub GameIndexes is store.Indexes<Text, Game> {
 pub type State {
   pub grammars: store.Table<Text, Grammar> = store.Table(),  // by the language's id
   pub exceptions: Exceptions = store.Table(),
+  pub families: Families = store.Table(),
   pub games: store.Table<Text, Game, store.InMemory, GameIndexes> = store.Table(),
 }
 
@@ -142,11 +144,12 @@ pub State is saved_state.Stored {
 
   fn rules(before: State, after: State, edit tx: Tx) {
     // A new table won't compile until it's listed here.
-    State { grammars, exceptions, games } = after
+    State { grammars, exceptions, families, games } = after
 
     by_teacher = roles.is_teacher(tx.role)
     only_teachers = grammars.all_changes(before.grammars, (_, _, _) => by_teacher)
       and exceptions.all_changes(before.exceptions, (_, _, _) => by_teacher)
+      and families.all_changes(before.families, (_, _, _) => by_teacher)
     tx.guard_rule("only teachers change a language", only_teachers)
 
     only_players = games.all_changes(before.games, (_, was, now) => {
@@ -187,6 +190,12 @@ pub State is saved_state.Stored {
     )
 
     tx.guard_rule(
+      "a language has at most 500 families",
+      families.all_changes(before.families, (key, _, _) => families.count_under(key.0) <= 500),
+      message: "The language has too many families. Withdraw one.",
+    )
+
+    tx.guard_rule(
       "there are at most 200 languages",
       grammars.size() <= 200,
       message: "The school has too many languages.",
@@ -218,6 +227,7 @@ fn State.all_affected_games(self, before: State, passes: fn(Game) -> Bool) -> Bo
 fn State.all_changed_languages(self, before: State, passes: fn(Str) -> Bool) -> Bool {
   @grammars.all_changes(before.grammars, (id, _, _) => passes(id))
     and @exceptions.all_changes(before.exceptions, (key, _, _) => passes(key.0))
+    and @families.all_changes(before.families, (key, _, _) => passes(key.0))
 }
 
 fn State.has_needless_wait(self, language_id: Str) -> Bool {

@@ -2,7 +2,7 @@
 // would notice if a rule were weakened or removed.
 import ./language { Exception, Rejected, Spelled }
 import ./roles { Role }
-import ./samples { spelled, swahili, swahili_verb }
+import ./samples { rejected_family, spelled, swahili, swahili_verb }
 import ./team { Team }
 import ./game { Setup }
 import ./verb { Verb }
@@ -42,6 +42,21 @@ test "only teachers record an exception" {
   role = each(Role.all)
   allowed = is_allowed(role, state => state.exceptions.put(("sw", "a"), :rejected(Rejected {})))
   expect allowed == (role != :pupil)
+}
+
+test "only teachers decide a family" {
+  (role, decision) = (each(Role.all), rejected_family(swahili(), "I,me,past,see"))
+  expect is_allowed(role, state => state.families.put(("other", "a"), decision)) == (role != :pupil)
+}
+
+test "a language has at most 500 families" {
+  (decision, total) = (rejected_family(swahili(), "me"), each(500, 501))
+  allowed = is_allowed(:teacher, state => {
+    state.families.put(("another", "me"), decision)
+    for i in 0..total { state.families.put(("other", "{i}"), decision) }
+  })
+
+  expect allowed == (total == 500)
 }
 
 test "there are at most 200 languages" {

@@ -1,0 +1,57 @@
+// Families of verbs, each of which a teacher decides at once.
+import error
+import json { Json }
+import server/store
+import ./grammar { Grammar, Note }
+import ./language { Rejected }
+import ./spelling { Spelling }
+
+const max_parts = 50
+
+// The named parts' ids, in a group for each slot that they come from. It has no slot names, so it's
+// still the same family after a writer adds, renames or reorders slots.
+pub data Family { groups: List<Set<Text>> }
+
+pub type Verdict = shaped(Shaped) | rejected(Rejected)
+pub Verdict is Json { tag = :member("verdict") }
+
+// `shapes` is by part id.
+pub data Shaped is Json { shapes: Map<Text, Spelling>, note: Note = "" }
+  where not shapes.is_empty(), "needs at least one shape"
+
+pub data Decision { family: Family, verdict: Verdict }
+
+// By the language's id and the family's name.
+pub type Families = store.Table<(Text, Text), Frozen<Decision>>
+
+// Reads a list of ids such as "me,you,eat", in any order. Fails with 400 unless they're different
+// parts of the grammar.
+pub fn Family.parse(grammar: Grammar, text: Str) -> Family {
+  ids = text.split(',').list()
+  if ids.size > max_parts { fail not_a_family() }
+  var groups = List<Set<Text>>()
+  for slot in grammar.slots {
+    named = slot.parts.filter(part => ids.has(part.id)).map(part => Text(part.id))
+    if not named.is_empty() { groups.push(Set.of(named)) }
+  }
+
+  if groups.sum(group => group.size) != ids.size { fail not_a_family() }
+  Family { groups }
+}
+
+fn not_a_family() -> error.Error {
+  error.bad_request("A family needs 1 to 50 different parts of the language.", code: "not_a_family")
+}
+
+pub fn Family.name(self) -> Text { @groups.flat_map(group => group.keys()).sorted().join(",") }
+
+pub fn Family.names(self, part: Str) -> Bool { @groups.any(group => group.has(part)) }
+
+// Fails with 400 if the verdict shapes a part that the family doesn't name.
+pub fn Decision.new(take family: Family, take verdict: Verdict) -> Decision {
+  if verdict is :shaped(shaped) and not shaped.shapes.all((part, _) => family.names(part)) {
+    fail error.with_field(error.bad_request("a shape is for a part that isn't named"), "shapes")
+  }
+
+  Decision { family, verdict }
+}
