@@ -1,5 +1,5 @@
 import server/scenarios { Reply, TestClient, anonymous, power_loss, start, stored_rows }
-import ./grammar { Part }
+import ./grammar { Part, Slot }
 import ./samples { spelled }
 import ./school { Class, add_swahili, enroll, rejection, shaped_as, signed_in, with_server }
 
@@ -100,5 +100,29 @@ test "families are deleted with their language" {
     expect class.teacher.delete(class.language).status() == 204
     expect listed(class).status() == 404 and listed(other).int_at("items.size") == 1
     expect stored_rows("families").size == 1
+  })
+}
+
+test "a family blocks a revision only if that removes or moves a part that it names" {
+  with_server(() => {
+    class = empty_class()
+    _ = class.decide("I,me", shaped_as("me", "ji"))
+    without_me = class.revise(grammar => grammar.slots[2].parts.remove_range(1, 2))
+    expect without_me.status() == 409 and without_me.text_at("error") == "in_use"
+    moved = class.revise(grammar => grammar.slots[0].parts.push(grammar.slots[2].parts.remove(1)))
+    expect moved.status() == 409 and moved.text_at("error") == "in_use"
+
+    mood = Slot {
+      name: "mood",
+      parts: [Part { id: "plain", spelling: spelled(""), meaning: "is" }],
+    }
+
+    expect class.revise(grammar => grammar.slots.push(mood)).status() == 200
+    expect class.revise(grammar => grammar.slots[2].name = "object").status() == 200
+    expect class.revise(grammar => grammar.slots[2].parts.remove_range(2, 3)).status() == 200
+    expect class.revise(grammar => grammar.slots.remove_range(1, 2)).status() == 200
+
+    _ = class.withdraw_family("I,me")
+    expect class.revise(grammar => grammar.slots[1].parts.remove_range(1, 2)).status() == 200
   })
 }

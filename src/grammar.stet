@@ -103,3 +103,33 @@ pub fn Grammar.parts_dropped_by(self, revised: Grammar) -> Set<Text> {
 
   dropped
 }
+
+// Returns the parts that `revised` removes, or has in another slot. Renaming a slot moves none.
+pub fn Grammar.parts_moved_by(self, revised: Grammar) -> Set<Text> {
+  var moved = Set<Text>()
+  for slot in @slots {
+    same = revised.slots.first_where(new => new.name == slot.name)
+      else revised.slots.first_where(new => @is_renamed(slot, new, revised))
+    kept = same.map(new => ids_in([new])) else Set<Text>()
+    moved.add_all(ids_in([slot]).difference(kept))
+  }
+
+  moved
+}
+
+// Whether `new` has a new name and most of the slot's remaining parts, and got most of its old
+// parts from that slot. So a revision can't pass off a split or a merger as new names.
+fn Grammar.is_renamed(self, slot: Slot, new: Slot, revised: Grammar) -> Bool {
+  if @slots.any(was => was.name == new.name) { return false }
+  2 * count_shared([slot], [new])
+    > max(count_shared([slot], revised.slots), count_shared([new], @slots))
+}
+
+fn count_shared(few: [Slot], many: [Slot]) -> Int {
+  ids = ids_in(few)
+  many.sum(slot => slot.parts.count(part => ids.has(part.id)))
+}
+
+fn ids_in(slots: [Slot]) -> Set<Text> {
+  Set.of(slots.flat_map(slot => slot.parts.map(part => Text(part.id))))
+}

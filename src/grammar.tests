@@ -42,3 +42,39 @@ test "a part is dropped if it leaves its slot, or the verb's slots change" {
   expect dropped_by(grammar => grammar.slots.push(Slot { ..grammar.slots[0], name: "mood" })).size
     == 16
 }
+
+fn moved_by(revise: fn(edit Grammar)) -> List<Text> {
+  var revised = swahili()
+  revise(edit revised)
+  swahili().parts_moved_by(revised).keys().sorted()
+}
+
+// Puts the slot's parts, from that position on, in a new slot.
+fn Grammar.split(edit self, slot: Int, first: Int) {
+  parts = @slots[slot].parts.split_off(first)
+  @slots.push(Slot { name: "new", parts })
+}
+
+test "a part is moved if it leaves its slot, and not if that's renamed" {
+  expect moved_by(grammar => grammar.slots.reverse()).is_empty()
+  expect moved_by(grammar => grammar.slots[1].name = "tense").is_empty()
+  expect moved_by(grammar => grammar.slots[3].parts.truncate(3)) == ["eat"]
+  expect moved_by(grammar => grammar.slots.remove_range(1, 2)) == ["future", "now", "past"]
+  expect moved_by(grammar => grammar.split(1, 1)) == ["future", "past"]
+  expect moved_by(grammar => {
+    grammar.slots[1].name = "tense"
+    grammar.slots[1].parts.truncate(1)
+  }) == ["future", "past"]
+}
+
+test "new names don't hide a split or a merger" {
+  expect moved_by(grammar => {
+    grammar.slots[0].name = "subject"
+    grammar.split(0, 2)
+  }) == ["I", "she", "they", "we"]
+
+  expect moved_by(grammar => {
+    tenses = grammar.slots.remove(1)
+    grammar.slots[0] = Slot { name: "prefix", parts: grammar.slots[0].parts + tenses.parts }
+  }) == ["future", "now", "past"]
+}

@@ -67,6 +67,10 @@ fn revise(teacher: Staff<Text>, request: Request, id: Str, revised: Grammar) -> 
       fail error.conflict("A game or an exception needs the old parts and slots.", code: "in_use")
     }
 
+    if state.names_any(id, current.parts_moved_by(revised)) {
+      fail error.conflict("A family names a part that's removed or moved.", code: "in_use")
+    }
+
     saved = Grammar { ..revised, revision: current.revision + 1 }
     state.grammars.put(id, saved)
     state.update_games(id, tx.now)

@@ -82,6 +82,12 @@ pub fn State.uses_any(self, language_id: Str, parts: Set<Text>) -> Bool {
   false
 }
 
+// Returns whether one of the language's families names one of these parts.
+pub fn State.names_any(self, language_id: Str, parts: Set<Text>) -> Bool {
+  decisions = @families.all().under(language_id).values()
+  decisions.any(decision => decision.family.groups.any(group => parts.has_any(group)))
+}
+
 // Brings a language's games into line with it. Call this in each change that edits the language.
 pub fn State.update_games(edit self, language_id: Str, now: Moment) {
   claim if succeeds {
