@@ -1,3 +1,4 @@
+import ./family { Families }
 import ./language { Exceptions, Rejected }
 import ./samples { swahili, swahili_verb }
 
@@ -16,7 +17,7 @@ fn corner(grammar: Grammar, bits: Int) -> Verb {
 
 test "whichever verbs are rejected, a target is as far away as was asked and is possible" {
   grammar = cube()
-  start = corner(grammar, 0)
+  (start, families) = (corner(grammar, 0), Families())
   for rejected in 0..256 {
     is_open = List.filled_by(8, bits => ((rejected >> bits) & 1) == 0)
     var exceptions = Exceptions(), rng = random.new(rejected)
@@ -29,7 +30,8 @@ test "whichever verbs are rejected, a target is as far away as was asked and is 
     near = [1, 2, 4].filter(bits => is_open[bits])
     far = [3, 5, 6].filter(bits => is_open[bits] and near.any(via => (bits & via) != 0))
     for steps in 1..=2 {
-      dealt = deal(Language { id: "", grammar, exceptions }, start, 2, steps, none, edit rng)
+      dealt =
+        deal(Language { id: "", grammar, exceptions, families }, start, 2, steps, none, edit rng)
       target = dealt.target else {
         expect near.is_empty()
         continue
@@ -49,9 +51,16 @@ test "whichever verbs are rejected, a target is as far away as was asked and is 
 }
 
 test "a hand has different parts from every slot, and none that's in the verb" (seed: u16) {
-  (exceptions, verb) = (Exceptions(), swahili_verb("I,now,you,see"))
+  (exceptions, families, verb) = (Exceptions(), Families(), swahili_verb("I,now,you,see"))
   var rng = random.new(seed)
-  hand = deal(Language { id: "", grammar: swahili(), exceptions }, verb, 5, 2, none, edit rng).hand
+  hand = deal(
+    Language { id: "", grammar: swahili(), exceptions, families },
+    verb,
+    5,
+    2,
+    none,
+    edit rng,
+  ).hand
   expect hand.size == 5 and Set.of(hand.map(piece => piece.part)).size == 5
   expect Set.of(hand.map(piece => piece.slot)).size == 4
   expect not hand.any(piece => verb.has(piece))
@@ -72,7 +81,8 @@ test "a target is out of reach without its parts, or once each way to it is reje
     exceptions.put(("", swahili_verb(ids).key()), :rejected(Rejected {}))
   }
 
-  language = Language { id: "", grammar: swahili(), exceptions }
+  families = Families()
+  language = Language { id: "", grammar: swahili(), exceptions, families }
   dealt = Deal { hand, target: Target { pieces: [we, past], points: 2 } }
   expect dealt.is_in_reach(language.rulings(), swahili_verb("I,now,you,see")) == expected
 }

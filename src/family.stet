@@ -5,6 +5,7 @@ import server/store
 import ./grammar { Grammar, Note }
 import ./language { Rejected }
 import ./spelling { Spelling }
+import ./verb { Verb }
 
 const max_parts = 50
 
@@ -46,6 +47,19 @@ fn not_a_family() -> error.Error {
 pub fn Family.name(self) -> Text { @groups.flat_map(group => group.keys()).sorted().join(",") }
 
 pub fn Family.names(self, part: Str) -> Bool { @groups.any(group => group.has(part)) }
+
+pub fn Family.holds(self, verb: Verb) -> Bool {
+  claim never panics
+  claim result == every group in @groups {
+    any piece in verb.pieces { group.has(piece.part) }
+  }
+
+  @groups.all(group => verb.pieces.any(piece => group.has(piece.part)))
+}
+
+pub fn Decision.rejects(self, verb: Verb) -> Bool {
+  @verdict is :rejected(_) and @family.holds(verb)
+}
 
 // Fails with 400 if the verdict shapes a part that the family doesn't name.
 pub fn Decision.new(take family: Family, take verdict: Verdict) -> Decision {

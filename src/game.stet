@@ -4,6 +4,7 @@ import json { Json }
 import random { Rng }
 import server/store
 import ./dealing { HandSize, Steps }
+import ./family { Families }
 import ./language { Exceptions, Language, Rulings }
 import ./team { Team }
 import ./turn_clock { TurnClock, turn_length }
@@ -89,7 +90,7 @@ pub fn Game.start(take setup: Setup, language: Language, now: Moment, edit rng: 
   claim succeeds == (language.form(setup.verb).status is :generated | :exception)
   claim if succeeds { result.verb == setup.verb }
   claim if succeeds { result.is_fairly_dealt(setup.teams, language) }
-  claim if succeeds { result.follows(language.exceptions) }
+  claim if succeeds { result.follows(language.exceptions, language.families) }
 
   Setup { name, verb, teams, rounds, hand_size } = take setup
   match language.form(verb).status {
@@ -132,19 +133,20 @@ pub fn Game.uses_any(self, parts: Set<Text>) -> Bool {
 }
 
 // Nothing is dealt while a move is held, or after the end, so a target may be cut off then.
-pub fn Game.has_targets_in_reach(self, exceptions: Exceptions) -> Bool {
-  rulings = Rulings { language_id: @language_id, exceptions }
+pub fn Game.has_targets_in_reach(self, exceptions: Exceptions, families: Families) -> Bool {
+  rulings = Rulings { language_id: @language_id, exceptions, families }
   @is_over() or @held is not none or not @teams.any(team => team.is_cut_off(rulings, @verb))
 }
 
-pub fn Game.awaits_decided_form(self, exceptions: Exceptions) -> Bool {
-  rulings = Rulings { language_id: @language_id, exceptions }
-  @held is some(held) and rulings.on(@verb.changed(held.piece)) is not none
+pub fn Game.awaits_decided_form(self, exceptions: Exceptions, families: Families) -> Bool {
+  rulings = Rulings { language_id: @language_id, exceptions, families }
+  next = @verb.changed(@held?.piece else return false)
+  rulings.on(next) is not none or not rulings.allows(next)
 }
 
 // What those two test, as a proof about every stored game needs it.
-pub spec fn Game.follows(self, exceptions: Exceptions) -> Bool {
-  rulings = Rulings { language_id: @language_id, exceptions }
+pub spec fn Game.follows(self, exceptions: Exceptions, families: Families) -> Bool {
+  rulings = Rulings { language_id: @language_id, exceptions, families }
   match @held {
     some(held) => rulings.is_undecided(@verb.changed(held.piece))
     none => @is_over() or every team in @teams { team.has_fair_deal(rulings, @verb) }
@@ -282,7 +284,10 @@ pub fn Game.play(
     some(piece) => succeeds and @is_after_move(old self, piece, language)
   }
 
-  claim if succeeds and @language_id == language.id { @follows(language.exceptions) }
+  claim if succeeds and @language_id == language.id {
+    @follows(language.exceptions, language.families)
+  }
+
   claim if succeeds { (old self).team_to_move().pupils.has(pupil) }
   claim if @verb != old @verb {
     language.form(@verb).status is :generated | :exception
@@ -358,7 +363,7 @@ fn Game.make_move(edit self, language: Language, piece: Piece, edit rng: Rng) {
 // Call this after any change to the language. It looks again at the held move, which is sent back,
 // is played or goes on waiting.
 pub fn Game.follow_language(edit self, language: Language, edit rng: Rng) {
-  claim if @language_id == language.id { @follows(language.exceptions) }
+  claim if @language_id == language.id { @follows(language.exceptions, language.families) }
   claim @held is not none or @is_fairly_dealt(old @teams, language)
   claim if @clock.turn == old @clock.turn {
     every at, team in @teams { team.has_kept_progress((old @teams)[at], language, @verb) }

@@ -4,6 +4,7 @@ import random
 import ./board { Board }
 import ./dealing { Deal }
 import ./game { Game, Setup }
+import ./family { Families }
 import ./language { Exception, Exceptions, Language, Rejected, Spelled }
 import ./roles { Viewer }
 import ./samples { spelled, swahili, swahili_verb }
@@ -145,8 +146,9 @@ test "a game agrees with the model" (seed: u32) {
   (grammar, verb) = (swahili(), swahili_verb("I,now,you,see"))
   teams = List.filled_by(team_count, i => Team("{i}", ["{i}"]))
   setup = Setup { name: "", verb, teams, rounds, hand_size: 3 }
+  families = Families()
   var exceptions = Exceptions(), rng = random.new(seed), now = Moment.epoch()
-  var game = Game.start(setup, Language { id: "", grammar, exceptions }, now, edit rng)
+  var game = Game.start(setup, Language { id: "", grammar, exceptions, families }, now, edit rng)
   var model = Model { word: verb.pieces }
 
   for step in 0..100 {
@@ -177,7 +179,7 @@ test "a game agrees with the model" (seed: u32) {
         }
 
         model.play(team, piece, asks, deals)
-        language = Language { id: "", grammar, exceptions }
+        language = Language { id: "", grammar, exceptions, families }
         game.play(language, "{team}", piece.part, question, edit rng) catch _ {}
       }
       9 => {
@@ -197,20 +199,20 @@ test "a game agrees with the model" (seed: u32) {
       14 => {
         _ = model.is_word.swap_remove(form)
         exceptions.remove(key)
-        game.follow_language(Language { id: "", grammar, exceptions }, edit rng)
+        game.follow_language(Language { id: "", grammar, exceptions, families }, edit rng)
       }
       else => {
         is_word = rng.chance(0.5)
         model.record(form, is_word, deals)
         exceptions.put(key, decision(is_word))
-        game.follow_language(Language { id: "", grammar, exceptions }, edit rng)
+        game.follow_language(Language { id: "", grammar, exceptions, families }, edit rng)
       }
     }
 
     model.note_new_deals(deals)
     model.expect_to_match(game)
     if step % 10 == 0 {
-      expect_shown_parts_in_use(game, Language { id: "", grammar, exceptions })
+      expect_shown_parts_in_use(game, Language { id: "", grammar, exceptions, families })
     }
   }
 }

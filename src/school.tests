@@ -3,7 +3,7 @@ import json
 import server/scenarios { Reply, TestClient, anonymous, as_user }
 import ./board { Board }
 import ./grammar { Grammar }
-import ./language { Explained }
+import ./language { Explained, Form }
 import ./main
 import ./roles { Role }
 import ./samples { swahili_json }
@@ -107,6 +107,10 @@ pub fn Class.verb_with(self, parts: [Explained]) -> Text {
   pieces
     .map(piece => parts.first_where(new => new.slot == piece.slot)?.part else piece.part)
     .join(",")
+}
+
+pub fn Class.form(self, verb: Str) -> Form {
+  json.decode<Form>(@teacher.get("{@language}/forms/{verb}").body)
 }
 
 pub fn Class.record(self, verb: Str, exception: Str) -> Reply {

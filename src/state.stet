@@ -48,7 +48,7 @@ pub const database = saved_state.Database<State>.new()
 // No game has a target that's cut off, or a move that waits for a decision which has been made.
 spec fn State.is_valid(self) -> Bool {
   every id: Text {
-    if @games.row(id) is some(game) { game.follows(@exceptions) }
+    if @games.row(id) is some(game) { game.follows(@exceptions, @families) }
   }
 }
 
@@ -56,7 +56,12 @@ pub proof fn new_state_is_valid() { claim State {}.is_valid() }
 
 // Fails with 404 if there's no such language.
 pub fn State.language(self, id: Str) -> Language {
-  Language { id, grammar: error.found(@grammars.get(id)), exceptions: @exceptions }
+  Language {
+    id,
+    grammar: error.found(@grammars.get(id)),
+    exceptions: @exceptions,
+    families: @families,
+  }
 }
 
 // Returns the game as it stands at `now`. A pupil who isn't in it gets 404, as if it didn't exist.
@@ -92,19 +97,26 @@ pub fn State.names_any(self, language_id: Str, parts: Set<Text>) -> Bool {
 pub fn State.update_games(edit self, language_id: Str, now: Moment) {
   claim if succeeds {
     every id: Text {
-      is_updated((old @games).row(id), @games.row(id), language_id, @exceptions, now)
+      is_updated((old @games).row(id), @games.row(id), language_id, @exceptions, @families, now)
     }
   }
 
   grammar = error.found(@grammars.get(language_id))
-  language = Language { id: language_id, grammar, exceptions: @exceptions }
+  language = Language { id: language_id, grammar, exceptions: @exceptions, families: @families }
   ids = @games.all_with_key(it => it.unfinished, language_id).keys()
   prove every id in ids { @games.row(id)?.language_id == language_id }
   var rng = fresh_rng()
   for done, id in ids {
     invariant every other: Text {
       if ids[..done].has(other) {
-        is_updated((old @games).row(other), @games.row(other), language_id, @exceptions, now)
+        is_updated(
+          (old @games).row(other),
+          @games.row(other),
+          language_id,
+          @exceptions,
+          @families,
+          now,
+        )
       } else {
         @games.row(other) == (old @games).row(other)
       }
@@ -121,19 +133,20 @@ spec fn is_updated(
   row: Game?,
   language_id: Str,
   exceptions: Exceptions,
+  families: Families,
   now: Moment,
 ) -> Bool {
   earlier = was else return row is none
   later = row else return false
   if earlier.language_id != language_id { return later == earlier }
-  later.follows(exceptions)
+  later.follows(exceptions, families)
     and (earlier.held is none or later == earlier or has_lost_nothing(earlier, later, now))
 }
 
 // Returns none if the game needn't be saved again.
 fn updated(take game: Game, language: Language, now: Moment, edit rng: random.Rng) -> Game? {
   claim if game.language_id == language.id {
-    is_updated(game, result else game, language.id, language.exceptions, now)
+    is_updated(game, result else game, language.id, language.exceptions, language.families, now)
   }
 
   game.catch_up(now)
@@ -173,12 +186,13 @@ pub State is saved_state.Stored {
     kept_is_free = tx.keeps_rule("waiting for a teacher costs neither points nor time", is_free)
     proved require kept_is_free
 
-    are_in_reach = after.all_affected_games(before, game => game.has_targets_in_reach(exceptions))
+    are_in_reach =
+      after.all_affected_games(before, game => game.has_targets_in_reach(exceptions, families))
     tx.guard_rule("every target is in reach", are_in_reach)
 
     are_undecided =
-      after.all_affected_games(before, game => not game.awaits_decided_form(exceptions))
-    tx.guard_rule("no move waits on a form that has an exception", are_undecided)
+      after.all_affected_games(before, game => not game.awaits_decided_form(exceptions, families))
+    tx.guard_rule("no move waits on a form that has an exception or is rejected", are_undecided)
 
     // Only a change to the language is tested, since older data may have such a move.
     are_waits_needed = after.all_changed_languages(before, id => not after.has_needless_wait(id))
@@ -215,19 +229,18 @@ pub State is saved_state.Stored {
   }
 }
 
-// Tests each game that was saved since `before`, and each unfinished one whose exceptions changed.
+// Tests each game that was saved since `before`, and each unfinished one whose language changed.
 fn State.all_affected_games(self, before: State, passes: fn(Game) -> Bool) -> Bool {
   @games.all_changes(before.games, (_, _, saved) => if saved is some(game) {
     passes(game)
   } else {
     true
-  })
-    and @exceptions.all_changes(before.exceptions, (key, _, _) => {
-      @games
-        .all_with_key(it => it.unfinished, key.0)
-        .keys()
-        .all(id => @games.read(id, passes) != false)
-    })
+  }) and @all_changed_languages(before, id => @all_unfinished_games(id, passes))
+}
+
+fn State.all_unfinished_games(self, language_id: Str, passes: fn(Game) -> Bool) -> Bool {
+  ids = @games.all_with_key(it => it.unfinished, language_id).keys()
+  ids.all(id => @games.read(id, passes) != false)
 }
 
 fn State.all_changed_languages(self, before: State, passes: fn(Str) -> Bool) -> Bool {
@@ -238,8 +251,7 @@ fn State.all_changed_languages(self, before: State, passes: fn(Str) -> Bool) -> 
 
 fn State.has_needless_wait(self, language_id: Str) -> Bool {
   language = @language(language_id) catch _ { return false }  // It has just been deleted.
-  ids = @games.all_with_key(it => it.unfinished, language_id).keys()
-  ids.any(id => @games.read(id, game => game.waits_needlessly(language)) == true)
+  not @all_unfinished_games(language_id, game => not game.waits_needlessly(language))
 }
 
 // No time has been used, and a decision starts a whole day from now. A route that forgot to catch

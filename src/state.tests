@@ -129,6 +129,18 @@ test "an exception can't be saved without settling the move that waits on it" {
   expect allowed == updates_games
 }
 
+test "a family can't be rejected without replacing a target, or sending back a move, that needs it" {
+  (is_held, updates_games) = (each(true, false), each(true, false))
+  allowed = is_allowed(:teacher, state => {
+    game = state.games.get("hers") else panic("no game")
+    ids: Text = if is_held { "I,now,you,eat" } else { goal_in(game).key() }
+    state.families.put(("sw", ids), rejected_family(swahili(), ids))
+    if updates_games { state.update_games("sw", Moment.epoch() + 1h) }
+  })
+
+  expect allowed == updates_games
+}
+
 test "a revision can't be saved without playing the move whose doubt it clears" {
   updates_games = each(true, false)
   allowed = is_allowed(:teacher, state => {
