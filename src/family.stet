@@ -69,3 +69,30 @@ pub fn Decision.new(take family: Family, take verdict: Verdict) -> Decision {
 
   Decision { family, verdict }
 }
+
+// Returns the decision whose family names the most slots, and then the first of those.
+pub fn foremost(decisions: [Frozen<Decision>]) -> Frozen<Decision>? {
+  decisions.min_by(decision => -decision.family.groups.size)
+}
+
+pub fn Decision.note(self) -> Text {
+  match @verdict {
+    :shaped(Shaped { note, .. }) | :rejected(Rejected { note }) => note
+  }
+}
+
+fn Decision.shape(self, part: Str) -> Spelling? {
+  if @verdict is :shaped(shaped) { shaped.shapes.get(part) } else { none }
+}
+
+// What a verb's families make of one of its parts.
+pub type Shaping = ordinary | shaped(Spelling, Frozen<Decision>) | disputed
+
+// `decisions` are those on the verb's families, as they're listed.
+pub fn shaping_of(part: Str, decisions: [Frozen<Decision>]) -> Shaping {
+  givers = decisions.filter(decision => decision.shape(part) is not none)
+  best = foremost(givers) else return :ordinary
+  shape = best.shape(part) else panic("each giver has a shape")
+  tied = givers.filter(giver => giver.family.groups.size == best.family.groups.size)
+  if tied.all(giver => giver.shape(part) == shape) { :shaped(shape, best) } else { :disputed }
+}

@@ -9,7 +9,13 @@ pub data Joint { left_part: Text, right_part: Text }
 // A spelling change that was made, in which the letters `was` were replaced by `becomes`.
 pub data Join is Json { at: Joint, was: Text, becomes: Text, note: Text }
 
-pub type Doubt = doubtful_part(Text) | doubtful_rule(Joint) | rules_disagree(Joint) | no_letters
+pub type Doubt =
+  | doubtful_part(Text)
+  | doubtful_rule(Joint)
+  | rules_disagree(Joint)
+  | no_letters
+  | shapes_disagree(Text)
+
 pub Doubt is Json
 
 pub data Generated { spelling: Text = "", joins: List<Join> = [], doubts: List<Doubt> = [] }

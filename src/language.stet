@@ -3,7 +3,7 @@
 import json { Json }
 import server/store
 import ./family { Decision, Families }
-import ./grammar { Grammar, Note }
+import ./grammar { Grammar, Note, Part }
 import ./joining { Doubt, Join }
 import ./spelling { Spelling }
 import ./verb { Piece, Verb }
@@ -65,11 +65,8 @@ fn Rulings.decisions(self) -> List<Frozen<Decision>> {
   @families.all().under(@language_id).values()
 }
 
-// Returns the decisions on the verb's families. Those that name the most slots come first, and then
-// the first listed.
 fn Rulings.decisions_on(self, verb: Verb) -> List<Frozen<Decision>> {
-  own = @decisions().filter(decision => decision.family.holds(verb))
-  own.sorted_by(decision => -decision.family.groups.size)
+  @decisions().filter(decision => decision.family.holds(verb))
 }
 
 pub data Language {
@@ -89,7 +86,15 @@ pub fn Language.allows(self, verb: Verb) -> Bool { @rulings().allows(verb) }
 
 pub type Status = exception | rejected | generated | doubtful
 
-pub data Explained is Json { slot: Text, part: Text, spelling: Text, meaning: Text }
+// A piece has a `family` and its `note` if that gave it a shape.
+pub data Explained is Json {
+  slot: Text,
+  part: Text,
+  spelling: Text,
+  meaning: Text,
+  family: Text? = none,
+  note: Text? = none,
+}
 
 // A verb as it's shown. `verb` is its parts' ids as a path takes them. A rejected form has no
 // spelling, and has a `family` if that's what rejected it.
@@ -131,20 +136,46 @@ pub fn Language.form(self, verb: Verb) -> Form {
     some(:rejected(Rejected { note })) => Form { verb: ids, status: :rejected, pieces, note }
     none => {
       decisions = @rulings().decisions_on(verb)
-      for decision in decisions {
-        if decision.verdict is :rejected(Rejected { note }) {
-          return Form { verb: ids, status: :rejected, pieces, family: decision.family.name(), note }
-        }
-      }
-
-      parts = in_order.map(piece => piece.part_in(@grammar))
-      joining.Generated { spelling, joins, doubts } = joining.generate(parts, @grammar.rules)
-      status: Status = if doubts.is_empty() { :generated } else { :doubtful }
-      Form { verb: ids, status, spelling, pieces, joins, doubts }
+      rejections = decisions.filter(decision => decision.verdict is :rejected(_))
+      by = family.foremost(rejections) else return @generate(ids, in_order, decisions)
+      Form { verb: ids, status: :rejected, pieces, family: by.family.name(), note: by.note() }
     }
   }
 }
 
+// Joins the pieces, each in the shape that the verb's families give it.
+fn Language.generate(self, ids: Str, in_order: [Piece], decisions: [Frozen<Decision>]) -> Form {
+  claim result.status is :generated | :doubtful
+  claim (result.status is :doubtful) == not result.doubts.is_empty()
+
+  var parts = List<Part>(), pieces = List<Explained>(), disputes = List<Doubt>()
+  for piece in in_order {
+    var part = piece.part_in(@grammar), shown = @explain(piece)
+    match family.shaping_of(piece.part, decisions) {
+      :ordinary => {}
+      :disputed => disputes.push(:shapes_disagree(piece.part))
+      :shaped(shape, by) => {
+        part = Part { ..part, spelling: shape, is_doubtful: false }
+        shown = Explained {
+          ..shown,
+          spelling: shape.letters,
+          family: by.family.name(),
+          note: by.note(),
+        }
+      }
+    }
+
+    parts.push(part)
+    pieces.push(shown)
+  }
+
+  word = joining.generate(parts, @grammar.rules)
+  doubts = word.doubts + disputes
+  status: Status = if doubts.is_empty() { :generated } else { :doubtful }
+  Form { verb: ids, status, spelling: word.spelling, pieces, joins: word.joins, doubts }
+}
+
+// Gives the part's ordinary spelling.
 pub fn Language.explain(self, piece: Piece) -> Explained {
   part = piece.part_in(@grammar)
   Explained {

@@ -19,3 +19,13 @@ pub fn spelled(letters: Str) -> Spelling { Spelling.read(letters) else panic("to
 pub fn rejected_family(grammar: Grammar, ids: Str) -> Frozen<Decision> {
   Frozen.of(Decision(Family.parse(grammar, ids), :rejected(Rejected {})))
 }
+
+// Each verb's ids, in the order that they're written.
+pub fn every_verb(grammar: Grammar) -> List<List<Text>> {
+  var verbs: List<List<Text>> = [[]]
+  for slot in grammar.slots {
+    verbs = verbs.flat_map(ids => slot.parts.map(part => ids + [Text(part.id)]))
+  }
+
+  verbs
+}
