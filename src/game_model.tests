@@ -4,10 +4,10 @@ import random
 import ./board { Board }
 import ./dealing { Deal }
 import ./game { Game, Setup }
-import ./family { Families }
+import ./family { Decision, Families, Family, Shaped }
 import ./language { Exception, Exceptions, Language, Rejected, Spelled }
 import ./roles { Viewer }
-import ./samples { spelled, swahili, swahili_verb }
+import ./samples { rejected_family, spelled, swahili, swahili_verb }
 import ./team { Team }
 import ./verb { Piece, Verb }
 
@@ -22,9 +22,13 @@ type Model {
   hours_left: Int = 24,
   scores: List<Int> = [0, 0, 0],
   waiting: List<Piece>? = none,
+  has_asked: Bool = false,
   is_paused: Bool = false,
   played: Map<Int, Piece> = Map(),          // by turn, until that team is dealt again or sent back
   is_word: Map<List<Piece>, Bool> = Map(),  // what teachers have recorded
+  rejected_families: List<List<Piece>> = [],
+  is_eat_doubtful: Bool = true,
+  is_eat_shaped: Bool = false,  // after "I"
 }
 
 fn swapped(word: [Piece], piece: Piece) -> List<Piece> {
@@ -34,6 +38,19 @@ fn swapped(word: [Piece], piece: Piece) -> List<Piece> {
   }
 
   next
+}
+
+fn Model.is_rejected(self, word: [Piece]) -> Bool {
+  if @is_word.get(word) is some(is_word) { return not is_word }
+  @rejected_families.any(named => {
+    word.all(piece => named.has(piece) or not named.any(other => other.slot == piece.slot))
+  })
+}
+
+fn Model.must_wait(self, word: [Piece], asks: Bool) -> Bool {
+  ids = word.map(piece => piece.part)
+  is_doubtful = @is_eat_doubtful and ids.has("eat") and not (@is_eat_shaped and ids.has("I"))
+  not @is_word.has(word) and (asks or is_doubtful)
 }
 
 fn Model.is_over(self) -> Bool { @turn == team_count * rounds }
@@ -70,18 +87,17 @@ fn Model.play(edit self, team: Int, piece: Piece, asks: Bool, deals: [Deal]) {
   next = swapped(@word, piece)
   scores = deals[team].target is some(target) and target.pieces.all(wanted => next.has(wanted))
   if @played.get(@turn - team_count) == piece and not scores { return }
-  match @is_word.get(next) {
-    some(false) => {}
-    none if asks or next.any(used => used.part == "eat") => @waiting = next
-    else => @move_to(next, deals)
-  }
+  if @is_rejected(next) { return }
+  if not @must_wait(next, asks) { return @move_to(next, deals) }
+  @waiting = next
+  @has_asked = asks
 }
 
-fn Model.record(edit self, word: List<Piece>, is_word: Bool, deals: [Deal]) {
-  @is_word[word] = is_word
-  if @waiting != word { return }
+fn Model.look_again(edit self, deals: [Deal]) {
+  word = copy @waiting else return
+  if not @is_rejected(word) and @must_wait(word, @has_asked) { return }
   @waiting = none
-  if is_word { return @move_to(word, deals) }
+  if not @is_rejected(word) { return @move_to(word, deals) }
   @hours_left = 24
   _ = @played.swap_remove(@turn - team_count)
 }
@@ -90,7 +106,7 @@ fn Model.reaches(self, word: [Piece], hand: [Piece], goal: [Piece], moves: Int) 
   if goal.all(piece => word.has(piece)) { return true }
   moves > 0 and hand.any(piece => {
     next = swapped(word, piece)
-    @is_word.get(next) != false and @reaches(next, hand, goal, moves - 1)
+    not @is_rejected(next) and @reaches(next, hand, goal, moves - 1)
   })
 }
 
@@ -121,7 +137,10 @@ fn Model.expect_to_match(self, game: Game) {
       expect not @reaches(@word, deal.hand, target.pieces, 0)
     } else {
       last_turn = team_count * (rounds - 1) + team
+      pieces = swahili().slots
+        .flat_map(slot => slot.parts.map(part => Piece { slot: slot.name, part: part.id }))
       expect @turn > last_turn
+        or pieces.all(piece => @word.has(piece) or @is_rejected(swapped(@word, piece)))
     }
   }
 }
@@ -143,15 +162,15 @@ fn expect_shown_parts_in_use(game: Game, language: Language) {
 }
 
 test "a game agrees with the model" (seed: u32) {
-  (grammar, verb) = (swahili(), swahili_verb("I,now,you,see"))
+  verb = swahili_verb("I,now,you,see")
   teams = List.filled_by(team_count, i => Team("{i}", ["{i}"]))
   setup = Setup { name: "", verb, teams, rounds, hand_size: 3 }
-  families = Families()
+  var grammar = swahili(), families = Families()
   var exceptions = Exceptions(), rng = random.new(seed), now = Moment.epoch()
   var game = Game.start(setup, Language { id: "", grammar, exceptions, families }, now, edit rng)
   var model = Model { word: verb.pieces }
 
-  for step in 0..100 {
+  for step in 0..125 {
     deals = deals_in(game)
     team = if rng.chance(0.9) { model.turn % team_count } else { rng.below(team_count) }
     owner = if rng.chance(0.9) { team } else { rng.below(team_count) }
@@ -167,7 +186,8 @@ test "a game agrees with the model" (seed: u32) {
     key = (Text(""), Verb { pieces: form }.key())
 
     // A refusal shows as a game that hasn't changed, which is then compared with the model.
-    match rng.below(20) {
+    action = rng.below(25)
+    match action {
       0..=8 => {
         asks = rng.chance(0.2)
         question = if asks {
@@ -199,14 +219,41 @@ test "a game agrees with the model" (seed: u32) {
       14 => {
         _ = model.is_word.swap_remove(form)
         exceptions.remove(key)
-        game.follow_language(Language { id: "", grammar, exceptions, families }, edit rng)
+      }
+      15 | 16 => {
+        var named = form.filter(_ => rng.chance(0.6))
+        named.push_unique(piece)
+        rejection = rejected_family(grammar, named.map(one => one.part).join(","))
+        if rejection.family.name() == "I,eat" { continue }  // That's the one that's shaped.
+        model.rejected_families.push(named)
+        families.put(("", rejection.family.name()), rejection)
+      }
+      17 => {
+        model.rejected_families.clear()
+        for row in families.all().keys() {
+          if row.1 != "I,eat" { families.remove(row) }
+        }
+      }
+      18 => {
+        model.is_eat_shaped = not model.is_eat_shaped
+        families.remove(("", "I,eat"))
+        if model.is_eat_shaped { families.put(("", "I,eat"), shaped_eat()) }
+      }
+      19 => {
+        model.is_eat_doubtful = rng.chance(0.6)
+        grammar.slots[3].parts[3].is_doubtful = model.is_eat_doubtful
       }
       else => {
         is_word = rng.chance(0.5)
-        model.record(form, is_word, deals)
+        model.is_word[form] = is_word
         exceptions.put(key, decision(is_word))
-        game.follow_language(Language { id: "", grammar, exceptions, families }, edit rng)
       }
+    }
+
+    // Those are the changes to the language.
+    if action >= 14 {
+      model.look_again(deals)
+      game.follow_language(Language { id: "", grammar, exceptions, families }, edit rng)
     }
 
     model.note_new_deals(deals)
@@ -219,4 +266,9 @@ test "a game agrees with the model" (seed: u32) {
 
 fn decision(is_word: Bool) -> Exception {
   if is_word { :spelled(Spelled { spelling: spelled("sawa") }) } else { :rejected(Rejected {}) }
+}
+
+fn shaped_eat() -> Frozen<Decision> {
+  shapes = Map.of_pairs([(Text("eat"), spelled("kula"))])
+  Frozen.of(Decision(Family.parse(swahili(), "I,eat"), :shaped(Shaped { shapes })))
 }
