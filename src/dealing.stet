@@ -1,5 +1,6 @@
 // Deals a team its hand, and a target that the hand can reach.
 import random { Rng }
+import ./barriers { Barriers }
 import ./grammar { Grammar, Slot }
 import ./language { Language, Rulings }
 import ./verb { Piece, Verb }
@@ -150,17 +151,22 @@ fn find_route(language: Language, verb: Verb, deck: [Piece], steps: Steps) -> Li
     else => false
   }
 
+  rulings = language.rulings()
+  barriers = Barriers(rulings, verb)
   if steps == 2 {
-    for first in deck {
+    positions = barriers.worth_trying(rulings, verb, deck)
+    for first_at in positions {
+      first = deck[first_at]
+      if not barriers.allows(rulings, verb, first) { continue }
       halfway = verb.changed(first)
-      if not language.allows(halfway) { continue }
-      for second in deck {
-        if second.slot != first.slot and language.allows(halfway.changed(second)) {
+      for second_at in positions {
+        second = deck[second_at]
+        if second.slot != first.slot and barriers.allows(rulings, halfway, second) {
           return [first, second]
         }
       }
     }
   }
 
-  [try deck.first_where(piece => language.allows(verb.changed(piece)))]
+  [try deck.first_where(piece => barriers.allows(rulings, verb, piece))]
 }

@@ -1,6 +1,6 @@
 import ./family { Families }
-import ./language { Exceptions, Rejected }
-import ./samples { swahili, swahili_verb }
+import ./language { Exception, Exceptions, Rejected, Spelled }
+import ./samples { rejected_family, spelled, swahili, swahili_verb }
 
 // Three slots of two parts. Its eight verbs are the corners of a cube, numbered by three bits.
 fn cube() -> Grammar {
@@ -85,4 +85,46 @@ test "a target is out of reach without its parts, or once each way to it is reje
   language = Language { id: "", grammar: swahili(), exceptions, families }
   dealt = Deal { hand, target: Target { pieces: [we, past], points: 2 } }
   expect dealt.is_in_reach(language.rulings(), swahili_verb("I,now,you,see")) == expected
+}
+
+// Tries every pair, and then every piece.
+fn plain_route(language: Language, verb: Verb, deck: [Piece]) -> List<Piece>? {
+  open = deck.filter(piece => language.allows(verb.changed(piece)))
+  for first in open {
+    for second in deck.filter(piece => piece.slot != first.slot) {
+      if language.allows(verb.changed(first).changed(second)) { return [first, second] }
+    }
+  }
+
+  [try open.first()]
+}
+
+test "whatever families and exceptions there are, the search finds what a plain one does" (
+  seed: u32,
+) {
+  (grammar, start) = (swahili(), swahili_verb("I,now,you,see"))
+  var rng = random.new(seed)
+  deck = shuffled_deck(grammar, start, edit rng)
+  var exceptions = Exceptions(), families = Families(), pieces = deck + start.pieces
+  for _ in 0..30 {
+    rng.shuffle(edit pieces)
+    named = pieces.first_items(rng.between(1, 6))
+    if rng.chance(0.7) {
+      decision = rejected_family(grammar, named.map(piece => piece.part).join(","))
+      families.put(("", decision.family.name()), decision)
+    } else {
+      var verb = copy start
+      for piece in named.first_items(2) { verb = verb.changed(piece) }
+      exception: Exception = if rng.chance(0.7) {
+        :spelled(Spelled { spelling: spelled("sawa") })
+      } else {
+        :rejected(Rejected {})
+      }
+
+      exceptions.put(("", verb.key()), exception)
+    }
+
+    language = Language { id: "", grammar, exceptions, families }
+    expect find_route(language, start, deck, 2) == plain_route(language, start, deck)
+  }
 }

@@ -57,6 +57,11 @@ pub fn Family.holds(self, verb: Verb) -> Bool {
   @groups.all(group => verb.pieces.any(piece => group.has(piece.part)))
 }
 
+// How many of the verb's parts would have to change for the family to hold it.
+pub fn Family.moves_from(self, verb: Verb) -> Int {
+  @groups.count(group => not verb.pieces.any(piece => group.has(piece.part)))
+}
+
 pub fn Decision.rejects(self, verb: Verb) -> Bool {
   @verdict is :rejected(_) and @family.holds(verb)
 }

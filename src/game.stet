@@ -448,11 +448,18 @@ fn Game.refresh_deals(edit self, language: Language, edit rng: Rng) {
   claim @is_fairly_dealt(old @teams, language)
 
   (team_count, turns_left) = (@teams.size, @clock.total - @clock.turn)
+
+  // Finding that no move is open takes a search of every part, so only one team makes it.
+  var is_stuck = false
   for at, edit team in @teams {
+    invariant if is_stuck { not dealing.has_open_move(language, @verb) }
+
     // The last team has the game's last turn, so the later teams get those that don't divide
     // evenly.
     proof share_of_turns(@clock.turn, @clock.total, team_count, at)
-    team.refresh(language, @verb, @hand_size, (turns_left + at) / team_count, edit rng)
+    turns = if is_stuck { 0 } else { (turns_left + at) / team_count }
+    team.refresh(language, @verb, @hand_size, turns, edit rng)
+    if turns > 0 and not team.has_target() { is_stuck = true }
   }
 }
 

@@ -41,6 +41,12 @@ pub spec fn Rulings.is_open(self, verb: Verb) -> Bool {
   }
 }
 
+pub spec fn Rulings.has_decision(self, decision: Frozen<Decision>) -> Bool {
+  any name: Text {
+    @families.row((@language_id, name)) is some(row) and identical(row, decision)
+  }
+}
+
 pub spec fn Rulings.has_rejected_family(self, verb: Verb) -> Bool {
   any name: Text {
     @families.row((@language_id, name)) is some(decision) and decision.rejects(verb)
@@ -61,7 +67,9 @@ pub fn Rulings.allows(self, verb: Verb) -> Bool {
 }
 
 // In byte order of their families' names.
-fn Rulings.decisions(self) -> List<Frozen<Decision>> {
+pub fn Rulings.decisions(self) -> List<Frozen<Decision>> {
+  claim every decision in result { @has_decision(decision) }
+
   @families.all().under(@language_id).values()
 }
 

@@ -33,6 +33,8 @@ pub fn Team.holds_any(self, parts: Set<Text>) -> Bool {
   @deal.hand.any(piece => parts.has(piece.part))
 }
 
+pub fn Team.has_target(self) -> Bool { @deal.target is not none }
+
 pub spec fn Team.holds(self, piece: Piece) -> Bool { @deal.hand.has(piece) }
 
 pub spec fn Team.target(self) -> Target? { @deal.target }
