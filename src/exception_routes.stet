@@ -6,7 +6,7 @@ import server/verbs { Verbs }
 import ./game { asked }
 import ./language { Exception, Form, Language }
 import ./paging { Page, PageSize, Wanted }
-import ./state { State, database }
+import ./state { State, database, update_time }
 import ./verb { Verb }
 
 pub fn add_routes(edit router: http.Router<Text>) {
@@ -14,9 +14,11 @@ pub fn add_routes(edit router: http.Router<Text>) {
   router.with(http.Options { time_limit: 10m }, group => group.read("GET /doubts", list_doubts))
   router.read("GET /languages/:id/exceptions", list)
 
-  // allow(mass-assignment): every field of an Exception is the teacher's to set.
-  router.write("PUT /languages/:id/exceptions/:parts", record)
-  router.write("DELETE /languages/:id/exceptions/:parts", withdraw)
+  router.with(http.Options { cpu: update_time, time_limit: update_time }, group => {
+    // allow(mass-assignment): every field of an Exception is the teacher's to set.
+    group.write("PUT /languages/:id/exceptions/:parts", record)
+    group.write("DELETE /languages/:id/exceptions/:parts", withdraw)
+  })
 }
 
 // A waiting move, or else a game's doubtful word, which has no `team`, `since` or `question`.

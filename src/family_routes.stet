@@ -6,13 +6,14 @@ import server/http { Request, Response, SignedIn, Staff }
 import server/verbs { Verbs }
 import ./family { Decision, Family, Verdict }
 import ./paging { Page, Wanted }
-import ./state { database }
+import ./state { database, update_time }
 
 pub fn add_routes(edit router: http.Router<Text>) {
   router.read("GET /languages/:id/families", list)
 
   // This has room for 50 of the longest shapes, even if they're decomposed and escaped.
-  router.with(http.Options { max_body: 500_000 }, group => {
+  options = http.Options { max_body: 500_000, cpu: update_time, time_limit: update_time }
+  router.with(options, group => {
     // allow(mass-assignment): every field of a Verdict is the teacher's to set.
     group.write("PUT /languages/:id/families/:parts", record)
     group.write("DELETE /languages/:id/families/:parts", withdraw)

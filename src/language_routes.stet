@@ -6,7 +6,7 @@ import server/verbs { Verbs }
 import ./grammar { Grammar }
 import ./language { Form }
 import ./paging { Page, Wanted }
-import ./state { database }
+import ./state { database, update_time }
 import ./verb { Verb }
 
 pub fn add_routes(edit router: http.Router<Text>) {
@@ -20,8 +20,10 @@ pub fn add_routes(edit router: http.Router<Text>) {
     // allow(mass-assignment): the writer sets every field but `revision`, which is replaced.
     group.write("POST /languages", create)
 
-    // allow(mass-assignment): as above.
-    group.write("PUT /languages/:id", revise)
+    group.with(http.Options { cpu: update_time, time_limit: update_time }, slow => {
+      // allow(mass-assignment): as above.
+      slow.write("PUT /languages/:id", revise)
+    })
   })
 }
 

@@ -93,6 +93,10 @@ pub fn State.names_any(self, language_id: Str, parts: Set<Text>) -> Bool {
   decisions.any(decision => decision.family.groups.any(group => parts.has_any(group)))
 }
 
+// The time that a route which calls `update_games` is given. One family may have every team of 200
+// games dealt again.
+pub const update_time = 60s
+
 // Brings a language's games into line with it. Call this in each change that edits the language.
 pub fn State.update_games(edit self, language_id: Str, now: Moment) {
   claim if succeeds {
