@@ -50,7 +50,7 @@ pub fn Board.new(id: Str, game: Game, language: Language, viewer: Viewer) -> Boa
   claim (result.sent_back is not none)
     == (game.sent_back is some(move)
       and (viewer.is_teacher or game.is_own_turn(move.turn, viewer.id))
-      and not language.allows(game.verb.changed(move.piece)))
+      and not language.rulings().is_open(game.verb.changed(move.piece)))
 
   Board {
     id,

@@ -30,7 +30,8 @@ pub spec fn is_change(slots: [Slot], verb: Verb, piece: Piece) -> Bool {
 // Whether some part of the language would make a new verb that no teacher has rejected.
 pub spec fn has_open_move(language: Language, verb: Verb) -> Bool {
   any piece: Piece {
-    is_change(language.grammar.slots, verb, piece) and language.allows(verb.changed(piece))
+    is_change(language.grammar.slots, verb, piece)
+      and language.rulings().is_open(verb.changed(piece))
   }
 }
 
@@ -140,14 +141,14 @@ fn shuffled_pile(slot: Slot, verb: Verb, edit rng: Rng) -> List<(Int, Piece)> {
 // Returns the earliest pieces of the deck that can be played one after the other.
 fn find_route(language: Language, verb: Verb, deck: [Piece], steps: Steps) -> List<Piece>? {
   claim match result {
-    none => every piece in deck { not language.allows(verb.changed(piece)) }
-    some([only]) => deck.has(only) and language.allows(verb.changed(only))
+    none => every piece in deck { not language.rulings().is_open(verb.changed(piece)) }
+    some([only]) => deck.has(only) and language.rulings().is_open(verb.changed(only))
     some([first, second]) => steps == 2
       and deck.has(first)
       and deck.has(second)
       and first.slot != second.slot
-      and language.allows(verb.changed(first))
-      and language.allows(verb.changed(first).changed(second))
+      and language.rulings().is_open(verb.changed(first))
+      and language.rulings().is_open(verb.changed(first).changed(second))
     else => false
   }
 

@@ -89,10 +89,10 @@ test "a target is out of reach without its parts, or once each way to it is reje
 
 // Tries every pair, and then every piece.
 fn plain_route(language: Language, verb: Verb, deck: [Piece]) -> List<Piece>? {
-  open = deck.filter(piece => language.allows(verb.changed(piece)))
+  open = deck.filter(piece => language.rulings().allows(verb.changed(piece)))
   for first in open {
     for second in deck.filter(piece => piece.slot != first.slot) {
-      if language.allows(verb.changed(first).changed(second)) { return [first, second] }
+      if language.rulings().allows(verb.changed(first).changed(second)) { return [first, second] }
     }
   }
 

@@ -90,14 +90,40 @@ fn Decision.shape(self, part: Str) -> Spelling? {
   if @verdict is :shaped(shaped) { shaped.shapes.get(part) } else { none }
 }
 
+// Whether it gives the part a shape, and none of the others that do names more slots.
+spec fn Decision.has_say_on(self, part: Str, decisions: [Frozen<Decision>]) -> Bool {
+  @shape(part) is not none and every other in decisions {
+    other.shape(part) is none or other.family.groups.size <= @family.groups.size
+  }
+}
+
 // What a verb's families make of one of its parts.
 pub type Shaping = ordinary | shaped(Spelling, Frozen<Decision>) | disputed
 
 // `decisions` are those on the verb's families, as they're listed.
 pub fn shaping_of(part: Str, decisions: [Frozen<Decision>]) -> Shaping {
+  claim (result is :ordinary) == every decision in decisions { decision.shape(part) is none }
+  claim if result is :shaped(shape, by) {
+    by.has_say_on(part, decisions)
+      and any decision in decisions { identical(decision, by) }
+      and every decision in decisions {
+        if decision.has_say_on(part, decisions) { decision.shape(part) == shape }
+      }
+  }
+
+  claim if result is :disputed {
+    any one in decisions {
+      one.has_say_on(part, decisions) and any other in decisions {
+        other.has_say_on(part, decisions) and one.shape(part) != other.shape(part)
+      }
+    }
+  }
+
   givers = decisions.filter(decision => decision.shape(part) is not none)
   best = foremost(givers) else return :ordinary
   shape = best.shape(part) else panic("each giver has a shape")
   tied = givers.filter(giver => giver.family.groups.size == best.family.groups.size)
-  if tied.all(giver => giver.shape(part) == shape) { :shaped(shape, best) } else { :disputed }
+  rival = tied.first_where(giver => giver.shape(part) != shape) else return :shaped(shape, best)
+  prove best.has_say_on(part, decisions) and rival.has_say_on(part, decisions)
+  :disputed
 }

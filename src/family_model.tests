@@ -110,6 +110,6 @@ test "every form agrees with the model, whatever was recorded and in whichever o
     language = Language { id: "sw", grammar: model.grammar, exceptions, families }
     expected = model.form(ids, is_excepted)
     expect language.form(verb) == expected
-    expect language.allows(verb) == (expected.status != :rejected)
+    expect language.rulings().allows(verb) == (expected.status != :rejected)
   }
 }

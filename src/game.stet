@@ -235,7 +235,7 @@ spec fn Game.legal_piece(self, language: Language, pupil: Str, part: Str) -> Pie
   is_legal = @is_turn_of(pupil)
     and not @verb.has(piece)
     and not team.is_barred_repeat(piece, @clock.turn / @teams.size, @verb)
-    and language.allows(@verb.changed(piece))
+    and language.rulings().is_open(@verb.changed(piece))
   if is_legal { piece } else { none }
 }
 
@@ -244,10 +244,16 @@ spec fn needs_teacher(language: Language, verb: Verb, question: Text?) -> Bool {
   status is :doubtful or (status is :generated and question is some(text) and not text.is_blank())
 }
 
-// The verb mustn't be rejected. Only an exception answers a question.
-fn must_wait(language: Language, verb: Verb, question: Text?) -> Bool {
-  if asked(question) is not none { return language.exception(verb) is none }
-  language.form(verb).status is :doubtful
+type Fate = played | held | rejected
+
+// What becomes of a move that would make this verb. Only an exception answers a question.
+fn fate_of(language: Language, verb: Verb, question: Text?) -> Fate {
+  match language.form(verb).status {
+    :rejected => :rejected
+    :doubtful => :held
+    :generated => if asked(question) is none { :played } else { :held }
+    :exception => :played
+  }
 }
 
 // What a move does, whether it's played at once or after a teacher has accepted it.
@@ -301,12 +307,10 @@ pub fn Game.play(
   if @verb.has(piece) { fail Refusal.already_in_verb }
   if @team_to_move().is_barred_repeat(piece, @round(), @verb) { fail Refusal.repeated_part }
 
-  next = @verb.changed(piece)
-  if not language.allows(next) { fail Refusal.rejected_form }
-  if must_wait(language, next, question) {
-    @held = HeldMove { piece, question, since: @clock.as_of }
-  } else {
-    @make_move(language, piece, edit rng)
+  match fate_of(language, @verb.changed(piece), question) {
+    :rejected => fail Refusal.rejected_form
+    :held => @held = HeldMove { piece, question, since: @clock.as_of }
+    :played => @make_move(language, piece, edit rng)
   }
 }
 
@@ -371,7 +375,7 @@ pub fn Game.follow_language(edit self, language: Language, edit rng: Rng) {
 
   claim if old @held is some(held) {
     next = (old @verb).changed(held.piece)
-    if not language.allows(next) {
+    if not language.rulings().is_open(next) {
       @held is none
         and @verb == old @verb
         and @sent_back == SentBack { turn: old @clock.turn, piece: held.piece }
@@ -395,24 +399,26 @@ pub fn Game.follow_language(edit self, language: Language, edit rng: Rng) {
 
   held = copy @held else return @refresh_deals(language, edit rng)
 
-  next = @verb.changed(held.piece)
-  if language.allows(next) {
+  match fate_of(language, @verb.changed(held.piece), held.question) {
     // Until it's decided, nothing is dealt, since the move was chosen for the target that its team
     // has.
-    if must_wait(language, next, held.question) { return }
-    @held = none
-    return @make_move(language, held.piece, edit rng)
+    :held => {}
+    :played => {
+      @held = none
+      @make_move(language, held.piece, edit rng)
+    }
+    :rejected => {
+      @held = none
+
+      // With only the minutes that it had left, a team would lose its turn to a decision at night.
+      @clock.restart_turn()
+
+      // The only way left to the team's target may start with the part that it played last turn.
+      @teams[@clock.turn % @teams.size].allow_repeat()
+      @sent_back = SentBack { turn: @clock.turn, piece: held.piece }
+      @refresh_deals(language, edit rng)
+    }
   }
-
-  @held = none
-
-  // With only the minutes that it had left, a team would lose its turn to a decision at night.
-  @clock.restart_turn()
-
-  // The only way left to the team's target may start with the part that it played last turn.
-  @teams[@clock.turn % @teams.size].allow_repeat()
-  @sent_back = SentBack { turn: @clock.turn, piece: held.piece }
-  @refresh_deals(language, edit rng)
 }
 
 // Asking a teacher costs no points: once the form is accepted, however much later, every team has

@@ -42,15 +42,11 @@ pub spec fn Rulings.is_open(self, verb: Verb) -> Bool {
 }
 
 pub spec fn Rulings.has_decision(self, decision: Frozen<Decision>) -> Bool {
-  any name: Text {
-    @families.row((@language_id, name)) is some(row) and identical(row, decision)
-  }
+  any key, row in @families.contents() { key.0 == @language_id and identical(row, decision) }
 }
 
 pub spec fn Rulings.has_rejected_family(self, verb: Verb) -> Bool {
-  any name: Text {
-    @families.row((@language_id, name)) is some(decision) and decision.rejects(verb)
-  }
+  any key, decision in @families.contents() { key.0 == @language_id and decision.rejects(verb) }
 }
 
 pub fn Rulings.on(self, verb: Verb) -> Exception? {
@@ -69,11 +65,24 @@ pub fn Rulings.allows(self, verb: Verb) -> Bool {
 // In byte order of their families' names.
 pub fn Rulings.decisions(self) -> List<Frozen<Decision>> {
   claim every decision in result { @has_decision(decision) }
+  claim every key, row in @families.contents() {
+    if key.0 == @language_id {
+      any decision in result { identical(decision, row) }
+    }
+  }
 
   @families.all().under(@language_id).values()
 }
 
+// A form is made from these, so it can't depend on a family that it isn't in.
 fn Rulings.decisions_on(self, verb: Verb) -> List<Frozen<Decision>> {
+  claim every decision in result { @has_decision(decision) and decision.family.holds(verb) }
+  claim every key, row in @families.contents() {
+    if key.0 == @language_id and row.family.holds(verb) {
+      any decision in result { identical(decision, row) }
+    }
+  }
+
   @decisions().filter(decision => decision.family.holds(verb))
 }
 
@@ -89,8 +98,6 @@ pub fn Language.rulings(self) -> Rulings {
 }
 
 pub fn Language.exception(self, verb: Verb) -> Exception? { @rulings().on(verb) }
-
-pub fn Language.allows(self, verb: Verb) -> Bool { @rulings().allows(verb) }
 
 pub type Status = exception | rejected | generated | doubtful
 
@@ -128,6 +135,7 @@ pub fn Language.form(self, verb: Verb) -> Form {
     none => result.status is :generated | :doubtful
   }
 
+  claim (result.status is :rejected) == not @rulings().is_open(verb)
   claim (result.status is :doubtful) == not result.doubts.is_empty()
 
   in_order = verb.in_order(@grammar)

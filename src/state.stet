@@ -6,9 +6,10 @@ import server/store
 import ./family { Families }
 import ./game { Game }
 import ./grammar { Grammar }
-import ./language { Exceptions, Language }
+import ./language { Exceptions, Language, Rulings }
 import ./roles { Viewer }
 import ./turn_clock { turn_length }
+import ./verb { Verb }
 
 // `unfinished` is by language too. It has a game that ran out of time until that's next saved.
 pub data GameIndexes {
@@ -23,6 +24,10 @@ pub GameIndexes is store.Indexes<Text, Game> {
     claim every key: Text {
       is_added = key == game.language_id and not game.is_over()
       @unfinished.has(key) == (is_added or (old @unfinished).has(key))
+    }
+
+    claim every key: Text {
+      @language.has(key) == (key == game.language_id or (old @language).has(key))
     }
 
     @language.add(game.language_id)
@@ -227,10 +232,52 @@ pub State is saved_state.Stored {
 
     // Every route has to prove these, so one that forgets to update the games can't be released.
     if not tx.skips_proof {
+      proof games_ignore_other_families(before, after)
       proved require if before.is_valid() { after.is_valid() }
       proved require if before.is_valid() { are_in_reach and are_undecided }
     }
   }
+}
+
+// A change to one language's families does nothing to the games of another.
+proof fn games_ignore_other_families(before: State, after: State) {
+  claim every id: Text {
+    if before.games.row(id) is some(game)
+        and have_same_families(before.families, after.families, game.language_id) {
+      game.follows(after.exceptions, after.families)
+        == game.follows(after.exceptions, before.families)
+    }
+  } by {
+    if before.games.row(id) is some(game) {
+      game_ignores_other_families(game, after.exceptions, before.families, after.families)
+    }
+  }
+}
+
+pub spec fn have_same_families(one: Families, other: Families, language_id: Str) -> Bool {
+  every key: (Text, Text) {
+    if key.0 == language_id { identical(one.row(key), other.row(key)) }
+  }
+}
+
+proof fn game_ignores_other_families(
+  game: Game,
+  exceptions: Exceptions,
+  one: Families,
+  other: Families,
+) {
+  claim if have_same_families(one, other, game.language_id) {
+    game.follows(exceptions, one) == game.follows(exceptions, other)
+  }
+
+  if not have_same_families(one, other, game.language_id) { return }
+  spec first = Rulings { language_id: game.language_id, exceptions, families: one }
+  spec second = Rulings { language_id: game.language_id, exceptions, families: other }
+  prove every verb: Verb {
+    first.has_rejected_family(verb) == second.has_rejected_family(verb)
+  }
+
+  prove every verb: Verb { first.is_open(verb) == second.is_open(verb) }
 }
 
 // Tests each game that was saved since `before`, and each unfinished one whose language changed.

@@ -5,7 +5,6 @@ import ./roles { Role }
 import ./samples { rejected_family, spelled, swahili, swahili_verb }
 import ./team { Team }
 import ./game { Setup }
-import ./verb { Verb }
 
 fn game_between(state: State, pupils: [Str]) -> Game {
   teams = pupils.map(pupil => Team(pupil, [pupil]))
