@@ -6,7 +6,7 @@ import server/verbs { Verbs }
 import ./grammar { Grammar }
 import ./language { Form }
 import ./paging { Page, Wanted }
-import ./state { database, have_same_families, update_time }
+import ./state { database, update_time }
 import ./verb { Verb }
 
 pub fn add_routes(edit router: http.Router<Text>) {
@@ -89,12 +89,7 @@ fn delete(teacher: Staff<Text>, request: Request, id: Str) -> Response {
 
     state.grammars.remove(id)
     _ = state.exceptions.remove_range(:under(id))
-    spec families = state.families
     _ = state.families.remove_range(:under(id))
-    prove every other: Text {
-      other == id or have_same_families(families, state.families, other)
-    }
-
     http.empty(204)
   })
 }

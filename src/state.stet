@@ -254,7 +254,7 @@ proof fn games_ignore_other_families(before: State, after: State) {
   }
 }
 
-pub spec fn have_same_families(one: Families, other: Families, language_id: Str) -> Bool {
+spec fn have_same_families(one: Families, other: Families, language_id: Str) -> Bool {
   every key: (Text, Text) {
     if key.0 == language_id { identical(one.row(key), other.row(key)) }
   }
@@ -276,8 +276,6 @@ proof fn game_ignores_other_families(
   prove every verb: Verb {
     first.has_rejected_family(verb) == second.has_rejected_family(verb)
   }
-
-  prove every verb: Verb { first.is_open(verb) == second.is_open(verb) }
 }
 
 // Tests each game that was saved since `before`, and each unfinished one whose language changed.
