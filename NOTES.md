@@ -35,8 +35,8 @@
   spelling until the next move, and points already scored stay.
 - A team with one turn left, or no two moves open to it, is dealt one meaning, for 1 point. With no
   turn left it's dealt nothing.
-- When teachers have rejected every move, a team loses its hand and target, however near that was, and
-  the clock runs on. It's dealt afresh once a move opens.
+- When teachers have rejected every move, as two families that hold the word can, a team loses its
+  hand and target, however near that was, and the clock runs on. It's dealt afresh once a move opens.
 - A team keeps a target that its hand can reach, even when it has too few turns left to meet it.
 - A target that rejections have cut off is replaced, along with the hand, by one that's worth as much
   and is no further away. Nothing is dealt while a move awaits a teacher.
@@ -60,7 +60,10 @@
 - A slot can't have the same meaning twice, nor a grammar the same rule.
 - `/doubts` spells every game's word as it's read, and is given 10 minutes for that. A full school of
   small grammars takes under a second, but 200 games of a largest grammar can take over a second.
+- A change to a language is given 60 s to bring its games into line, and saves nothing if it takes
+  longer. Other writes wait for it. Dealing again to 200 games of 12 teams in a largest grammar takes
+  10 to 20 s.
 - The limits are 200 languages, each with 20 slots of 500 parts, 1,000 rules, 500 families of up to 50
   parts, and 200 games. A spelling or a shape has up to 200 characters. A game has 2 to 12 teams of up
   to 100 pupils, up to 100 rounds, and hands of 2 to 12 parts. A name or a meaning has up to 200 bytes,
-  a note or a question 1,000, and a grammar's JSON 16 MB.
+  a note or a question 1,000, a grammar's JSON 16 MB, and a family's 500 KB.

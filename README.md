@@ -51,9 +51,22 @@ be matched this way, in Unicode's order, however they were typed: in "ą́" a ru
 accent, or both marks, but not the ogonek alone.
 
 A form is **doubtful** if it uses a part or a rule marked `is_doubtful`, if two rules tie and
-disagree, or if it has no letters. An **exception** gives one verb's spelling or rejects that verb,
-and outranks all of the above. Recording one is also how a teacher decides a doubtful form, for
-every game at once. To approve a form as it stands, record its spelling.
+disagree, if two shapes do (see below), or if it has no letters. An **exception** gives one verb's
+spelling or rejects that verb, and outranks all of the above. Recording one is also how a teacher
+decides a doubtful form, for every game at once. To approve a form as it stands, record its spelling.
+
+A **family** decides many verbs at once. It's named by 1 to 50 part ids, and holds each verb that has
+one of them in every slot that they come from. So `me,you,eat` is "eat" with either object. A teacher
+either rejects a family, or gives some of its parts a **shape**, as in `{"eat": "kula"}`.
+1. A verb's own exception comes first, and its families are then ignored.
+2. Otherwise, if any of its families is rejected, so is the verb.
+3. Otherwise each part takes its shape from the family that names the most slots, of those that give
+   it one. If those tie and disagree it takes none, and the form has the doubt `shapes_disagree`.
+
+A shape stands in for the part's spelling, in `pieces` and under the joining rules, and clears that
+part's own `is_doubtful`. A hand shows ordinary spellings. A form that a family rejects, or a piece
+that one shapes, has that `family` and its `note`. Where several did, it's the one that names the most
+slots, and then the first listed.
 
 ## The game
 - Teams move in order, and have 24 hours each. A team that passes or runs out of time loses that turn.
@@ -63,13 +76,15 @@ every game at once. To approve a form as it stands, record its spelling.
 - A played part is spent, unless the target needs it. A team can't play the same part two turns
   running, unless that scores, or it has since been dealt again or had a move sent back by a teacher.
 - A move to a doubtful form waits for a teacher, and so does one sent with a `question`. The game and
-  its clock stop meanwhile. If the form is accepted the move is played, and if it's rejected the team
-  has a whole day to move again. A question that's empty or all white space is no question.
+  its clock stop meanwhile. A question that's empty or all white space is no question.
+- After any change to the language, a waiting move is looked at again. If its form is rejected, the
+  team has a whole day to move again. It's played if its form has a recorded spelling, or isn't
+  doubtful and the team asked no question. Otherwise it goes on waiting.
 - A board shows the waiting form as `awaiting`, and then as `sent_back` while it's rejected. Only
   teachers and the team that made the move get those. Rivals see the status `awaiting_teacher`, and
-  whose turn it is. The exceptions are public, since they name no game or team, so a rival may guess
-  the part from them.
-- A revision or a withdrawn exception can make a game's word doubtful. That stops neither play nor the
+  whose turn it is. Exceptions and families are public, since they name no game or team, so a rival
+  may guess the part from them.
+- A revision, a family or a withdrawal can make a game's word doubtful. That stops neither play nor the
   clock. Teachers find it in `/doubts` for as long as it's so, even if the game is paused or over.
 
 ## Routes
@@ -87,6 +102,8 @@ Bodies are JSON, and every route but `/login` and `/healthz` takes a bearer toke
 | `GET /languages/:id/forms/:verb` | anyone | A form, with its pieces, joins and doubts |
 | `GET /languages/:id/exceptions` | anyone | The forms that teachers have recorded |
 | `PUT` or `DELETE /languages/:id/exceptions/:verb` | teachers | A `verdict` of `spelled` with a `spelling`, or `rejected`, and an optional `note` |
+| `GET /languages/:id/families` | anyone | The families that teachers have decided, in byte order of `family`, which is the ids in byte order |
+| `PUT` or `DELETE /languages/:id/families/:parts` | teachers | A `verdict` of `shaped` with `shapes`, or `rejected`, and an optional `note` |
 | `GET /doubts` | teachers | The moves awaiting a decision, oldest first, and then the games whose word is doubtful. Each has its `game`, `language` and `form`, and a move also has `team`, `since` and any `question` |
 | `POST /games`, `DELETE /games/:id` | teachers | As above. `rounds` is 10 and `hand_size` is 5 unless they're given |
 | `POST /games/:id/pause`, `POST /games/:id/resume` | teachers | Stops the clock, as for a weekend |
@@ -99,18 +116,23 @@ The proofs cover calls that return, and take the store's word for what its table
 **Proved of the saved data,** whichever route changes it, and also checked on every change:
 - In a game that isn't over or waiting for a teacher, each target is at most two moves from its team's
   hand, through no rejected form. The bar on repeats may delay the first of them by a turn.
-- No move waits on a form that has an exception.
+- No move waits on a form that has an exception, or is in a rejected family.
 - A waiting team's score doesn't fall, its clock doesn't run, and a decision starts a whole day.
 
 The first two are proved of a new store, and of each change to a store that has them.
 
 **Proved of the functions that make forms and play games:**
 - A verb with a recorded exception is shown with that spelling, or as rejected, and never as doubtful.
+- Any other verb is rejected exactly if it's in a rejected family of its own language.
+- The families that are found for a verb are exactly those of its language that hold it. A part's
+  shape is the one that those with the most slots agree on, of those that give it one, and there's
+  none if they disagree. That a form is then spelled with those shapes and no others is only tested,
+  and so is reading a family's name into its slots.
 - A game starts on any verb but one that's doubtful or rejected.
 - After a game starts, a move is played or a decision is applied, every team with a turn left has a
   target, unless no part would make a new verb that isn't rejected. A new target can be met from the
   hand in the turns that its team has left, if nobody else changes the verb. An older one may not be.
-- A target that's replaced when an exception changes, with no move played, is worth as much and is no
+- A target that's replaced when the language changes, with no move played, is worth as much and is no
   further away. A team with no turn left, or no move open, may lose its target and get none.
 - A legal move is held if its form is doubtful, or is questioned and has no exception, and is otherwise
   played. Any other move is refused, and so is a pass out of turn. A refusal changes nothing. Which
@@ -120,6 +142,8 @@ The first two are proved of a new store, and of each change to a store that has 
 - Holding a move changes no score, hand or clock, and no time is used while it waits. If it's accepted,
   every team gets the score that it would have had at once. If it's rejected, no score changes, and
   the same turn has a whole day again, with no part barred as a repeat.
+- When a waiting move is looked at again, it's sent back if its form is rejected, goes on waiting if
+  that's doubtful or is questioned and has no exception, and is otherwise played.
 - While a move waits, teachers and its team get `awaiting`, and nobody else does. The same goes for
   `sent_back`, exactly while the form of the move that the game keeps is rejected. That each shows the
   right form, and how long a game keeps a move that was sent back, are only tested.
@@ -129,22 +153,27 @@ The first two are proved of a new store, and of each change to a store that has 
 whichever part they're waiting on or had sent back, a pupil gets the same board, history, entry in the
 list of games and refusals, and their move is held or makes the same verb. The proof stops at what
 follows from a move that's played, since a rival's target then scores in public and new hands are
-drawn. It takes the exceptions as public, says nothing of timing, and trusts each handler to call the
-proved functions with the real caller. Tests cover the handlers, by comparing all that a team is sent
-on two servers that differ only in its rival's deal, or in the move that its rival sent to a teacher.
+drawn. It takes exceptions and families as public, says nothing of timing, and trusts each handler to
+call the proved functions with the real caller. Tests cover the handlers, by comparing all that a team
+is sent on two servers that differ only in its rival's deal, or in the move that its rival sent to a
+teacher.
 
 **Only checked on every change to the store:** only teachers change a language, pupils change only
-their own games, and the limits on languages and games.
+their own games, a change to a language leaves no move waiting without a doubt or a question, and the
+limits on languages, families and games.
 
-**Only tested:** the joining rules and their doubts; that `/doubts` lists every waiting move and
-doubtful word, in pages; that a target is two moves away when it can be; that one is kept while it's
-in reach, and keeps its worth when a move cuts it off; that a team whose move is sent back can still
-win as much, as soon, if it has a move open; whole games with pauses and repeats, against a plain
-model; the winners and the history's contents; that a verb has one key however its ids are ordered;
-that the routes give the proved functions the right viewer and time, and deal to a team that had no
-move once one opens; accounts, and who may call each route; revisions; simultaneous requests; that
-acknowledged moves and decisions survive crashes and disk faults; and the largest grammar and game.
-The gate plays 50 rounds of that game, and slow/longest_game.sh plays all 100.
+**Only tested:** the joining rules and their doubts; whole forms under random families, against a
+plain model, which covers the `family` and `note` that are shown and that the order of recording
+doesn't matter; which revisions a family blocks; that `/doubts` lists every waiting move and doubtful
+word, in pages; that a target is two moves away when it can be; that one is kept while it's in reach,
+and keeps its worth when a move cuts it off; that a team whose move is sent back can still win as
+much, as soon, if it has a move open; whole games with pauses and repeats, against a plain model; the
+winners and the history's contents; that a verb has one key however its ids are ordered; that the
+routes give the proved functions the right viewer and time, and deal to a team that had no move once
+one opens; accounts, and who may call each route; revisions; simultaneous requests; that acknowledged
+moves and decisions survive crashes and disk faults; and the largest grammar and game. The gate plays
+50 rounds of that game, and slow/longest_game.sh plays all 100. It tries 500 families with 10 games,
+and slow/largest_families.sh tries them with 200.
 
 The access test notes that no request added an admin. None may, and src/accounts.tests tries that as
 every kind of caller.
