@@ -51,6 +51,7 @@ pub spec fn Rulings.has_rejected_family(self, verb: Verb) -> Bool {
 
 pub fn Rulings.on(self, verb: Verb) -> Exception? {
   claim result == @exceptions.row((@language_id, verb.key()))
+  claim (result is none and not @has_rejected_family(verb)) == @is_undecided(verb)
 
   @exceptions.get((@language_id, verb.key()))
 }
