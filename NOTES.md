@@ -1,9 +1,9 @@
 # Notes
 
 ## Open questions
-- Does renaming a slot move its parts "to another slot"? We take it that it doesn't, so families let it
-  through. A slot counts as renamed if its name is gone, and a slot with a new name has most of its
-  remaining parts, and got most of its old parts from it. Swapping two slots' names moves their parts.
+- Should a team be dealt again when one of its pupils moves to a rival? They may remember its hand and
+  target. We take it that it shouldn't, since that could cost the team its progress. From then on, the
+  service shows them only their new team's secrets.
 
 ## Rules that must always hold
 1. What a teacher has recorded for a verb is what we see, whatever the joining rules would make.
@@ -21,6 +21,8 @@
 12. A form never depends on a family that it isn't in, or on the order in which families were recorded.
 13. No change to a language leaves a move waiting, unless its form is doubtful or the team asked a
     question.
+14. A pupil is in one team of a game at most, and every team has 1 to 100 pupils.
+15. Changing a team's pupils neither gives nor costs any team points or time.
 
 ## Other rules
 - One server is one school. Any teacher sees and runs every language and game, and can reset a
@@ -30,7 +32,14 @@
 - Turns run out while the server is down, unless the game was paused first.
 - A target names two meanings, and not a whole verb.
 - A hand can reach a target through a doubtful form, until a teacher rejects that form.
-- A pupil is in one team of a game at most, and teams don't change once it has begun.
+- Teachers can change who is in a team while a game is playing or paused, but can't add, remove or
+  rename a team. Hands, targets, the bar on repeats and a move that was sent back stay with the team.
+- A pupil whose account is removed stays in their team, and counts toward its 1 to 100, until a teacher
+  takes them out. Putting their id in any team gets `bad_teams`, even in the one that lists it.
+- `game_over` and `awaiting_teacher` also refuse putting a pupil in the team that they're in, and come
+  before the 404 for taking out one who isn't in the game.
+- A move or a pass that's repeated under its `idempotency-key` gets its first reply, unless its pupil
+  has since left that team. They then get the board as they may now see it, or 404 if they're out.
 - A game can't start on a doubtful or rejected verb. If its word is rejected later, it's shown with no
   spelling until the next move, and points already scored stay.
 - A team with one turn left, or no two moves open to it, is dealt one meaning, for 1 point. With no
@@ -54,6 +63,9 @@
 - A revision can't remove or move a part, or add, remove or rename a slot, while a game or an
   exception needs the old ones. A language can't be deleted while it has games.
 - A revision can't remove a part that a family names, or move it to another slot.
+- Renaming a slot doesn't move its parts, so families let it through. A slot counts as renamed if its
+  name is gone, and a slot with a new name has most of its remaining parts, and got most of its old
+  parts from it. Swapping two slots' names moves their parts.
 - Withdrawing a family whose name has an unknown or repeated id gets 400, as recording it would.
 - Spellings are kept in Unicode's composed form, and a letter with a mark is a letter of its own.
 - A mark is whatever Unicode calls one, or the Thai or Lao vowel sign "am", which it calls a letter.
