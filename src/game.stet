@@ -6,7 +6,7 @@ import server/store
 import ./dealing { HandSize, Steps }
 import ./family { Families }
 import ./language { Exceptions, Language, Rulings }
-import ./team { Team }
+import ./team { Team, max_pupils }
 import ./turn_clock { TurnClock, turn_length }
 import ./verb { Piece, Verb }
 import ./roles { Viewer }
@@ -48,6 +48,10 @@ pub type Refusal =
   | repeated_part
   | rejected_form
   | doubtful_form
+  | not_a_pupil
+  | no_such_team
+  | last_pupil
+  | team_full
 
 pub type Game {
   pub readonly name: Text,
@@ -333,9 +337,31 @@ pub fn Game.set_paused(edit self, is_paused: Bool) {
   @is_paused = is_paused
 }
 
-fn Game.check_turn(self, pupil: Str) {
+// Puts a pupil at the end of the named team, and takes them out of any other. `is_pupil` is whether
+// the id is that of a pupil's account.
+pub fn Game.put_pupil(edit self, id: Str, is_pupil: Bool, team_name: Str) {
+  @check_not_over_or_waiting()
+  if not is_pupil { fail Refusal.not_a_pupil }
+  to = @teams.find_where(team => team.name == team_name) else fail Refusal.no_such_team
+  if @teams[to].pupils.has(id) { return }
+  if @is_last_pupil(id) { fail Refusal.last_pupil }
+  if @teams[to].pupils.size >= max_pupils { fail Refusal.team_full }
+
+  for edit team in @teams { team.remove_pupil(id) }
+  @teams[to].add_pupil(id)
+}
+
+fn Game.is_last_pupil(self, id: Str) -> Bool {
+  @teams.any(team => team.pupils.size == 1 and team.pupils.has(id))
+}
+
+fn Game.check_not_over_or_waiting(self) {
   if @is_over() { fail Refusal.game_over }
   if @held is not none { fail Refusal.awaiting_teacher }
+}
+
+fn Game.check_turn(self, pupil: Str) {
+  @check_not_over_or_waiting()
   if @is_paused { fail Refusal.paused }
   if not @team_to_move().pupils.has(pupil) { fail Refusal.not_your_turn }
 }

@@ -17,7 +17,7 @@ import ./language { Language }
 import ./paging { Page, Wanted }
 import ./roles { Viewer }
 import ./state { State, database, fresh_rng }
-import ./team { Team }
+import ./team { Team, max_pupils }
 import ./verb { Verb }
 
 pub fn add_routes(edit router: http.Router<Text>) {
@@ -30,9 +30,10 @@ pub fn add_routes(edit router: http.Router<Text>) {
   router.write("POST /games/:id/pass", pass)
   router.write("POST /games/:id/pause", pause)
   router.write("POST /games/:id/resume", resume)
+  router.write("PUT /games/:id/pupils/:pupil", put_pupil)
 }
 
-type Pupils = List<Text> where 1 <= it.size <= 100
+type Pupils = List<Text> where 1 <= it.size <= max_pupils
 data NewTeam { name: Label, pupils: Pupils }
 type NewTeams = List<NewTeam> where 2 <= it.size <= 12
 
@@ -58,7 +59,7 @@ fn create(teacher: Staff<Text>, request: Request, new: NewGame) -> Response {
     }
 
     var rng = fresh_rng()
-    game = Game.start(setup, language, tx.now, edit rng) catch refusal { fail conflict(refusal) }
+    game = Game.start(setup, language, tx.now, edit rng) catch refusal { fail error_for(refusal) }
     board = Board(tx.new_id(), game, language, Viewer(tx.user_id, tx.role))
     state.games.insert(board.id, game)
     Created(board).respond()
@@ -72,9 +73,12 @@ fn check_teams(teams: [NewTeam], people: Members) {
 
   pupils = teams.flat_map(team => team.pupils)
   error.check(Set.of(pupils).size == pupils.size, "A pupil is listed twice.", code: "bad_teams")
-  are_pupils =
-    pupils.all(id => people.get(id) is some(person) and not roles.is_teacher(person.role))
+  are_pupils = pupils.all(id => is_pupil(id, people))
   error.check(are_pupils, "A team lists an id that isn't a pupil's.", code: "bad_teams")
+}
+
+fn is_pupil(id: Str, people: Members) -> Bool {
+  people.get(id) is some(person) and not roles.is_teacher(person.role)
 }
 
 data Summary is Json { id: Text, name: Text, status: board.Status }
@@ -155,6 +159,27 @@ fn resume(teacher: Staff<Text>, request: Request, id: Str) -> Response {
   change_game(teacher, request, id, (game, _, _) => game.set_paused(false))
 }
 
+data Placement is Json { team: Text }
+
+fn put_pupil(
+  teacher: Staff<Text>,
+  request: Request,
+  id: Str,
+  pupil: Str,
+  placement: Placement,
+) -> Response {
+  database.write(request, teacher, (state, tx) => {
+    viewer = Viewer(tx.user_id, tx.role)
+    var game = state.game(id, viewer, tx.now)
+    game.put_pupil(pupil, is_pupil(pupil, tx.members), placement.team) catch refusal {
+      fail error_for(refusal)
+    }
+
+    state.games.put(id, game)
+    http.json_of(200, board_for(state, id, viewer, tx.now))
+  })
+}
+
 // Saves what `act` does to the game, and responds with the board as the caller may see it.
 fn change_game(
   caller: any saved_state.Author,
@@ -166,14 +191,14 @@ fn change_game(
     viewer = Viewer(tx.user_id, tx.role)
     var game = state.game(id, viewer, tx.now), rng = fresh_rng()
     language = state.language(game.language_id)
-    act(edit game, language, edit rng) catch refusal { fail conflict(refusal) }
+    act(edit game, language, edit rng) catch refusal { fail error_for(refusal) }
     board = Board(id, game.seen_by(viewer), language, viewer)
     state.games.put(id, game)
     http.json_of(200, board)
   })
 }
 
-fn conflict(refusal: Refusal) -> error.Error {
+fn error_for(refusal: Refusal) -> error.Error {
   match refusal {
     :game_over => error.conflict("The game is over.", code: "game_over")
     :paused => error.conflict("A teacher has paused the game.", code: "paused")
@@ -185,5 +210,9 @@ fn conflict(refusal: Refusal) -> error.Error {
     :rejected_form => error.conflict("A teacher has rejected that form.", code: "rejected_form")
     :doubtful_form =>
       error.conflict("A teacher has to decide that form first.", code: "doubtful_form")
+    :not_a_pupil => error.bad_request("That id isn't a pupil's.", code: "bad_teams")
+    :no_such_team => error.bad_request("No team has that name.", code: "bad_teams")
+    :last_pupil => error.conflict("That would leave a team with no pupil.", code: "last_pupil")
+    :team_full => error.conflict("That team is full.", code: "team_full")
   }
 }

@@ -103,6 +103,7 @@ fn set_up_class(name: Str) -> Customer {
   _ = class.pupils[1].client.post("{class.game}/pass", "")
 
   start_larger_game(class, name)
+  expect class.put_pupil(class.pupils[0].id, "Red").status() == 200
 
   // The test takes a part that's been played for one class's id, so these are of the first verb.
   shaped = `{"verdict":"shaped","shapes":{"you":"kw","see":"ona"},"note":"Before a vowel."}`
@@ -128,13 +129,19 @@ fn set_up_class(name: Str) -> Customer {
       "DELETE /games/:id",
       "/games/:id/pause",
       "/games/:id/resume",
+      "/games/:id/pupils/:pupil",
     ],
   }
 }
 
 test "each route keeps classes apart, and pupils out of the teachers' routes" {
   set_time_limit(5m)
-  access_test.run(with_accounts, set_up_class, [:shared("GET /languages/*")])
+
+  // A part's id is from a public grammar, and any class may be dealt that part.
+  access_test.run(with_accounts, set_up_class, [
+    :shared("GET /languages/*"),
+    :shared_input("POST /games/:id/moves", "part"),
+  ])
 }
 
 test "no sequence of requests breaks a rule" (seed: request_search.Seed) {

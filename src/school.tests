@@ -109,6 +109,10 @@ pub fn Class.verb_with(self, parts: [Explained]) -> Text {
     .join(",")
 }
 
+pub fn Class.put_pupil(self, id: Str, team: Str) -> Reply {
+  @teacher.put("{@game}/pupils/{id}", json.object().put("team", team).finish())
+}
+
 pub fn Class.form(self, verb: Str) -> Form {
   json.decode<Form>(@teacher.get("{@language}/forms/{verb}").body)
 }

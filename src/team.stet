@@ -6,6 +6,8 @@ import ./language { Language, Rulings }
 import ./roles { Viewer }
 import ./verb { Piece, Verb }
 
+pub const max_pupils = 100
+
 data Played { piece: Piece, round: Int }
 
 pub type Team {
@@ -19,6 +21,10 @@ pub type Team {
 pub Team is store.Row
 
 pub fn Team.new(name: Str, pupils: [Text]) -> Team { Team { name, pupils } }
+
+pub fn Team.add_pupil(edit self, id: Str) { @pupils.push(id) }
+
+pub fn Team.remove_pupil(edit self, id: Str) { @pupils.retain(pupil => pupil != id) }
 
 pub fn Team.piece_in_hand(self, part: Str) -> Piece? {
   claim match result {

@@ -1,0 +1,143 @@
+// Teachers change who is in a team while its game goes on.
+import json
+import server/scenarios { kill, move_clock, start }
+import ./board { Board }
+import ./school { Class, Person, TeamJson, add_swahili, enroll, signed_in, with_server }
+
+with scenarios
+
+// Ann is Red, Bo is Blue, and Cy is in no game.
+fn with_class(scene: fn(Class, Person)) {
+  with_server(() => {
+    class = Class.with_whole_hands(signed_in("head"))
+    scene(class, enroll(class.teacher, "cy", :pupil))
+  })
+}
+
+// Starts another game on "ninaona", with these ids in Red, and Bo in Blue.
+fn Class.with_red(self, red: [Text], rounds: Int = 10) -> Class {
+  teams = [
+    TeamJson { name: "Red", pupils: red },
+    TeamJson { name: "Blue", pupils: [@pupils[1].id] },
+  ]
+  setup = json.object()
+    .put("name", "Another game")
+    .put("language", add_swahili(@teacher))
+    .put("verb", "I,now,none,see")
+    .put("teams", teams)
+    .put("rounds", rounds)
+    .put("hand_size", 12)
+  Class { ..self, game: "/games/{@teacher.post("/games", setup.finish()).text_at("id")}" }
+}
+
+fn Class.rosters(self) -> List<List<Text>> {
+  json.decode<Board>(@teacher.get(@game).body).teams.map(team => team.pupils)
+}
+
+fn Person.board(self, class: Class) -> Board { json.decode<Board>(@client.get(class.game).body) }
+
+fn Person.play(self, class: Class, part: Str) -> scenarios.Reply {
+  @client.post("{class.game}/moves", json.object().put("part", part).finish())
+}
+
+fn Person.games(self) -> List<Text> {
+  list = @client.get("/games")
+  List.filled_by(list.int_at("items.size"), i => "/games/{list.text_at("items.{i}.id")}")
+}
+
+fn expect_refusal(reply: scenarios.Reply, status: Int, code: Str) {
+  expect reply.status() == status and reply.text_at("error") == code
+}
+
+test "a pupil who joins a team has its hand and target, and can play its current turn" {
+  with_class((class, cy) => {
+    expect cy.client.get(class.game).status() == 404
+    move_clock(5h)
+    before = class.board(0)
+    after = json.decode<Board>(class.put_pupil(cy.id, "Red").body)
+    expect after.teams[0].pupils == [class.pupils[0].id, cy.id]
+    expect after.turn?.number == 1 and after.turn?.deadline == before.turn?.deadline
+    expect cy.games() == [class.game]
+
+    red = cy.board(class).teams[0]
+    expect red.hand == before.teams[0].hand and red.target == before.teams[0].target
+    played = cy.play(class, "past")
+    expect played.text_at("word.spelling") == "niliona" and played.text_at("turn.team") == "Blue"
+  })
+}
+
+test "a pupil who's put in a team twice is listed once, and still is after a restart" {
+  with_class((class, cy) => {
+    for _ in 0..2 { expect class.put_pupil(cy.id, "Blue").status() == 200 }
+    expect class.rosters()[1] == [class.pupils[1].id, cy.id]
+    kill()
+    start([])
+    expect class.rosters()[1] == [class.pupils[1].id, cy.id]
+    expect_refusal(cy.play(class, "past"), 409, "not_your_turn")
+  })
+}
+
+test "a pupil who changes teams gets the new one's secrets and turns, and loses the old one's" {
+  with_class((class, cy) => {
+    (ann, bo) = (class.pupils[0], class.pupils[1])
+    _ = class.put_pupil(cy.id, "Red")
+    _ = class.play(0, "eat")
+    _ = class.record("I,now,none,eat", school.rejection)
+    (red, blue) = (ann.board(class), bo.board(class))
+    expect red.sent_back is not none
+
+    expect class.put_pupil(ann.id, "Blue").status() == 200
+    expect class.rosters() == [[cy.id], [bo.id, ann.id]]
+    (stayed, moved) = (cy.board(class), ann.board(class))
+    expect stayed.teams[0].hand == red.teams[0].hand and stayed.sent_back == red.sent_back
+    expect stayed.teams[0].target == red.teams[0].target
+    expect moved.teams[1].hand == blue.teams[1].hand and moved.sent_back is none
+    expect moved.teams[0].hand is none and moved.teams[0].target is none
+
+    expect_refusal(ann.play(class, "past"), 409, "not_your_turn")
+    expect cy.play(class, "past").status() == 200
+    expect ann.play(class, "we").text_at("word.spelling") == "tuliona"
+  })
+}
+
+test "only a teacher puts a pupil in a team, and only by its exact name" {
+  with_class((class, cy) => {
+    (ann, before) = (class.pupils[0], class.rosters())
+    for name in ["Green", "red", "Red ", "", "R".repeat(201)] {
+      expect_refusal(class.put_pupil(cy.id, name), 400, "bad_teams")
+    }
+
+    for id in [enroll(class.teacher, "tom", :teacher).id, "nobody"] {
+      expect_refusal(class.put_pupil(id, "Red"), 400, "bad_teams")
+    }
+
+    expect_refusal(class.put_pupil(ann.id, "Green"), 400, "bad_teams")
+    expect_refusal(class.put_pupil(ann.id, "Blue"), 409, "last_pupil")
+    expect ann.client.put("{class.game}/pupils/{cy.id}", `{"team":"Red"}`).status() == 403
+    expect Class { ..class, game: "/games/unknown" }.put_pupil(cy.id, "Red").status() == 404
+    expect class.rosters() == before
+  })
+}
+
+test "a team takes no more than 100 pupils" {
+  set_time_limit(120s)
+  with_class((first, cy) => {
+    red = List.filled_by(
+      100,
+      i => school.try_to_enroll(first.teacher, "p{i}", :pupil).text_at("id"),
+    )
+    class = first.with_red(red)
+    expect_refusal(class.put_pupil(cy.id, "Red"), 409, "team_full")
+    expect class.put_pupil(red[0], "Red").status() == 200
+    expect class.rosters()[0] == red
+
+    bo = class.pupils[1].id
+    expect_refusal(class.put_pupil(bo, "Red"), 409, "last_pupil")
+    _ = class.put_pupil(cy.id, "Blue")
+    expect_refusal(class.put_pupil(bo, "Red"), 409, "team_full")
+    expect class.rosters() == [red, [bo, cy.id]]
+
+    _ = class.put_pupil(red[0], "Blue")
+    expect class.put_pupil(bo, "Red").text_at("teams.0.pupils.99") == bo
+  })
+}
