@@ -50,6 +50,7 @@ pub type Refusal =
   | doubtful_form
   | not_a_pupil
   | no_such_team
+  | not_in_game
   | last_pupil
   | team_full
 
@@ -349,6 +350,14 @@ pub fn Game.put_pupil(edit self, id: Str, is_pupil: Bool, team_name: Str) {
 
   for edit team in @teams { team.remove_pupil(id) }
   @teams[to].add_pupil(id)
+}
+
+pub fn Game.take_out_pupil(edit self, id: Str) {
+  @check_not_over_or_waiting()
+  if not @has_pupil(id) { fail Refusal.not_in_game }
+  if @is_last_pupil(id) { fail Refusal.last_pupil }
+
+  for edit team in @teams { team.remove_pupil(id) }
 }
 
 fn Game.is_last_pupil(self, id: Str) -> Bool {

@@ -31,6 +31,7 @@ pub fn add_routes(edit router: http.Router<Text>) {
   router.write("POST /games/:id/pause", pause)
   router.write("POST /games/:id/resume", resume)
   router.write("PUT /games/:id/pupils/:pupil", put_pupil)
+  router.write("DELETE /games/:id/pupils/:pupil", take_out_pupil)
 }
 
 type Pupils = List<Text> where 1 <= it.size <= max_pupils
@@ -180,6 +181,15 @@ fn put_pupil(
   })
 }
 
+fn take_out_pupil(teacher: Staff<Text>, request: Request, id: Str, pupil: Str) -> Response {
+  database.write(request, teacher, (state, tx) => {
+    var game = state.game(id, Viewer(tx.user_id, tx.role), tx.now)
+    game.take_out_pupil(pupil) catch refusal { fail error_for(refusal) }
+    state.games.put(id, game)
+    http.empty(204)
+  })
+}
+
 // Saves what `act` does to the game, and responds with the board as the caller may see it.
 fn change_game(
   caller: any saved_state.Author,
@@ -212,6 +222,7 @@ fn error_for(refusal: Refusal) -> error.Error {
       error.conflict("A teacher has to decide that form first.", code: "doubtful_form")
     :not_a_pupil => error.bad_request("That id isn't a pupil's.", code: "bad_teams")
     :no_such_team => error.bad_request("No team has that name.", code: "bad_teams")
+    :not_in_game => error.not_found()
     :last_pupil => error.conflict("That would leave a team with no pupil.", code: "last_pupil")
     :team_full => error.conflict("That team is full.", code: "team_full")
   }

@@ -45,6 +45,20 @@ test "whatever fails, a decision and the move that it releases are saved togethe
   })
 }
 
+test "whatever fails, a pupil who changes teams is in just one, and an acknowledged change is kept" {
+  set_time_limit(120s)
+  with_server(() => {
+    class = Class(signed_in("head"))
+    (ann, bo, cy) = (class.pupils[0].id, class.pupils[1].id, enroll(class.teacher, "cy", :pupil).id)
+    _ = class.put_pupil(cy, "Red")
+    reply = simulate(() => class.put_pupil(cy, "Blue"))
+    rosters = class.board(0).teams.map(team => team.pupils)
+    if rosters != [[ann], [bo, cy]] {
+      expect rosters == [[ann, cy], [bo]] and reply.end is not :status(200)
+    }
+  })
+}
+
 test "when a team plays a form as a teacher decides it, the game is never left waiting" {
   with_server(() => {
     class = Class(signed_in("head"))
@@ -103,7 +117,6 @@ fn set_up_class(name: Str) -> Customer {
   _ = class.pupils[1].client.post("{class.game}/pass", "")
 
   start_larger_game(class, name)
-  expect class.put_pupil(class.pupils[0].id, "Red").status() == 200
 
   // The test takes a part that's been played for one class's id, so these are of the first verb.
   shaped = `{"verdict":"shaped","shapes":{"you":"kw","see":"ona"},"note":"Before a vowel."}`
@@ -117,6 +130,8 @@ fn set_up_class(name: Str) -> Customer {
     json.object().put("old_password", "{name}-spare password").put("password", "a fresh secret")
   _ = spare.client.put("/me/password", change.finish())
   _ = teacher.put("/people/{spare.id}/password", `{"password":"another secret"}`)
+  expect class.put_pupil(spare.id, "Red").status() == 200
+  expect class.take_out(spare.id).status() == 204
   expect try_to_enroll(signed_in("head"), "{name}-colleague", :teacher).status() == 201
   Customer {
     people: class.pupils.map(pupil => pupil.client),

@@ -113,6 +113,8 @@ pub fn Class.put_pupil(self, id: Str, team: Str) -> Reply {
   @teacher.put("{@game}/pupils/{id}", json.object().put("team", team).finish())
 }
 
+pub fn Class.take_out(self, id: Str) -> Reply { @teacher.delete("{@game}/pupils/{id}") }
+
 pub fn Class.form(self, verb: Str) -> Form {
   json.decode<Form>(@teacher.get("{@language}/forms/{verb}").body)
 }

@@ -1,5 +1,6 @@
 // Teachers change who is in a team while its game goes on.
 import json
+import tasks
 import server/scenarios { kill, move_clock, start }
 import ./board { Board }
 import ./school { Class, Person, TeamJson, add_swahili, enroll, signed_in, with_server }
@@ -100,7 +101,7 @@ test "a pupil who changes teams gets the new one's secrets and turns, and loses 
   })
 }
 
-test "only a teacher puts a pupil in a team, and only by its exact name" {
+test "only a teacher changes a team, and only by its exact name and a pupil's id" {
   with_class((class, cy) => {
     (ann, before) = (class.pupils[0], class.rosters())
     for name in ["Green", "red", "Red ", "", "R".repeat(201)] {
@@ -114,7 +115,10 @@ test "only a teacher puts a pupil in a team, and only by its exact name" {
     expect_refusal(class.put_pupil(ann.id, "Green"), 400, "bad_teams")
     expect_refusal(class.put_pupil(ann.id, "Blue"), 409, "last_pupil")
     expect ann.client.put("{class.game}/pupils/{cy.id}", `{"team":"Red"}`).status() == 403
-    expect Class { ..class, game: "/games/unknown" }.put_pupil(cy.id, "Red").status() == 404
+    expect ann.client.delete("{class.game}/pupils/{ann.id}").status() == 403
+    unknown = Class { ..class, game: "/games/unknown" }
+    expect unknown.put_pupil(cy.id, "Red").status() == 404
+    expect unknown.take_out(ann.id).status() == 404
     expect class.rosters() == before
   })
 }
@@ -139,5 +143,109 @@ test "a team takes no more than 100 pupils" {
 
     _ = class.put_pupil(red[0], "Blue")
     expect class.put_pupil(bo, "Red").text_at("teams.0.pupils.99") == bo
+  })
+}
+
+test "a pupil who's taken out is a stranger to that game alone, until they're put back" {
+  with_class((first, cy) => {
+    red = [first.pupils[0].id, cy.id]
+    (class, second) = (first.with_red(red), first.with_red(red))
+    _ = cy.play(class, "past")
+    expect class.take_out(cy.id).status() == 204
+    expect cy.client.get(class.game).status() == 404
+    expect cy.client.get("{class.game}/moves").status() == 404
+    expect cy.client.post("{class.game}/pass", "").status() == 404
+    expect cy.games() == [second.game] and second.rosters()[0] == red
+    expect class.board(0).word.spelling == "niliona"
+    expect class.teacher.get("{class.game}/moves").text_at("items.0.team") == "Red"
+    expect class.take_out(cy.id).status() == 404
+
+    expect class.put_pupil(cy.id, "Blue").status() == 200
+    expect cy.play(class, "we").status() == 200
+  })
+}
+
+test "a removed account can be taken out but not put in, and a team keeps its last pupil" {
+  with_class((first, cy) => {
+    ann = first.pupils[0].id
+    class = first.with_red([ann, cy.id])
+    expect class.teacher.delete("/people/{cy.id}").status() == 204
+    expect_refusal(class.put_pupil(cy.id, "Red"), 400, "bad_teams")
+    expect class.take_out(cy.id).status() == 204
+    expect class.rosters()[0] == [ann]
+    expect_refusal(class.put_pupil(cy.id, "Red"), 400, "bad_teams")
+    expect_refusal(class.take_out(ann), 409, "last_pupil")
+    expect class.play(0, "past").status() == 200
+  })
+}
+
+test "teams can change while a game is paused, but not while a move waits" {
+  with_class((class, cy) => {
+    move_clock(5h)
+    paused = class.teacher.post("{class.game}/pause", "")
+    move_clock(72h)
+    changed = class.put_pupil(cy.id, "Blue")
+    expect changed.text_at("status") == "paused"
+    expect changed.int_at("turn.seconds_left") == paused.int_at("turn.seconds_left")
+
+    _ = class.teacher.post("{class.game}/resume", "")
+    expect class.play(0, "eat").text_at("status") == "awaiting_teacher"
+    for id in [cy.id, class.pupils[0].id, "nobody"] {
+      expect_refusal(class.take_out(id), 409, "awaiting_teacher")
+      expect_refusal(class.put_pupil(id, "Blue"), 409, "awaiting_teacher")
+    }
+
+    _ = class.record("I,now,none,eat", school.spelled_as("ninakula"))
+    expect class.take_out(cy.id).status() == 204
+    expect class.board(0).turn?.team == "Blue"
+  })
+}
+
+test "teams can't change once a game is over, whether it was played out or ran out of time" {
+  is_played_out = each(true, false)
+  with_class((first, cy) => {
+    ann = first.pupils[0].id
+    class = first.with_red([ann], rounds: 1)
+    if is_played_out {
+      for pupil in class.pupils { _ = pupil.client.post("{class.game}/pass", "") }
+    } else {
+      move_clock(49h)
+    }
+
+    for id in [cy.id, ann, "nobody"] {
+      expect_refusal(class.put_pupil(id, "Red"), 409, "game_over")
+      expect_refusal(class.take_out(id), 409, "game_over")
+    }
+  })
+}
+
+test "when a team's two pupils leave at once, one stays" {
+  with_class((class, cy) => {
+    (ann, bo) = (class.pupils[0].id, class.pupils[1].id)
+    _ = class.put_pupil(cy.id, "Red")
+    (taken, moved) = simulate(
+      only: [],
+      () => tasks.all(() => class.take_out(ann), () => class.put_pupil(cy.id, "Blue")),
+    )
+
+    if taken.status() == 204 {
+      expect_refusal(moved, 409, "last_pupil")
+      expect class.rosters() == [[cy.id], [bo]]
+    } else {
+      expect_refusal(taken, 409, "last_pupil")
+      expect class.rosters() == [[ann], [bo, cy.id]]
+    }
+  })
+}
+
+test "when a pupil moves as they're taken out, the move is either kept or refused" {
+  with_class((class, cy) => {
+    _ = class.put_pupil(cy.id, "Red")
+    (played, taken) =
+      simulate(only: [], () => tasks.all(() => cy.play(class, "past"), () => class.take_out(cy.id)))
+
+    expect taken.status() == 204 and class.rosters()[0] == [class.pupils[0].id]
+    is_kept = class.board(0).word.spelling == "niliona"
+    expect played.status() == if is_kept { 200 } else { 404 }
   })
 }
