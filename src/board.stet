@@ -66,6 +66,11 @@ pub fn Board.new(id: Str, game: Game, language: Language, viewer: Viewer) -> Boa
   }
 }
 
+// Returns the position of the team that lists this pupil.
+pub fn Board.team_of(self, pupil: Str) -> Size? {
+  @teams.find_where(team => team.pupils.has(pupil))
+}
+
 // A teacher may have changed or withdrawn the decision since.
 fn sent_back_form(game: Game, language: Language, viewer: Viewer) -> Form? {
   move = try game.sent_back_for(viewer)

@@ -143,13 +143,40 @@ fn history_for(
 data NewMove is Json { part: Text, question: Note? = none }
 
 fn play(caller: SignedIn<Text>, request: Request, id: Str, move: NewMove) -> Response {
-  change_game(caller, request, id, (game, language, rng) => {
+  reply = change_game(caller, request, id, (game, language, rng) => {
     game.play(language, caller.id, move.part, move.question, edit rng)
   })
+
+  screen_repeat(caller, request, id, reply)
 }
 
 fn pass(caller: SignedIn<Text>, request: Request, id: Str) -> Response {
-  change_game(caller, request, id, (game, _, _) => game.pass(caller.id))
+  reply = change_game(caller, request, id, (game, _, _) => game.pass(caller.id))
+  screen_repeat(caller, request, id, reply)
+}
+
+// A repeat of an idempotency key gets its first reply, with the secrets of the team that the pupil
+// was in then. One who has left that team gets what they may see now. Withholding their stored
+// replies instead would also affect their other games.
+fn screen_repeat(
+  caller: SignedIn<Text>,
+  request: Request,
+  id: Str,
+  take reply: Response,
+) -> Response {
+  if not reply.is_repeat { return reply }
+  body = reply.bytes()?.utf8() else panic("a stored reply isn't text")
+  first = json.try_decode<Board>(body)
+  (viewer, now) = (Viewer(caller.id, caller.role), Clock.now())
+  current = database.read(request, state => {
+    if state.games.has(id) { board_for(state, id, viewer, now) } else { none }
+  }) else return reply
+
+  if first?.team_of(viewer.id) == current.team_of(viewer.id) {
+    reply
+  } else {
+    http.json_of(200, current)
+  }
 }
 
 fn pause(teacher: Staff<Text>, request: Request, id: Str) -> Response {

@@ -249,3 +249,34 @@ test "when a pupil moves as they're taken out, the move is either kept or refuse
     expect played.status() == if is_kept { 200 } else { 404 }
   })
 }
+
+test "a repeated move or pass doesn't show a team's secrets to a pupil who has left it" {
+  (route, body) = each(("moves", `{"part":"eat"}`), ("pass", ""))
+  with_class((first, cy) => {
+    red = [first.pupils[0].id, cy.id]
+    (class, second) = (first.with_red(red), first.with_red(red))
+    (here, there) =
+      (cy.client.with_header("idempotency-key", "1"), cy.client.with_header("idempotency-key", "2"))
+    (path, other_path) = ("{class.game}/{route}", "{second.game}/{route}")
+    (reply, other_reply) = (here.post(path, body), there.post(other_path, body))
+    _ = class.teacher.put(
+      "/languages/{class.board(0).language}/exceptions/I,now,none,eat",
+      school.rejection,
+    )
+    turn = class.board(0).turn?.number
+
+    _ = class.put_pupil(enroll(class.teacher, "di", :pupil).id, "Red")
+    expect here.post(path, body).body == reply.body
+
+    _ = class.put_pupil(cy.id, "Blue")
+    repeat = json.decode<Board>(here.post(path, body).body)
+    expect repeat.teams == cy.board(class).teams and repeat.teams[0].hand is none
+    expect repeat.awaiting is none and repeat.sent_back is none and repeat.turn?.number == turn
+
+    _ = class.take_out(cy.id)
+    expect here.post(path, body).status() == 404
+    expect there.post(other_path, body).body == other_reply.body
+    _ = class.teacher.delete(second.game)
+    expect there.post(other_path, body).body == other_reply.body
+  })
+}
