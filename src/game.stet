@@ -129,6 +129,15 @@ fn Game.round(self) -> Int { @clock.turn / @teams.size }
 
 pub fn Game.has_pupil(self, id: Str) -> Bool { @teams.any(team => team.pupils.has(id)) }
 
+pub fn Game.has_valid_teams(self) -> Bool {
+  pupils = @teams.flat_map(team => team.pupils)
+  Set.of(pupils).size == pupils.size and @teams.all(team => 1 <= team.pupils.size <= max_pupils)
+}
+
+pub fn Game.has_same_pupils(self, other: Game) -> Bool {
+  @teams.map(team => team.pupils[..]) == other.teams.map(team => team.pupils[..])
+}
+
 // Returns whether showing the game, or its history, needs one of these parts.
 pub fn Game.uses_any(self, parts: Set<Text>) -> Bool {
   @first_verb.pieces.any(piece => parts.has(piece.part))

@@ -186,6 +186,18 @@ pub State is saved_state.Stored {
 
     tx.guard_rule("a pupil only plays in their own games", only_players)
 
+    are_teams_valid =
+      games.all_changes(before.games, (_, _, saved) => saved?.has_valid_teams() != false)
+    tx.guard_rule("a pupil is in one team at most, and a team has 1 to 100", are_teams_valid)
+
+    are_team_changes_fair = games.all_changes(before.games, (_, was, now) => match (was, now) {
+      (some(earlier), some(later)) if not later.has_same_pupils(earlier) =>
+        by_teacher and has_same_points_and_time(earlier, later, tx.now)
+      else => true
+    })
+
+    tx.guard_rule("only teachers change a team, and at no gain or cost", are_team_changes_fair)
+
     is_free = games.all_changes(before.games, (_, was, now) => match (was, now) {
       (some(earlier), some(later)) if earlier.held is not none =>
         has_lost_nothing(earlier, later, tx.now)
@@ -312,4 +324,11 @@ fn has_lost_nothing(waiting: Game, later: Game, now: Moment) -> Bool {
     and later.clock.time_left == time_owed
     and later.clock.turn == waiting.clock.turn + moves_made
     and later.team_at(waiting.clock.turn).score >= waiting.team_to_move().score
+}
+
+// The scores and the clock are what they'd be by now if the game had been left alone.
+fn has_same_points_and_time(take earlier: Game, later: Game, now: Moment) -> Bool {
+  earlier.catch_up(now)
+  later.clock == earlier.clock
+    and later.teams.map(team => team.score) == earlier.teams.map(team => team.score)
 }

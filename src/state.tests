@@ -7,7 +7,10 @@ import ./team { Team }
 import ./game { Setup }
 
 fn game_between(state: State, pupils: [Str]) -> Game {
-  teams = pupils.map(pupil => Team(pupil, [pupil]))
+  game_of(state, pupils.map(pupil => Team(pupil, [pupil])))
+}
+
+fn game_of(state: State, teams: [Team]) -> Game {
   setup = Setup { name: "", verb: swahili_verb("I,now,you,see"), teams, rounds: 5, hand_size: 12 }
   var rng = random.new(1)
   Game.start(setup, state.language("sw"), Moment.epoch(), edit rng)
@@ -79,6 +82,52 @@ test "a pupil only plays in their own games" {
   expect not is_allowed(:pupil, state => let_an_hour_pass(edit state, "theirs"))
   expect not is_allowed(:pupil, state => state.games.remove("hers"))
   expect not is_allowed(:pupil, state => add_games(edit state, 1))
+}
+
+test "a pupil is in one team at most, and a team has 1 to 100" {
+  hundred = List.filled_by(100, i => "{i}")
+  (red, is_valid): (List<Text>, Bool) = each(
+    (["ann"], true),
+    (hundred, true),
+    ([], false),
+    (hundred + ["ann"], false),
+    (["ann", "ann"], false),
+    (["ann", "bo"], false),
+  )
+
+  allowed = is_allowed(:teacher, state => {
+    state.games.insert("new", game_of(state, [Team("Red", red), Team("Blue", ["bo"])]))
+  })
+
+  expect allowed == is_valid
+}
+
+// Returns whether the rules let Ann put Cy in her own team, along with this other edit.
+fn may_add_pupil(role: Role, make_edit: fn(edit Game)) -> Bool {
+  is_allowed(role, state => {
+    var game = state.games.get("hers") else panic("no game")
+    game.catch_up(Moment.epoch() + 1h)
+    game.put_pupil("cy", true, "ann")
+    make_edit(edit game)
+    state.games.put("hers", game)
+  })
+}
+
+test "only teachers change a team, and that neither gives nor costs points or time" {
+  expect may_add_pupil(:teacher, _ => {})
+  expect not may_add_pupil(:pupil, _ => {})
+  expect not may_add_pupil(:teacher, game => game.pass("cy"))
+  expect not may_add_pupil(:teacher, game => game.catch_up(Moment.epoch() + 2h))
+
+  // This game has the same clock, but Ann's team has scored.
+  expect not is_allowed(:teacher, state => {
+    game = state.games.get("hers") else panic("no game")
+    var team = copy game.teams[0]
+    expect team.collect(goal_in(game)) == 2
+    team.add_pupil("cy")
+    state.games.put("hers", game_of(state, [team, game.teams[1]]))
+    let_an_hour_pass(edit state, "hers")
+  })
 }
 
 test "a language has at most 200 games" {
