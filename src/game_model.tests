@@ -3,7 +3,7 @@
 import random
 import ./board { Board }
 import ./dealing { Deal }
-import ./game { Game, Setup }
+import ./game { Game, Refusal, Setup }
 import ./family { Decision, Families, Family, Shaped }
 import ./language { Exception, Exceptions, Language, Rejected, Spelled }
 import ./roles { Viewer }
@@ -16,11 +16,15 @@ const rounds = 8
 const questions: List<Text> = ["?", " ? ", "\u{3000}\u{ff1f}"]
 const blanks: List<Text> = ["", "  ", "\t\r\n", "\u{85}\u{a0}\u{2003}\u{2028}\u{3000}"]
 
+data Seat { pupil: Text, team: Int }
+
 type Model {
   word: List<Piece>,
   turn: Int = 0,
   hours_left: Int = 24,
   scores: List<Int> = [0, 0, 0],
+  // oldest first
+  seats: List<Seat> = List.filled_by(team_count, i => Seat { pupil: "{i}", team: i }),
   waiting: List<Piece>? = none,
   has_asked: Bool = false,
   is_paused: Bool = false,
@@ -58,6 +62,29 @@ fn Model.is_over(self) -> Bool { @turn == team_count * rounds }
 fn Model.is_open(self) -> Bool { not (@is_over() or @is_paused) and @waiting is none }
 
 fn Model.may_act(self, team: Int) -> Bool { @is_open() and @turn % team_count == team }
+
+fn Model.pupils_in(self, team: Int) -> List<Text> {
+  @seats.filter(seat => seat.team == team).map(seat => seat.pupil)
+}
+
+// Seats the pupil in that team, or in none. There are too few pupils here to fill a team.
+fn Model.reseat(edit self, pupil: Str, is_pupil: Bool, team: Int?) -> Refusal? {
+  if @is_over() { return :game_over }
+  if @waiting is not none { return :awaiting_teacher }
+  var seats = @seats.filter(seat => seat.pupil != pupil)
+  if team is some(new) {
+    if not is_pupil { return :not_a_pupil }
+    if new >= team_count { return :no_such_team }
+    if @pupils_in(new).has(pupil) { return none }
+    seats.push(Seat { pupil, team: new })
+  } else if seats == @seats {
+    return :not_in_game
+  }
+
+  if Set.of(seats.map(seat => seat.team)).size < team_count { return :last_pupil }
+  @seats = seats
+  none
+}
 
 fn Model.end_turn(edit self) {
   @turn += 1
@@ -128,6 +155,7 @@ fn deals_in(game: Game) -> List<Deal> {
 fn Model.expect_to_match(self, game: Game) {
   expect game.verb.pieces == @word and game.teams.map(team => team.score) == @scores
   expect game.clock.turn == @turn and (@is_over() or game.clock.time_left == 1h * @hours_left)
+  for at, team in game.teams { expect team.pupils == @pupils_in(at) }
   expect game.held.map(held => swapped(@word, held.piece)) == @waiting
   if @waiting is not none { return }
 
@@ -161,6 +189,24 @@ fn expect_shown_parts_in_use(game: Game, language: Language) {
   }
 }
 
+fn change_a_team(edit game: Game, edit model: Model, edit rng: random.Rng) {
+  (pupil, is_pupil, deals) = ("{rng.below(6)}", rng.chance(0.9), deals_in(game))
+  team = if rng.chance(0.7) { some(rng.below(team_count + 1)) } else { none }
+  expected = model.reseat(pupil, is_pupil, team)
+  var refusal: Refusal? = none
+  {
+    if team is some(new) {
+      game.put_pupil(pupil, is_pupil, "{new}")
+    } else {
+      game.take_out_pupil(pupil)
+    }
+  } catch reason {
+    refusal = reason
+  }
+
+  expect refusal == expected and deals_in(game) == deals
+}
+
 test "a game agrees with the model" (seed: u32) {
   verb = swahili_verb("I,now,you,see")
   teams = List.filled_by(team_count, i => Team("{i}", ["{i}"]))
@@ -171,8 +217,10 @@ test "a game agrees with the model" (seed: u32) {
   var model = Model { word: verb.pieces }
 
   for step in 0..125 {
+    if rng.chance(0.3) { change_a_team(edit game, edit model, edit rng) }
     deals = deals_in(game)
     team = if rng.chance(0.9) { model.turn % team_count } else { rng.below(team_count) }
+    pupil = rng.choice(model.pupils_in(team)) else panic("a team has no pupil")
     owner = if rng.chance(0.9) { team } else { rng.below(team_count) }
     piece = rng.choice(deals[owner].hand) else copy model.word[0]
 
@@ -200,11 +248,11 @@ test "a game agrees with the model" (seed: u32) {
 
         model.play(team, piece, asks, deals)
         language = Language { id: "", grammar, exceptions, families }
-        game.play(language, "{team}", piece.part, question, edit rng) catch _ {}
+        game.play(language, pupil, piece.part, question, edit rng) catch _ {}
       }
       9 => {
         if model.may_act(team) { model.end_turn() }
-        game.pass("{team}") catch _ {}
+        game.pass(pupil) catch _ {}
       }
       10 => {
         model.is_paused = rng.chance(0.3)
