@@ -347,9 +347,51 @@ pub fn Game.set_paused(edit self, is_paused: Bool) {
   @is_paused = is_paused
 }
 
+// Whether the two have the same word, scores, history, turn, clock, hands and targets.
+spec fn Game.differs_only_in_pupils(self, other: Game) -> Bool {
+  identical(self, Game { ..other, teams: @teams })
+    and @teams.size == other.teams.size
+    and every at, team in @teams { team.differs_only_in_pupils(other.teams[at]) }
+}
+
+// A pupil is in one team at most, and every team has 1 to 100.
+spec fn Game.seats_each_pupil_once(self) -> Bool {
+  every at, team in @teams {
+    1 <= team.pupils.size <= 100 and team.lists_each_pupil_once() and every other, rival in @teams {
+      at == other or every id in team.pupils { not rival.pupils.has(id) }
+    }
+  }
+}
+
+spec fn Game.may_change_teams(self) -> Bool { @clock.turn < @clock.total and @held is none }
+
+spec fn Game.can_spare(self, id: Str) -> Bool {
+  every team in @teams { team.pupils.size != 1 or team.pupils[0] != id }
+}
+
 // Puts a pupil at the end of the named team, and takes them out of any other. `is_pupil` is whether
 // the id is that of a pupil's account.
 pub fn Game.put_pupil(edit self, id: Str, is_pupil: Bool, team_name: Str) {
+  claim @differs_only_in_pupils(old self)
+  claim if (old self).seats_each_pupil_once() { @seats_each_pupil_once() }
+  claim if fails { identical(self, old self) }
+  claim match (old @teams).find_where(team => team.name == team_name) {
+    some(to) if is_pupil and (old self).may_change_teams() => if (old @teams)[to].pupils.has(id) {
+      succeeds and identical(self, old self)
+    } else if (old self).can_spare(id) and (old @teams)[to].pupils.size < 100 {
+      succeeds and every at, was in old @teams {
+        if at == to {
+          @teams[at].pupils == was.pupils + [Text(id)]
+        } else {
+          @teams[at].pupils == was.pupils.filter(pupil => pupil != id)
+        }
+      }
+    } else {
+      fails
+    }
+    else => fails
+  }
+
   @check_not_over_or_waiting()
   if not is_pupil { fail Refusal.not_a_pupil }
   to = @teams.find_where(team => team.name == team_name) else fail Refusal.no_such_team
@@ -357,14 +399,33 @@ pub fn Game.put_pupil(edit self, id: Str, is_pupil: Bool, team_name: Str) {
   if @is_last_pupil(id) { fail Refusal.last_pupil }
   if @teams[to].pupils.size >= max_pupils { fail Refusal.team_full }
 
-  for edit team in @teams { team.remove_pupil(id) }
+  @remove_from_teams(id)
   @teams[to].add_pupil(id)
 }
 
 pub fn Game.take_out_pupil(edit self, id: Str) {
+  claim @differs_only_in_pupils(old self)
+  claim if (old self).seats_each_pupil_once() { @seats_each_pupil_once() }
+  claim succeeds
+    == ((old self).may_change_teams() and (old self).has_pupil(id) and (old self).can_spare(id))
+  claim if fails { identical(self, old self) }
+  claim if succeeds {
+    every at, was in old @teams { @teams[at].pupils == was.pupils.filter(pupil => pupil != id) }
+  }
+
   @check_not_over_or_waiting()
   if not @has_pupil(id) { fail Refusal.not_in_game }
   if @is_last_pupil(id) { fail Refusal.last_pupil }
+
+  @remove_from_teams(id)
+}
+
+fn Game.remove_from_teams(edit self, id: Str) {
+  claim @differs_only_in_pupils(old self)
+  claim every at, was in old @teams { @teams[at].pupils == was.pupils.filter(pupil => pupil != id) }
+  claim if (old self).seats_each_pupil_once() and (old self).can_spare(id) {
+    @seats_each_pupil_once()
+  }
 
   for edit team in @teams { team.remove_pupil(id) }
 }

@@ -22,9 +22,27 @@ pub Team is store.Row
 
 pub fn Team.new(name: Str, pupils: [Text]) -> Team { Team { name, pupils } }
 
-pub fn Team.add_pupil(edit self, id: Str) { @pupils.push(id) }
+pub spec fn Team.lists_each_pupil_once(self) -> Bool {
+  every id: Text { @pupils.count(pupil => pupil == id) <= 1 }
+}
 
-pub fn Team.remove_pupil(edit self, id: Str) { @pupils.retain(pupil => pupil != id) }
+pub fn Team.add_pupil(edit self, id: Str) {
+  claim if (old self).lists_each_pupil_once() and not (old @pupils).has(id) {
+    @lists_each_pupil_once()
+  }
+
+  @pupils.push(id)
+}
+
+pub fn Team.remove_pupil(edit self, id: Str) {
+  claim if (old self).lists_each_pupil_once() {
+    @lists_each_pupil_once()
+      and @pupils.size == (old @pupils).size - if (old @pupils).has(id) { 1 } else { 0 }
+  }
+
+  prove @pupils.count(pupil => pupil != id) + @pupils.count(pupil => pupil == id) == @pupils.size
+  @pupils.retain(pupil => pupil != id)
+}
 
 pub fn Team.piece_in_hand(self, part: Str) -> Piece? {
   claim match result {
@@ -92,6 +110,11 @@ pub fn Team.secrets_for(self, viewer: Viewer) -> Deal? {
   claim (result is not none) == (viewer.is_teacher or @pupils.has(viewer.id))
 
   if @shares_secrets_with(viewer) { @deal } else { none }
+}
+
+// Whether the two differ at most in who is in them.
+pub spec fn Team.differs_only_in_pupils(self, other: Team) -> Bool {
+  identical(self, Team { ..other, pupils: @pupils })
 }
 
 // Returns the team without whatever the viewer may not see.
