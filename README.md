@@ -86,6 +86,11 @@ slots, and then the first listed.
   may guess the part from them.
 - A revision, a family or a withdrawal can make a game's word doubtful. That stops neither play nor the
   clock. Teachers find it in `/doubts` for as long as it's so, even if the game is paused or over.
+- Teachers can change who is in a team while a game is playing or paused. It counts at once, even in
+  the current turn, and changes no score, clock, hand or target. A pupil who's taken out is a stranger
+  to that game. These are refused, in this order: `game_over` or `awaiting_teacher`; `bad_teams`, for
+  putting in an id that isn't a pupil's or naming no team exactly; `last_pupil`, for leaving a team
+  with nobody; and `team_full`, for giving one over 100.
 
 ## Routes
 Bodies are JSON, and every route but `/login` and `/healthz` takes a bearer token. An error has an
@@ -107,6 +112,8 @@ Bodies are JSON, and every route but `/login` and `/healthz` takes a bearer toke
 | `GET /doubts` | teachers | The moves awaiting a decision, oldest first, and then the games whose word is doubtful. Each has its `game`, `language` and `form`, and a move also has `team`, `since` and any `question` |
 | `POST /games`, `DELETE /games/:id` | teachers | As above. `rounds` is 10 and `hand_size` is 5 unless they're given |
 | `POST /games/:id/pause`, `POST /games/:id/resume` | teachers | Stops the clock, as for a weekend |
+| `PUT /games/:id/pupils/:pupil` | teachers | Puts the pupil at the end of the named `team`, and out of any other, and returns the board. One who's in it already stays where they are |
+| `DELETE /games/:id/pupils/:pupil` | teachers | Takes the pupil out, even if their account has been removed. It's 404 if they aren't in the game |
 | `GET /games`, `GET /games/:id`, `GET /games/:id/moves` | its pupils, teachers | The games, one's board, and its history |
 | `POST /games/:id/moves`, `POST /games/:id/pass` | the team to move | A move has a `part`, and may have a `question` |
 
@@ -148,6 +155,10 @@ The first two are proved of a new store, and of each change to a store that has 
   `sent_back`, exactly while the form of the move that the game keeps is rejected. That each shows the
   right form, and how long a game keeps a move that was sent back, are only tested.
 - The clock ends no turn before its deadline.
+- Putting a pupil in a team, or taking one out, changes nothing in a game but where that pupil is
+  listed. If each pupil was in one team at most, and each team had 1 to 100, that's still so. Each
+  succeeds exactly when the rules above allow it, and a refusal changes nothing. Which refusal is
+  given, and telling whether an id is a pupil's, are only tested.
 
 **Proved of secrets,** in src/secrecy.stet. Whatever hands and targets the other teams have, and
 whichever part they're waiting on or had sent back, a pupil gets the same board, history, entry in the
@@ -156,24 +167,28 @@ follows from a move that's played, since a rival's target then scores in public 
 drawn. It takes exceptions and families as public, says nothing of timing, and trusts each handler to
 call the proved functions with the real caller. Tests cover the handlers, by comparing all that a team
 is sent on two servers that differ only in its rival's deal, or in the move that its rival sent to a
-teacher.
+teacher. That a repeated move or pass shows nothing secret of a team that its pupil has left is only
+tested.
 
 **Only checked on every change to the store:** only teachers change a language, pupils change only
-their own games, a change to a language leaves no move waiting without a doubt or a question, and the
-limits on languages, families and games.
+their own games, a change to a language leaves no move waiting without a doubt or a question, each
+saved game has a pupil in one team at most and 1 to 100 in each, only teachers change a team and that
+leaves the scores and the clock alone, and the limits on languages, families and games.
 
 **Only tested:** the joining rules and their doubts; whole forms under random families, against a
 plain model, which covers the `family` and `note` that are shown and that the order of recording
 doesn't matter; which revisions a family blocks; that `/doubts` lists every waiting move and doubtful
 word, in pages; that a target is two moves away when it can be; that one is kept while it's in reach,
 and keeps its worth when a move cuts it off; that a team whose move is sent back can still win as
-much, as soon, if it has a move open; whole games with pauses and repeats, against a plain model; the
-winners and the history's contents; that a verb has one key however its ids are ordered; that the
-routes give the proved functions the right viewer and time, and deal to a team that had no move once
-one opens; accounts, and who may call each route; revisions; simultaneous requests; that acknowledged
-moves and decisions survive crashes and disk faults; and the largest grammar and game. The gate plays
-50 rounds of that game, and slow/longest_game.sh plays all 100. It tries 500 families with 10 games,
-and slow/largest_families.sh tries them with 200.
+much, as soon, if it has a move open; whole games with pauses, repeats and changes of team, against a
+plain model; that a pupil's list of games follows those changes; the winners and the history's
+contents; that a verb has one key however its ids are ordered; that the routes give the proved
+functions the right viewer and time, and deal to a team that had no move once one opens; accounts, and
+who may call each route; revisions; simultaneous requests; that acknowledged moves, decisions and
+changes of team survive crashes and disk faults; and the largest grammar and game. The gate plays 50
+rounds of that game, and slow/longest_game.sh plays all 100. It tries 500 families with 10 games, and
+slow/largest_families.sh tries them with 200. It fills two teams with 100 pupils, and
+slow/largest_teams.sh fills all 12.
 
 The access test notes that no request added an admin. None may, and src/accounts.tests tries that as
 every kind of caller.
