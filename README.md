@@ -118,57 +118,63 @@ Bodies are JSON, and every route but `/login` and `/healthz` takes a bearer toke
 | `POST /games/:id/moves`, `POST /games/:id/pass` | the team to move | A move has a `part`, and may have a `question` |
 
 ## What's checked
-The proofs cover calls that return, and take the store's word for what its tables do.
+The proofs cover calls that return, and trust the store. They don't cover how a form is spelled from
+its parts, shapes and rules, or which forms are doubtful. Those are only tested, and REVIEWS.md has
+known faults in them. Reading a verb or a family from its ids, and the key under which a verb's
+exception is kept, are only tested too.
 
 **Proved of the saved data,** whichever route changes it, and also checked on every change:
-- In a game that isn't over or waiting for a teacher, each target is at most two moves from its team's
-  hand, through no rejected form. The bar on repeats may delay the first of them by a turn.
+- In a game that isn't over or waiting for a teacher, each team's hand can meet its target in at most
+  two moves, through no rejected form. The bar on repeats may delay the first of them by a turn.
 - No move waits on a form that has an exception, or is in a rejected family.
 - A waiting team's score doesn't fall, its clock doesn't run, and a decision starts a whole day.
 
-The first two are proved of a new store, and of each change to a store that has them.
+The first two are proved of a new store. For data from an older version, they're proved to stay true
+if they were true already.
 
-**Proved of the functions that make forms and play games:**
+**Proved of the functions that make forms and play games.** That the routes call these with the right
+caller and time is only tested.
 - A verb with a recorded exception is shown with that spelling, or as rejected, and never as doubtful.
 - Any other verb is rejected exactly if it's in a rejected family of its own language.
-- The families that are found for a verb are exactly those of its language that hold it. A part's
-  shape is the one that those with the most slots agree on, of those that give it one, and there's
-  none if they disagree. That a form is then spelled with those shapes and no others is only tested,
-  and so is reading a family's name into its slots.
+- The families that are found for a verb are exactly those of its language that hold it. Of those that
+  give a part a shape, the ones that name the most slots decide it. If they disagree, it gets none.
 - A game starts on any verb but one that's doubtful or rejected.
-- After a game starts, a move is played or a decision is applied, every team with a turn left has a
-  target, unless no part would make a new verb that isn't rejected. A new target can be met from the
-  hand in the turns that its team has left, if nobody else changes the verb. An older one may not be.
+- After a game starts, a move is played or a wait ends, every team with a turn left has a target,
+  unless every possible move is rejected. A new target can be met from the hand in the turns that its
+  team has left, if nobody else changes the verb or the language. An older one may not be.
 - A target that's replaced when the language changes, with no move played, is worth as much and is no
   further away. A team with no turn left, or no move open, may lose its target and get none.
-- A legal move is held if its form is doubtful, or is questioned and has no exception, and is otherwise
-  played. Any other move is refused, and so is a pass out of turn. A refusal changes nothing. Which
-  forms are doubtful is only tested.
+- A legal move waits if its form is doubtful, or if the team asks about a form that has no exception.
+  Otherwise it's played. Any other move is refused, and so is a pass out of turn. A refusal changes
+  nothing.
 - A move changes one slot to a part from the hand, makes no doubtful or rejected form, and gives each
-  team exactly the points of a target that it meets.
-- Holding a move changes no score, hand or clock, and no time is used while it waits. If it's accepted,
-  every team gets the score that it would have had at once. If it's rejected, no score changes, and
-  the same turn has a whole day again, with no part barred as a repeat.
-- When a waiting move is looked at again, it's sent back if its form is rejected, goes on waiting if
-  that's doubtful or is questioned and has no exception, and is otherwise played.
-- While a move waits, teachers and its team get `awaiting`, and nobody else does. The same goes for
-  `sent_back`, exactly while the form of the move that the game keeps is rejected. That each shows the
-  right form, and how long a game keeps a move that was sent back, are only tested.
-- The clock ends no turn before its deadline.
+  team exactly the points of a target that it meets. That it then spends the part, and bars it as a
+  repeat, is only tested.
+- A move that waits changes no score, hand or clock, and uses no time. If it's accepted, every team
+  gets the score that it would have had at once. If it's rejected, no score changes, and the same turn
+  has a whole day again, with no part barred as a repeat.
+- When a waiting move is looked at again, it's sent back if its form is rejected. Otherwise it's played
+  or goes on waiting, just as a new move would.
+- Only teachers and the team that made a move get `awaiting` or `sent_back`. They get `awaiting` while
+  it waits. They get `sent_back` while the game remembers that move and its form is rejected. That
+  each shows the right form, and how long the game remembers, are only tested.
+- A running clock ends no turn before its deadline. That a pause stops it is only tested.
 - Putting a pupil in a team, or taking one out, changes nothing in a game but where that pupil is
-  listed. If each pupil was in one team at most, and each team had 1 to 100, that's still so. Each
-  succeeds exactly when the rules above allow it, and a refusal changes nothing. Which refusal is
-  given, and telling whether an id is a pupil's, are only tested.
+  listed. It never puts a pupil in two teams, or leaves a team with none or over 100. It succeeds
+  exactly when the rules above allow it, and a refusal changes nothing. Which refusal is given, and
+  telling whether an id is a pupil's, are only tested.
 
-**Proved of secrets,** in src/secrecy.stet. Whatever hands and targets the other teams have, and
-whichever part they're waiting on or had sent back, a pupil gets the same board, history, entry in the
-list of games and refusals, and their move is held or makes the same verb. The proof stops at what
-follows from a move that's played, since a rival's target then scores in public and new hands are
-drawn. It takes exceptions and families as public, says nothing of timing, and trusts each handler to
-call the proved functions with the real caller. Tests cover the handlers, by comparing all that a team
-is sent on two servers that differ only in its rival's deal, or in the move that its rival sent to a
-teacher. That a repeated move or pass shows nothing secret of a team that its pupil has left is only
-tested.
+**Proved of secrets,** in src/secrecy.stet. A team's secrets are its hand, its target, and the part
+that it's waiting on or had sent back. Whatever secrets the other teams have, a pupil gets the same
+board, history, entry in the list of games and refusals, and their move waits or makes the same verb.
+The proof leaves out:
+- What follows a move that's played, when a rival's target may score in public and new hands are drawn.
+- What a pupil can guess from the public exceptions and families or from timing, or remembers of a
+  team that they've left.
+- Whether each route uses the proved functions, with the real caller. Tests compare all that a team is
+  sent on two servers that differ only in a rival's secrets.
+- A move or a pass that's repeated under its `idempotency-key`. Tests show that it hides the secrets of
+  a team that its pupil has left. Once the game is deleted, it doesn't (see REVIEWS.md).
 
 **Only checked on every change to the store:** only teachers change a language, pupils change only
 their own games, a change to a language leaves no move waiting without a doubt or a question, each
