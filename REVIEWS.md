@@ -52,3 +52,63 @@ Each of these was tried, and most are deliberate.
 - **Some rules miss, or match too much, with no doubt raised.** One for the ogonek applies to "ką" but
   not to "ką́". One for the Korean final "ᆸ" doesn't apply to "춥". The Bengali "া" + "ল" → "েল" also takes
   half of the vowel "ো", and so joins "শো" and "ল" as "শেেল".
+
+## 2027-01-08, of 4836d8f
+This looked where the review above didn't. The code hasn't changed since, so that one's bugs stand.
+
+Tried on the built server:
+- 24,000 forms of random grammars with many empty parts, against a separate model of README.md's
+  joining rules. The 4 that differed were all bug 1. Also joins in Burmese and Persian letters.
+- 400 languages whose slots and parts were added, removed, moved, renamed and reordered at random,
+  with games, exceptions and families in them.
+- 360 random games saved by three older versions, and then read and played on by this one. Each older
+  version refuses the newer data.
+- Data files cut short, damaged, missing, linked, replaced while in use, and opened twice. A journal
+  that's cut short opens as far as it goes, and only the log says so.
+- Passwords, roles, mistyped fields, 100 largest grammars, and 50,000 exceptions with families.
+
+Tried on the real `main`, with a simulated clock and disk: each side of a deadline, turns that run out
+around waits, pauses, restarts and changes of team, a wrong date, late repeats, and a full disk.
+
+### Bugs
+**1. Letters that a rule adds between empty parts at a word's start are missed by the next rule.**
+- Input: three slots have `it` "" and `them` "da"; `he` ""; and `go` "al" and `cry` "cha". Two rules
+  turn "" + "" into "yi", with `right_part` `he`, and `left_part` `it` in one and `them` in the other.
+  A third turns "i" + "a" into "ee", and names no part. A game starts on `it,he,cry`, which is
+  "yicha", and Red plays `go`.
+- Right: "yeel". The word so far ends with "i" and the next part starts with "a", which is where
+  README.md says that a rule applies. It does in `them,he,go`, which is "dayeel".
+- Seen: "yial", `generated`. The move is played, and `/doubts` is empty. The form is still `generated`
+  if the third rule is marked doubtful, and the rule is still missed if its `right_part` is `go`.
+
+**2. In Burmese, a rule matches a letter without its vowel sign.**
+- Input: the part "မ", and then "စား" or "စို". A rule has `left` "မ", `right` "စ" and `becomes` "မဇ".
+- Right: "မစား" and "မစို". Unicode calls both "ာ" and "ိ" marks. NOTES.md says that a letter with a
+  mark is a letter of its own, and its rule 9 that a rule matches whole letters only.
+- Seen: "မဇား", `generated`, though "မစို" is left alone.
+- The sign also counts as a letter when rules are ranked. For "လာ" + "တယ်", the rule "ာ" + "တ" → "Y"
+  matches a letter and a half, and so should beat "လာ" + "" → "X", which matches one. The form is
+  "Xတယ်", with no doubt. The same rules in Devanagari are ranked rightly.
+
+**3. A pass that's repeated after a day spends the team's next turn.** This was seen in simulation.
+- Input: Ann passes for Red with `idempotency-key: k`. Blue's turn runs out, and 25 hours after the
+  pass, Ann's device sends the same request again.
+- Right: the first reply, and no change. NOTES.md promises that of a repeat, and gives no time limit.
+- Seen: 200, and the game goes from Red's turn 3 to Blue's turn 4. A repeat after 23 hours is safe. It
+  takes a late retry, but turns here last a day.
+
+### For the owner to decide
+- **A wrong date on the server can end games for good.** With the date 25 days ahead, a teacher
+  records an unrelated exception, and the language's running game is still over once the date is put
+  right. A move made while the date is 25 days behind ends its game when it's put right.
+- **Turns run out while the disk is full.** Moves get 507, and so does a teacher who tries to pause.
+- **No admin can be removed, or have a password reset.** Starting with a new `ADMIN_NAME` adds a second
+  one, who gets `outranked` for both. An admin who has left the school keeps their access.
+- **A pause doesn't show while a move waits.** The board is the same before and after it, so a teacher
+  can't tell whether the clock will start once they decide.
+- **Many exceptions make a family slow.** With 200 games of 12 teams in a grammar of 8 slots of 30
+  parts, rejecting a family that holds their word took 2.6 s with 5,000 exceptions, and 28 s with
+  50,000. Other writes wait for it. Exceptions have no limit, and such a change is given 60 s.
+- **Two more odd spellings raise no doubt.** A form that's only a tone mark, or only "-", is
+  `generated`, though it has no letters. A `left` that's only the Persian zero-width non-joiner is
+  accepted, and doesn't match a word that ends with one.
