@@ -223,3 +223,27 @@ test "a `left` that doesn't begin with a mark never takes part of a letter" {
 
   expect sure([word, "i"], [rule(left, "i", "-"), rule("\u{300}", "i", "+")]) == "{word}i"
 }
+
+test "a rule applies to a consonant in a cluster" {
+  glide = rule("च", "आ", "चा")
+  expect sure(["खर्च", "आ"], [glide]) == "खर्चा"
+  unsure = generate(parts_of(["खर्च", "आ"]), [Rule { ..glide, is_doubtful: true }])
+  expect unsure.doubts == [:doubtful_rule(first_joint)]
+  expect sure(["গর্জ", "আ"], [rule("জ", "আ", "জা")]) == "গর্জা"
+  expect sure(["नि", "स्था"], [rule("ि", "स्", "िष्")]) == "निष्था"
+}
+
+test "a rule for a bare consonant leaves one that carries marks alone" {
+  expect sure(["नि", "स्था"], [rule("ि", "स", "िष")]) == "निस्था"
+  expect sure(["မ", "စ"], [rule("မ", "စ", "မဇ")]) == "မဇ"
+  expect sure(["မ", "စား"], [rule("မ", "စ", "မဇ")]) == "မစား"
+}
+
+test "the rule that matches more wins in a cluster, and beside a Burmese vowel sign" {
+  (parts, rules, form) = each(
+    (["खर्च", "आ"], [rule("र्च", "आ", "र्चा"), rule("\u{094d}च", "आ", "\u{094d}चया")], "खर्चा"),
+    (["လာ", "တယ်"], [rule("ာ", "တ", "Y"), rule("လာ", "", "X")], "လYယ်"),
+  )
+
+  expect sure(parts, rules) == form
+}
