@@ -157,6 +157,11 @@ table Letter       | characters: Str {
   tamil_ko         | "\u{b95}\u{bc6}\u{bbe}"
   thai_nam         | "\u{e19}\u{e49}\u{e33}"
   japanese_ga      | "\u{304b}\u{3099}"
+  devanagari_r     | "\u{930}\u{94d}"
+  devanagari_ca    | "\u{91a}"
+  burmese_saa      | "\u{1005}\u{102c}\u{1038}"
+  malayalam_reph   | "\u{d4e}"
+  joiner           | "\u{200d}"
 }
 
 data Ending { characters: Text, half_letters: Int }
@@ -246,4 +251,51 @@ test "the rule that matches more wins in a cluster, and beside a Burmese vowel s
   )
 
   expect sure(parts, rules) == form
+}
+
+// Returns the characters of a Unicode category, such as "M".
+fn characters_in(category: Str) -> List<Char> {
+  ranges = unicode.category_ranges(category) else panic("no such category")
+  var found = List<Char>()
+  for range in ranges.chunks(2) {
+    for code in range[0]..=range[1] { found.push(Char.of(u32(code)) else panic("a surrogate")) }
+  }
+
+  found
+}
+
+// `base` is a letter, and so is `base` with `mark`, wherever a rule meets or counts them.
+fn expect_two_letters(base: Char, mark: Char) {
+  (bare, marked, sign) = ("{base}", "{base}{mark}", "{mark}")
+  word = marked + bare
+  if unicode.nfc(word) != word or unicode.nfd(word) != word { return }
+
+  expect sure([word, "i"], [rule(bare, "i", "-")]) == "{marked}-"
+  expect sure([marked, "i"], [rule(bare, "i", "-")]) == "{marked}i"
+  expect sure(["i", word], [rule("i", marked, "-")]) == "-{bare}"
+  expect sure(["i", word], [rule("i", bare, "-")]) == "i{word}"
+
+  // Two rules tie, and so raise a doubt, only if they match as many letters.
+  expect sure([word, "xy"], [rule(word, "", "1"), rule("", "xy", "2")]) is none
+  expect sure(["xy", word], [rule("", word, "1"), rule("xy", "", "2")]) is none
+
+  // The marks that begin a text are one letter, or half of one in a `left`.
+  signs = sign + sign
+  expect sure(["x", signs], [rule("", signs, "1"), rule("x", "", "2")]) is none
+  expect sure(["x", signs], [rule("x", sign, "-")]) == unicode.nfc("x{signs}")
+  expect sure([marked, "i"], [rule(sign, "", "1"), rule("", "", "2")]) == "{bare}1i"
+  expect sure([marked, "i"], [rule(sign, "", "1"), rule("", "i", "2")]) == "{marked}2"
+}
+
+test "in every script, a letter is a character that isn't a mark, with the marks that follow it" {
+  set_time_limit(120s)
+
+  // Each of Unicode's marks is tried on letters from its own block, which is mostly one script's.
+  am: List<Char> = ['\u{e33}', '\u{eb3}']
+  letters = characters_in("L").filter(letter => not am.has(letter)).group_by(it => Int(it) / 128)
+  for mark in characters_in("M") + am {
+    expect_two_letters('q', mark)
+    near = letters.get(Int(mark) / 128) else continue
+    for at in 0..near.size by 16 { expect_two_letters(near[at], mark) }
+  }
 }
