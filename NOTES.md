@@ -14,7 +14,8 @@
 6. No other team sees our hand or our target.
 7. A move or a decision that the service has acknowledged is never lost.
 8. If a game's word or its waiting move is doubtful, teachers find it in their list.
-9. Unless a rule's `left` begins with a mark, it matches whole letters only.
+9. A letter is the same thing in every script. Unless a rule's `left` begins with a mark, it matches
+   whole letters only.
 10. No reply about our game shows another team which part we're waiting on or had sent back.
 11. Unless it has its own exception, a verb in a rejected family is never made by a move, and no target
     is dealt that needs it.
@@ -67,8 +68,9 @@
   name is gone, and a slot with a new name has most of its remaining parts, and got most of its old
   parts from it. Swapping two slots' names moves their parts.
 - Withdrawing a family whose name has an unknown or repeated id gets 400, as recording it would.
-- Spellings are kept in Unicode's composed form, and a letter with a mark is a letter of its own.
+- Spellings are kept in Unicode's composed form.
 - A mark is whatever Unicode calls one, or the Thai or Lao vowel sign "am", which it calls a letter.
+  A zero-width joiner or non-joiner isn't one, and so is a letter of its own.
 - A slot can't have the same meaning twice, nor a grammar the same rule.
 - `/doubts` spells every game's word as it's read, and is given 10 minutes for that. A full school of
   small grammars takes under a second, but 200 games of a largest grammar can take over a second.

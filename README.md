@@ -43,11 +43,15 @@ rule to those parts. One rule applies at each joint: the one that names more par
 that matches more letters. A rule passes over an empty part unless it names it, so the parts on either
 side of that one meet.
 
-A rule matches whole letters, so one for "a" leaves "á" alone. But a `left` may begin with **marks**
-(accents, tone marks or vowel signs). It then matches wherever the word so far ends with it, in
-Unicode's decomposed form, and the letter that carried the marks stays. So "ा" + "आ" → "ाया" joins
-"खा" and "आ" as "खाया". Those marks together count as half a letter. Only a letter's last marks can
-be matched this way, in Unicode's order, however they were typed: in "ą́" a rule can match the acute
+In every script, a **letter** is a character that isn't a mark, with all the **marks** (accents, tone
+marks, vowel signs or viramas) that follow it, in Unicode's composed form. So "खर्च" is the three letters
+"ख", "र्" and "च", and "စား" is one. Marks that begin a text are together one letter, or half of one
+in a `left`. That holds both for matching a rule and for counting what it matches.
+
+A rule matches whole letters, so one for "a" leaves "á" alone. But a `left` may begin with marks. It
+then matches wherever the word so far ends with it, in Unicode's decomposed form, and the letter that
+carried the marks stays. So "ा" + "आ" → "ाया" joins "खा" and "आ" as "खाया". Only a letter's last marks
+can be matched this way, in Unicode's order, however they were typed: in "ą́" a rule can match the acute
 accent, or both marks, but not the ogonek alone.
 
 A form is **doubtful** if it uses a part or a rule marked `is_doubtful`, if two rules tie and

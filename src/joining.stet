@@ -96,7 +96,18 @@ fn starts_with_letters(text: Str, letters: Str) -> Bool {
   text.starts_with(letters) and is_between_letters(text, letters.size)
 }
 
-fn is_between_letters(text: Str, at: Int) -> Bool { unicode.grapheme_start(text, at) == at }
+// In every script, a letter is a character that isn't a mark, with all the marks that follow it.
+// The marks that begin a text are together one letter.
+fn is_between_letters(text: Str, at: Int) -> Bool { at == 0 or not begins_with_mark(text[at..]) }
+
+fn letter_count(text: Str) -> Int {
+  var count = 0
+  for (at, _) in unicode.char_indices(text) {
+    if is_between_letters(text, at) { count += 1 }
+  }
+
+  count
+}
 
 // Unicode files the Thai and Lao vowel sign "am" under letters, though a consonant carries it too.
 fn begins_with_mark(text: Str) -> Bool {
@@ -109,12 +120,8 @@ fn begins_with_mark(text: Str) -> Bool {
 // counted in halves, since the marks that begin a `left` together count as half a letter.
 fn specificity(rule: Rule) -> (Int, Int) {
   named = [rule.left_part is not none, rule.right_part is not none].count(is_named => is_named)
-  var halves = 0
-  for letter in unicode.graphemes(rule.left.letters) {
-    halves = if halves <= 1 and begins_with_mark(letter) { 1 } else { halves + 2 }
-  }
-
-  (named, halves + 2 * unicode.grapheme_count(rule.right.letters))
+  halves = 2 * (letter_count(rule.left.letters) + letter_count(rule.right.letters))
+  (named, if begins_with_mark(rule.left.letters) { halves - 1 } else { halves })
 }
 
 fn Match.apply(self, next: Str) -> Text {

@@ -221,9 +221,9 @@ test "a `left` that doesn't begin with a mark never takes part of a letter" {
   (word, left) = each(
     ("k\u{e1}", "a"),
     ("ka\u{331}", "a"),
-    ("\u{915}\u{94d}\u{937}", "\u{937}"),  // the last consonant of a Devanagari conjunct
-    ("\u{d55c}", "\u{11ab}"),              // the last sound of a Korean syllable
-    ("\u{d28}\u{d4d}\u{200d}", "\u{200d}"),
+    ("\u{915}\u{94d}\u{937}\u{93e}", "\u{937}"),  // a conjunct's last consonant, with a vowel sign
+    ("\u{d55c}", "\u{11ab}"),                     // the last sound of a Korean syllable
+    ("\u{d28}\u{d4d}", "\u{d28}"),
   )
 
   expect sure([word, "i"], [rule(left, "i", "-"), rule("\u{300}", "i", "+")]) == "{word}i"
