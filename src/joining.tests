@@ -299,3 +299,17 @@ test "in every script, a letter is a character that isn't a mark, with the marks
     for at in 0..near.size by 16 { expect_two_letters(near[at], mark) }
   }
 }
+
+test "a rule sees the letters that the rule before it added at a word's start" {
+  glide = Rule { ..rule("", "", "yi"), left_part: "0", right_part: "1" }
+  merge = rule("i", "a", "ee")
+  expect sure(["da", "", "al"], [glide, merge]) == "dayeel"
+  expect sure(["", "", "cha"], [glide, merge]) == "yicha"
+  expect sure(["", "", "al"], [rule("", "a", "ya")]) == "al"
+  expect sure(["", "", "al"], [glide, merge]) == "yeel"
+  expect sure(["", "", "al"], [glide, Rule { ..merge, right_part: "2" }]) == "yeel"
+
+  unsure = generate(parts_of(["", "", "al"]), [glide, Rule { ..merge, is_doubtful: true }])
+  expect unsure.spelling == "yeel"
+  expect unsure.doubts == [:doubtful_rule(Joint { left_part: "1", right_part: "2" })]
+}
