@@ -313,3 +313,35 @@ test "a rule sees the letters that the rule before it added at a word's start" {
   expect unsure.spelling == "yeel"
   expect unsure.doubts == [:doubtful_rule(Joint { left_part: "1", right_part: "2" })]
 }
+
+// Each part comes with what a rule that names it, and the part before, puts between the two.
+test "once a word has letters, a rule that names no left part applies, wherever they came from" (
+  first: Sound,
+  drawn: List<(Sound, Sound?)>,
+  last: Sound,
+) {
+  var spellings = spellings_of([first]), rules = List<Rule>(), so_far = Text(first.letters)
+  for at, (sound, glide) in drawn.first_items(each(1, 2, 4)) {
+    if glide is some(added) {
+      rules.push(Rule { ..rule("", "", added.letters), left_part: "{at}", right_part: "{at + 1}" })
+      so_far.add(added.letters)
+    }
+
+    spellings.push(sound.letters)
+    so_far.add(sound.letters)
+  }
+
+  // The last part is either named, and then may be empty, or the only one that starts with "o".
+  ending = so_far.last_bytes(each(0, 1))
+  if each(true, false) {
+    rules.push(Rule { ..rule(ending, "", "-"), right_part: "{spellings.size}" })
+    spellings.push(last.letters)
+    joined = if so_far.is_empty() { "" } else { "{so_far.trim_suffix(ending)}-" }
+    expect generate(parts_of(spellings), rules).spelling == joined + last.letters
+  } else {
+    rules.push(rule(ending, "o", "-"))
+    spellings.push("o")
+    joined = if so_far.is_empty() { "o" } else { "{so_far.trim_suffix(ending)}-" }
+    expect generate(parts_of(spellings), rules).spelling == joined
+  }
+}
