@@ -71,6 +71,8 @@
 - Spellings are kept in Unicode's composed form.
 - A mark is whatever Unicode calls one, or the Thai or Lao vowel sign "am", which it calls a letter.
   A zero-width joiner or non-joiner isn't one, and so is a letter of its own.
+- If only rules have given a word letters, the next join shows the part that was joined last as its
+  `left_part`. A rule that names no `left_part` also follows a part whose letters a rule has deleted.
 - A slot can't have the same meaning twice, nor a grammar the same rule.
 - `/doubts` spells every game's word as it's read, and is given 10 minutes for that. A full school of
   small grammars takes under a second, but 200 games of a largest grammar can take over a second.

@@ -41,7 +41,8 @@ Parts are joined from left to right. Where the word so far ends with a **rule**'
 part starts with its `right`, both are replaced by `becomes`. `left_part` and `right_part` limit a
 rule to those parts. One rule applies at each joint: the one that names more parts, and then the one
 that matches more letters. A rule passes over an empty part unless it names it, so the parts on either
-side of that one meet.
+side of that one meet. Once the word so far has letters, a rule that names no `left_part` can apply,
+whichever part or rule they came from.
 
 In every script, a **letter** is a character that isn't a mark, with all the **marks** (accents, tone
 marks, vowel signs or viramas) that follow it, in Unicode's composed form. So "खर्च" is the three letters

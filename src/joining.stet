@@ -53,7 +53,7 @@ fn Generated.attach(edit self, neighbors: [Part], part: Part, patterns: [Pattern
   for pattern in patterns {
     rule = pattern.rule
     if not fits(part, rule.right_part) { continue }
-    if not neighbors.any(neighbor => fits(neighbor, rule.left_part)) { continue }
+    if @part_on_left(neighbors, rule) is none { continue }
     stem = pattern.stem_of(word, decomposed) else continue
     if starts_with_letters(next, rule.right.letters) { matching.push(Match { rule, stem }) }
   }
@@ -64,9 +64,8 @@ fn Generated.attach(edit self, neighbors: [Part], part: Part, patterns: [Pattern
   }
 
   (best, top) = (chosen.rule, specificity(chosen.rule))
-  left = neighbors.first_where(neighbor => fits(neighbor, best.left_part))
-    else panic("a matching rule has a part on its left")
-  joint = Joint { left_part: left.id, right_part: part.id }
+  left_part = @part_on_left(neighbors, best) else panic("a matching rule has a part on its left")
+  joint = Joint { left_part, right_part: part.id }
   spelling = chosen.apply(next)
   tied = matching.filter(each => specificity(each.rule) == top)
   if tied.any(each => each.apply(next) != spelling) { @doubts.push(:rules_disagree(joint)) }
@@ -74,6 +73,14 @@ fn Generated.attach(edit self, neighbors: [Part], part: Part, patterns: [Pattern
   was = "{best.left}{best.right}"
   @joins.push(Join { at: joint, was, becomes: best.becomes.letters, note: best.note })
   @spelling = spelling
+}
+
+// Returns the id of the part that the rule would join the next one to. If only rules have given the
+// word letters, those count as the part's that was joined last.
+fn Generated.part_on_left(self, neighbors: [Part], rule: Rule) -> Str? {
+  if neighbors.first_where(each => fits(each, rule.left_part)) is some(part) { return part.id }
+  if rule.left_part is not none or @spelling.is_empty() { return none }
+  @joins.last()?.at.right_part
 }
 
 // Whether a part can be on one side of a rule. An empty one is passed over unless it's named there.

@@ -35,6 +35,10 @@ test "a rule sees what the join before it left" {
   expect sure(["ka", "i", "o"], [rule("a", "i", "e"), rule("e", "o", "eyo")]) == "keyo"
 }
 
+test "a part is still on a rule's left after another rule has taken all of its letters" {
+  expect sure(["a", "i", "ko"], [rule("a", "i", ""), rule("", "k", "yik")]) == "yiko"
+}
+
 test "a rule that names a part beats a longer one, which beats a shorter one" {
   (short, long) = (rule("g", "k", "kk"), rule("ng", "k", "nk"))
   named = Rule { ..rule("", "", "i"), right_part: "2" }
@@ -122,7 +126,7 @@ test "a rule applies between the parts that it names, whatever their letters" (
   if names_left { hyphen.left_part = "{before.size}" }
   if names_right { hyphen.right_part = "{before.size + 1}" }
 
-  // On a side where it names no part, a rule needs one that has letters.
+  // On a side where it names no part, a rule needs letters.
   (start, end) = (head.join(""), tail.join(""))
   has_both_sides = (names_left or start != "") and (names_right or end != "")
   word = generate(parts_of(head + tail), [hyphen])
