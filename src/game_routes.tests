@@ -1,5 +1,6 @@
 import tasks
 import server/scenarios { kill, move_clock, start }
+import ./board { TurnView }
 import ./school { Class, enroll, game_json, move_json, rejection, signed_in, with_server }
 
 with scenarios
@@ -156,5 +157,22 @@ test "a paused game takes no moves, and uses no time" {
     resumed = class.teacher.post("{class.game}/resume", "")
     expect resumed.int_at("turn.seconds_left") == paused.int_at("turn.seconds_left")
     expect class.play_toward_target(0).int_at("turn.number") == 2
+  })
+}
+
+test "a pass that's repeated days later gets its first reply, and spends no other turn" {
+  with_server(() => {
+    class = Class.with_whole_hands(signed_in("head"))
+    (ann, path) = (class.pupils[0].client.with_header("idempotency-key", "k"), "{class.game}/pass")
+    first = ann.post(path, "")
+    move_clock(25h)
+    expect ann.post(path, "").body == first.body
+    expect class.board(0).turn is some(TurnView { team: "Red", number: 3, .. })
+
+    kill()
+    move_clock(24h * 12)
+    start([])
+    expect signed_in("ann").with_header("idempotency-key", "k").post(path, "").body == first.body
+    expect class.board(0).turn is some(TurnView { team: "Red", number: 15, .. })
   })
 }
