@@ -1,6 +1,6 @@
 import tasks
 import server/scenarios { kill, move_clock, start }
-import ./board { TurnView }
+import ./board { Board, TurnView }
 import ./school { Class, enroll, game_json, move_json, rejection, signed_in, with_server }
 
 with scenarios
@@ -174,5 +174,37 @@ test "a pass that's repeated days later gets its first reply, and spends no othe
     start([])
     expect signed_in("ann").with_header("idempotency-key", "k").post(path, "").body == first.body
     expect class.board(0).turn is some(TurnView { team: "Red", number: 15, .. })
+  })
+}
+
+test "for 14 days, a repeated move or pass changes nothing and gets its first reply" {
+  (route, body) = each(
+    ("pass", ""),
+    ("moves", `{"part":"past"}`),
+    ("moves", `{"part":"past","question":"Is it right?"}`),
+  )
+
+  with_server(() => {
+    class = Class.with_whole_hands(signed_in("head"))
+    (ann, path) =
+      (class.pupils[0].client.with_header("idempotency-key", "k"), "{class.game}/{route}")
+    first = ann.post(path, body)
+    expect first.status() == 200
+
+    // This comes on each team's turns, and last a minute before the 14 days are up.
+    for day in 1..=14 {
+      move_clock(if day == 1 { 24h - 1m } else { 24h })
+      if day % 5 == 0 {
+        kill()
+        start([])
+      }
+
+      before = class.board(0)
+      expect ann.post(path, body).body == first.body
+      after = class.board(0)
+      expect Board { ..after, turn: before.turn } == before
+      expect after.turn?.number == before.turn?.number
+        and after.turn?.deadline == before.turn?.deadline
+    }
   })
 }
