@@ -39,8 +39,9 @@
   takes them out. Putting their id in any team gets `bad_teams`, even in the one that lists it.
 - `game_over` and `awaiting_teacher` also refuse putting a pupil in the team that they're in, and come
   before the 404 for taking out one who isn't in the game.
-- A move or a pass that's repeated under its `idempotency-key` gets its first reply, unless its pupil
-  has since left that team. They then get the board as they may now see it, or 404 if they're out.
+- A move or a pass that's repeated under its `idempotency-key` within 14 days gets its first reply,
+  unless its pupil has since left that team. They then get the board as they may now see it, or 404 if
+  they're out. One that was refused is tried anew. The keys of other writes last 14 days too.
 - A game can't start on a doubtful or rejected verb. If its word is rejected later, it's shown with no
   spelling until the next move, and points already scored stay.
 - A team with one turn left, or no two moves open to it, is dealt one meaning, for 1 point. With no

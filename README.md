@@ -101,6 +101,9 @@ slots, and then the first listed.
 Bodies are JSON, and every route but `/login` and `/healthz` takes a bearer token. An error has an
 `error` code and a `message`. A list has `items`, and a `next` to pass as `?from=` if there are more.
 
+A move or a pass may have an `idempotency-key` header. If it's accepted, then for **14 days** a repeat
+under that key changes nothing, and is answered as a prompt repeat is. After that it's a new request.
+
 | Route | Who | What |
 |-|-|-|
 | `POST /login`, `POST /logout` | anyone | Logging in takes `name` and `password`, and returns a `token` |

@@ -17,6 +17,9 @@ import ./language_routes
 import ./roles { Role }
 import ./state { database }
 
+// A turn lasts a day, so a device may well repeat a move on its team's next one.
+const store_options = saved_state.Options { idempotency_key_ttl: 24h * 14 }
+
 fn add_routes(edit router: http.Router<Text>) {
   accounts.add_routes(edit router)
   language_routes.add_routes(edit router)
@@ -42,7 +45,7 @@ pub fn main() {
 
   // Check the settings first, since opening the data may upgrade it, and that can't be undone.
   http_config.validate(host)
-  with saved_state.Store = database.open() {
+  with saved_state.Store = database.open(store_options) {
     members.add_admin_from_env("ADMIN_NAME", "ADMIN_PASSWORD", database, Role.admin.rank)
     cores.each(config.core_count(port), _ => {
       http.serve(
