@@ -25,8 +25,6 @@ fn read_doubts(teacher: TestClient, limit: Int) -> List<Entry> {
   }
 }
 
-fn teachers_board(class: Class) -> Board { json.decode<Board>(class.teacher.get(class.game).body) }
-
 fn doubts_on(board: Board) -> List<Entry> {
   word = Entry { game: board.id, language: board.language, team: none, form: board.word }
   var entries = List<Entry>()
@@ -48,7 +46,7 @@ fn open_school(teacher: TestClient) -> List<Class> {
 }
 
 fn act_at_random(class: Class, edit rng: Rng) {
-  board = teachers_board(class)
+  board = class.teachers_board()
   part = ["I", "we", "now", "past", "see", "eat"][rng.below(6)]
   form = if rng.chance(0.5) and board.awaiting is some(held) { held } else { board.word }
   question: Text? = if rng.chance(0.3) { "Is it right?" } else { none }
@@ -72,7 +70,7 @@ fn act_at_random(class: Class, edit rng: Rng) {
 
 fn expect_every_doubt_listed(classes: [Class], limit: Int) {
   listed = read_doubts(classes[0].teacher, 100)
-  shown = classes.flat_map(class => doubts_on(teachers_board(class)))
+  shown = classes.flat_map(class => doubts_on(class.teachers_board()))
   expect listed.size == shown.size and shown.all(entry => listed.has(entry))
   expect listed.map(entry => entry.team is none).is_sorted()
   expect read_doubts(classes[0].teacher, limit) == listed

@@ -1,12 +1,12 @@
 // What a family does to the forms and the games of its language.
 import json
 import server/scenarios { kill, move_clock, start }
-import ./board { Board, TeamView }
+import ./board { TeamView }
 import ./language { Form }
 import ./samples { every_verb, swahili }
 import ./school {
-  Class, game_json, rejection, shaped_as, signed_in, spelled_as, start_with_whole_hands,
-  with_server,
+  Class, game_json, has_whole_day, rejection, shaped_as, signed_in, spelled_as,
+  start_with_whole_hands, with_server,
 }
 
 with scenarios
@@ -14,8 +14,6 @@ with scenarios
 fn Class.another_game(self) -> Class {
   Class { ..self, game: start_with_whole_hands(@teacher, @board(0).language, @pupils) }
 }
-
-fn Class.teachers_board(self) -> Board { json.decode<Board>(@teacher.get(@game).body) }
 
 test "a rejected family's verbs are rejected, unless they have their own exception" {
   with_server(() => {
@@ -143,13 +141,6 @@ test "shapes that tie and disagree go to a teacher, and a rejection outranks any
     _ = class.decide("I", rejection)
     expect class.board(0).word.status == :rejected
   })
-}
-
-fn has_whole_day(board: Board, team: Str) -> Bool {
-  board.status == :playing
-    and board.turn is some(turn)
-    and turn.team == team
-    and turn.seconds_left >= (24h - 1s).seconds()
 }
 
 test "a family plays or sends back the moves that wait on it, in every game" {

@@ -65,6 +65,36 @@ pub fn start_with_whole_hands(teacher: TestClient, language: Str, pupils: [Perso
   "/games/{teacher.post("/games", setup).text_at("id")}"
 }
 
+// The third pupil is Cy, who is in Red with Ann. Each hand has 5 parts.
+pub fn Class.of_three(teacher: TestClient, verb: Str, rounds: Int = 10) -> Class {
+  (language, pupils) =
+    (add_swahili(teacher), ["ann", "bo", "cy"].map(name => enroll(teacher, name, :pupil)))
+  teams = [
+    TeamJson { name: "Red", pupils: [pupils[0].id, pupils[2].id] },
+    TeamJson { name: "Blue", pupils: [pupils[1].id] },
+  ]
+
+  setup = json.object().put("name", "A game").put("language", language).put("verb", verb)
+  game = teacher.post("/games", setup.put("teams", teams).put("rounds", rounds).finish())
+  Class { teacher, pupils, language: "/languages/{language}", game: "/games/{game.text_at("id")}" }
+}
+
+// Starts a game that hasn't had a move yet over again, until Red's target needs these parts.
+pub fn Class.restart_until_red_wants(edit self, parts: [Str]) {
+  board = @board(0)
+  setup = json.object()
+    .put("name", board.name)
+    .put("language", board.language)
+    .put("verb", board.word.verb)
+    .put("teams", board.teams.map(team => TeamJson { name: team.name, pupils: team.pupils }))
+    .put("rounds", (board.turn?.of else panic("the game is over")) / board.teams.size)
+    .finish()
+  while not @wanted_parts(0).all(piece => parts.has(piece.part)) {
+    _ = @teacher.delete(@game)
+    @game = "/games/{@teacher.post("/games", setup).text_at("id")}"
+  }
+}
+
 pub data TeamJson is json.Json { name: Text, pupils: List<Text> }
 
 pub fn game_json(language: Str, pupils: [Person], rounds: Int) -> Text {
@@ -77,6 +107,15 @@ pub fn move_json(piece: Explained) -> Text { json.object().put("part", piece.par
 
 pub fn Class.board(self, team: Int) -> Board {
   json.try_decode<Board>(@pupils[team].client.get(@game).body) else panic("not a board")
+}
+
+pub fn Class.teachers_board(self) -> Board { json.decode<Board>(@teacher.get(@game).body) }
+
+pub fn has_whole_day(board: Board, team: Str) -> Bool {
+  board.status == :playing
+    and board.turn is some(turn)
+    and turn.team == team
+    and turn.seconds_left >= (24h - 1s).seconds()
 }
 
 // The parts in a team's hand that its target still needs, found by their meanings as a pupil would.
