@@ -90,11 +90,17 @@ spec fn Game.is_fairly_dealt(self, before: [Team], language: Language) -> Bool {
   }
 }
 
+// No team's time is used up while there's no move that it could make.
+spec fn Game.runs_only_with_a_move(self, language: Language) -> Bool {
+  @is_over() or not @is_clock_running() or dealing.has_open_move(language, @verb)
+}
+
 pub fn Game.start(take setup: Setup, language: Language, now: Moment, edit rng: Rng) -> Game {
   require setup.teams.size >= 2
   claim succeeds == (language.form(setup.verb).status is :generated | :exception)
   claim if succeeds { result.verb == setup.verb }
   claim if succeeds { result.is_fairly_dealt(setup.teams, language) }
+  claim if succeeds { result.runs_only_with_a_move(language) }
   claim if succeeds { result.follows(language.exceptions, language.families) }
 
   Setup { name, verb, teams, rounds, hand_size } = take setup
@@ -308,6 +314,7 @@ pub fn Game.play(
     @follows(language.exceptions, language.families)
   }
 
+  claim if succeeds { @runs_only_with_a_move(language) }
   claim if succeeds { (old self).team_to_move().pupils.has(pupil) }
   claim if @verb != old @verb {
     language.form(@verb).status is :generated | :exception
@@ -474,8 +481,11 @@ fn Game.make_move(edit self, language: Language, piece: Piece, edit rng: Rng) {
 pub fn Game.follow_language(edit self, language: Language, edit rng: Rng) {
   claim if @language_id == language.id { @follows(language.exceptions, language.families) }
   claim @held is not none or @is_fairly_dealt(old @teams, language)
+  claim @runs_only_with_a_move(language)
   claim if @clock.turn == old @clock.turn {
-    every at, team in @teams { team.has_kept_progress((old @teams)[at], language, @verb) }
+    every at, team in @teams {
+      team.has_kept_progress((old @teams)[at], language, @verb, @turns_left_for(at))
+    }
   }
 
   claim if old @held is some(held) {

@@ -19,6 +19,7 @@ const blanks: List<Text> = ["", "  ", "\t\r\n", "\u{85}\u{a0}\u{2003}\u{2028}\u{
 data Seat { pupil: Text, team: Int }
 
 type Model {
+  pieces: List<Piece>,  // every part of the language
   word: List<Piece>,
   turn: Int = 0,
   hours_left: Int = 24,
@@ -59,7 +60,15 @@ fn Model.must_wait(self, word: [Piece], asks: Bool) -> Bool {
 
 fn Model.is_over(self) -> Bool { @turn == team_count * rounds }
 
-fn Model.is_open(self) -> Bool { not (@is_over() or @is_paused) and @waiting is none }
+fn Model.is_stuck(self) -> Bool {
+  not @is_over() and @pieces.all(piece => @word.has(piece) or @is_rejected(swapped(@word, piece)))
+}
+
+fn Model.awaits_teacher(self) -> Bool { @waiting is not none or @is_stuck() }
+
+fn Model.is_open(self) -> Bool { not (@is_over() or @is_paused or @awaits_teacher()) }
+
+fn Model.has_turn_left(self, team: Int) -> Bool { @turn <= team_count * (rounds - 1) + team }
 
 fn Model.may_act(self, team: Int) -> Bool { @is_open() and @turn % team_count == team }
 
@@ -70,7 +79,7 @@ fn Model.pupils_in(self, team: Int) -> List<Text> {
 // Seats the pupil in that team, or in none. There are too few pupils here to fill a team.
 fn Model.reseat(edit self, pupil: Str, is_pupil: Bool, team: Int?) -> Refusal? {
   if @is_over() { return :game_over }
-  if @waiting is not none { return :awaiting_teacher }
+  if @awaits_teacher() { return :awaiting_teacher }
   var seats = @seats.filter(seat => seat.pupil != pupil)
   if team is some(new) {
     if not is_pupil { return :not_a_pupil }
@@ -139,7 +148,7 @@ fn Model.reaches(self, word: [Piece], hand: [Piece], goal: [Piece], moves: Int) 
 
 // A team is dealt again once its target is met, or that target's own parts can't reach it.
 fn Model.note_new_deals(edit self, deals: [Deal]) {
-  if @waiting is not none { return }
+  if @awaits_teacher() { return }
   for team, deal in deals {
     is_kept = deal.target is some(target)
       and @reaches(@word, target.pieces, target.pieces, 2)
@@ -157,19 +166,31 @@ fn Model.expect_to_match(self, game: Game) {
   expect game.clock.turn == @turn and (@is_over() or game.clock.time_left == 1h * @hours_left)
   for at, team in game.teams { expect team.pupils == @pupils_in(at) }
   expect game.held.map(held => swapped(@word, held.piece)) == @waiting
-  if @waiting is not none { return }
+  expect (board.status_of(game) == :awaiting_teacher) == @awaits_teacher()
+  if @awaits_teacher() { return }
 
   for team, deal in deals_in(game) {
     if deal.target is some(target) {
       expect @reaches(@word, deal.hand, target.pieces, 2)
       expect not @reaches(@word, deal.hand, target.pieces, 0)
     } else {
-      last_turn = team_count * (rounds - 1) + team
-      pieces = swahili().slots
-        .flat_map(slot => slot.parts.map(part => Piece { slot: slot.name, part: part.id }))
-      expect @turn > last_turn
-        or pieces.all(piece => @word.has(piece) or @is_rejected(swapped(@word, piece)))
+      expect not @has_turn_left(team)
     }
+  }
+}
+
+// `deals` are those from before the latest step, which `has_moved` or not.
+fn Model.expect_nothing_lost(self, game: Game, deals: [Deal], has_moved: Bool) {
+  for team, deal in deals_in(game) {
+    was = deals[team]
+    if @is_stuck() and not has_moved { expect deal == was }
+    target = was.target else continue
+    if target.pieces.all(piece => @word.has(piece)) { continue }
+    if @is_stuck() {
+      expect deal.target == target and target.pieces.all(it => deal.hand.has(it))
+    }
+
+    if @has_turn_left(team) { expect deal.target?.points == target.points }
   }
 }
 
@@ -214,11 +235,13 @@ test "a game agrees with the model" (seed: u32) {
   var grammar = swahili(), families = Families()
   var exceptions = Exceptions(), rng = random.new(seed), now = Moment.epoch()
   var game = Game.start(setup, Language { id: "", grammar, exceptions, families }, now, edit rng)
-  var model = Model { word: verb.pieces }
+  pieces =
+    grammar.slots.flat_map(slot => slot.parts.map(part => Piece { slot: slot.name, part: part.id }))
+  var model = Model { pieces, word: verb.pieces }
 
-  for step in 0..125 {
+  for step in 0..150 {
     if rng.chance(0.3) { change_a_team(edit game, edit model, edit rng) }
-    deals = deals_in(game)
+    (deals, word, was_stuck) = (deals_in(game), copy model.word, model.is_stuck())
     team = if rng.chance(0.9) { model.turn % team_count } else { rng.below(team_count) }
     pupil = rng.choice(model.pupils_in(team)) else panic("a team has no pupil")
     owner = if rng.chance(0.9) { team } else { rng.below(team_count) }
@@ -271,6 +294,9 @@ test "a game agrees with the model" (seed: u32) {
       15 | 16 => {
         var named = form.filter(_ => rng.chance(0.6))
         named.push_unique(piece)
+
+        // A whole slot holds every verb, so only those with an exception are then open.
+        if rng.chance(0.15) { named = pieces.filter(each => each.slot == piece.slot) }
         rejection = rejected_family(grammar, named.map(one => one.part).join(","))
         if rejection.family.name() == "I,eat" { continue }  // That's the one that's shaped.
         model.rejected_families.push(named)
@@ -300,12 +326,14 @@ test "a game agrees with the model" (seed: u32) {
 
     // Those are the changes to the language.
     if action >= 14 {
+      if was_stuck and not model.is_stuck() { model.hours_left = 24 }
       model.look_again(deals)
       game.follow_language(Language { id: "", grammar, exceptions, families }, edit rng)
     }
 
     model.note_new_deals(deals)
     model.expect_to_match(game)
+    model.expect_nothing_lost(game, deals, has_moved: model.word != word)
     if step % 10 == 0 {
       expect_shown_parts_in_use(game, Language { id: "", grammar, exceptions, families })
     }

@@ -83,12 +83,20 @@ pub spec fn Team.is_fairly_dealt(
   @deal.reaches_in(turns_left, language.rulings(), verb) and @last_played is none
 }
 
-// If the target has been replaced, the new one is worth as much and is no further away.
-pub spec fn Team.has_kept_progress(self, before: Team, language: Language, verb: Verb) -> Bool {
-  if before.deal.target is some(lost) and @deal.target is some(new) and new != lost {
-    missing = lost.pieces.count(piece => not verb.has(piece))
-    new.points == lost.points and @deal.reaches_in(max(missing, 1), language.rulings(), verb)
-  }
+// A team that has a turn left keeps its target, or has one that's worth as much and is no further
+// away.
+pub spec fn Team.has_kept_progress(
+  self,
+  before: Team,
+  language: Language,
+  verb: Verb,
+  turns_left: Int,
+) -> Bool {
+  lost = before.deal.target else return true
+  new = @deal.target else return turns_left <= 0
+  missing = lost.pieces.count(piece => not verb.has(piece))
+  new == lost
+    or (new.points == lost.points and @deal.reaches_in(max(missing, 1), language.rulings(), verb))
 }
 
 pub spec fn Team.has_fair_deal(self, rulings: Rulings, verb: Verb) -> Bool {
@@ -175,7 +183,7 @@ pub fn Team.refresh(
   edit rng: Rng,
 ) {
   claim @is_fairly_dealt(old self, language, verb, turns_left)
-  claim @has_kept_progress(old self, language, verb)
+  claim @has_kept_progress(old self, language, verb, turns_left)
   claim if (old @deal).reaches_in(2, language.rulings(), verb) { identical(self, old self) }
   claim @score == old @score
 
