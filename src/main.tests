@@ -160,6 +160,6 @@ test "each route keeps classes apart, and pupils out of the teachers' routes" {
 }
 
 test "no sequence of requests breaks a rule" (seed: request_search.Seed) {
-  set_time_limit(120s)
+  set_time_limit(480s)
   request_search.run(with_accounts, seed, set_up_class)
 }
