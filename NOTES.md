@@ -13,7 +13,7 @@
 5. No move makes the shared verb a form that's doubtful, or that a teacher has rejected.
 6. No other team sees our hand or our target.
 7. A move or a decision that the service has acknowledged is never lost.
-8. If a game's word or its waiting move is doubtful, teachers find it in their list.
+8. If a game's word or its waiting move is doubtful, or no move is open, teachers find it in their list.
 9. A letter is the same thing in every script. Unless a rule's `left` begins with a mark, it matches
    whole letters only.
 10. No reply about our game shows another team which part we're waiting on or had sent back.
@@ -24,6 +24,7 @@
     question.
 14. A pupil is in one team of a game at most, and every team has 1 to 100 pupils.
 15. Changing a team's pupils neither gives nor costs any team points or time.
+16. While no move is open, we lose neither time nor what our target is worth.
 
 ## Other rules
 - One server is one school. Any teacher sees and runs every language and game, and can reset a
@@ -46,8 +47,9 @@
   spelling until the next move, and points already scored stay.
 - A team with one turn left, or no two moves open to it, is dealt one meaning, for 1 point. With no
   turn left it's dealt nothing.
-- When teachers have rejected every move, as two families that hold the word can, a team loses its
-  hand and target, however near that was, and the clock runs on. It's dealt afresh once a move opens.
+- A game can start with no move open, as in a grammar with one part in each slot. It waits, and has no
+  hands until a move opens. A team that scores by a move into such a wait has no target until then.
+- In `/doubts`, only a game with no move open has the field `no_move_open`.
 - A team keeps a target that its hand can reach, even when it has too few turns left to meet it.
 - A target that rejections have cut off is replaced, along with the hand, by one that's worth as much
   and is no further away. Nothing is dealt while a move awaits a teacher.

@@ -89,6 +89,10 @@ slots, and then the first listed.
   teachers and the team that made the move get those. Rivals see the status `awaiting_teacher`, and
   whose turn it is. Exceptions and families are public, since they name no game or team, so a rival
   may guess the part from them.
+- An unfinished game in which every change of one part is rejected waits for a teacher too, however it
+  came to that. Its status is `awaiting_teacher`, with no `awaiting`. Its clock stops, it refuses
+  whatever a game with a waiting move does, and nothing is dealt. Once a change to the language opens a
+  move, the same turn has a whole day, and targets are kept, replaced or dealt as usual.
 - A revision, a family or a withdrawal can make a game's word doubtful. That stops neither play nor the
   clock. Teachers find it in `/doubts` for as long as it's so, even if the game is paused or over.
 - Teachers can change who is in a team while a game is playing or paused. It counts at once, even in
@@ -117,7 +121,7 @@ under that key changes nothing, and is answered as a prompt repeat is. After tha
 | `PUT` or `DELETE /languages/:id/exceptions/:verb` | teachers | A `verdict` of `spelled` with a `spelling`, or `rejected`, and an optional `note` |
 | `GET /languages/:id/families` | anyone | The families that teachers have decided, in byte order of `family`, which is the ids in byte order |
 | `PUT` or `DELETE /languages/:id/families/:parts` | teachers | A `verdict` of `shaped` with `shapes`, or `rejected`, and an optional `note` |
-| `GET /doubts` | teachers | The moves awaiting a decision, oldest first, and then the games whose word is doubtful. Each has its `game`, `language` and `form`, and a move also has `team`, `since` and any `question` |
+| `GET /doubts` | teachers | The moves awaiting a decision, oldest first, and then the games whose word is doubtful or has no move open. Each has its `game`, `language` and `form`. A move also has `team`, `since` and any `question`, and a game with no move open has `no_move_open` true |
 | `POST /games`, `DELETE /games/:id` | teachers | As above. `rounds` is 10 and `hand_size` is 5 unless they're given |
 | `POST /games/:id/pause`, `POST /games/:id/resume` | teachers | Stops the clock, as for a weekend |
 | `PUT /games/:id/pupils/:pupil` | teachers | Puts the pupil at the end of the named `team`, and out of any other, and returns the board. One who's in it already stays where they are |

@@ -10,7 +10,7 @@ pub type Status = playing | awaiting_teacher | paused | over
 
 pub fn status_of(game: Game) -> Status {
   if game.is_over() { return :over }
-  if game.held is not none { return :awaiting_teacher }
+  if game.awaits_teacher() { return :awaiting_teacher }
   if game.is_paused { :paused } else { :playing }
 }
 

@@ -19,7 +19,7 @@ pub fn Target.is_met_by(self, verb: Verb) -> Bool {
   @pieces.all(piece => verb.has(piece))
 }
 
-// A team's secrets. It has no target if it has no turn left, or the verb allows no move at all.
+// A team's secrets. It may have no target if it has no turn left, or while no move is open.
 pub data Deal { hand: List<Piece> = [], target: Target? = none }
 
 // Whether the piece is one of these slots' parts, and putting it into the verb would change that.
@@ -33,6 +33,32 @@ pub spec fn has_open_move(language: Language, verb: Verb) -> Bool {
     is_change(language.grammar.slots, verb, piece)
       and language.rulings().is_open(verb.changed(piece))
   }
+}
+
+pub fn is_open_move(language: Language, verb: Verb, piece: Piece) -> Bool {
+  claim if result { has_open_move(language, verb) }
+
+  is_known = language.grammar.slots.any(slot => {
+    slot.name == piece.slot and slot.parts.any(part => part.id == piece.part)
+  })
+
+  is_known
+    and verb.has_slot(piece.slot)
+    and not verb.has(piece)
+    and language.rulings().allows(verb.changed(piece))
+}
+
+pub fn can_move(language: Language, verb: Verb) -> Bool {
+  claim result == has_open_move(language, verb)
+
+  rulings = language.rulings()
+  barriers = Barriers(rulings, verb)
+  language.grammar.slots.any(
+    slot => verb.has_slot(slot.name) and slot.parts.any(part => {
+      piece = Piece { slot: slot.name, part: part.id }
+      not verb.has(piece) and barriers.allows(rulings, verb, piece)
+    })
+  )
 }
 
 // What it means for a hand to reach its target in at most that many moves. The target isn't met

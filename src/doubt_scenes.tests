@@ -11,7 +11,14 @@ import ./school {
 
 with scenarios
 
-data Entry is Json { game: Text, language: Text, team: Text?, form: Form }
+data Entry is Json {
+  game: Text,
+  language: Text,
+  team: Text?,
+  form: Form,
+  no_move_open: Bool? = none,
+}
+
 data Listing is Json { items: List<Entry>, next: Text? }
 
 fn read_doubts(teacher: TestClient, limit: Int) -> List<Entry> {
@@ -29,7 +36,12 @@ fn doubts_on(board: Board) -> List<Entry> {
   word = Entry { game: board.id, language: board.language, team: none, form: board.word }
   var entries = List<Entry>()
   if board.awaiting is some(form) { entries.push(Entry { ..word, team: board.turn?.team, form }) }
-  if board.word.status == :doubtful { entries.push(word) }
+  if board.status == :awaiting_teacher and board.awaiting is none {
+    entries.push(Entry { ..word, no_move_open: true })
+  } else if board.word.status == :doubtful {
+    entries.push(word)
+  }
+
   entries
 }
 
@@ -50,7 +62,7 @@ fn act_at_random(class: Class, edit rng: Rng) {
   part = ["I", "we", "now", "past", "see", "eat"][rng.below(6)]
   form = if rng.chance(0.5) and board.awaiting is some(held) { held } else { board.word }
   question: Text? = if rng.chance(0.3) { "Is it right?" } else { none }
-  match rng.below(24) {
+  match rng.below(27) {
     0..=7 => {
       _ = class.play(if board.turn?.team == "Red" { 0 } else { 1 }, part, question)
     }
@@ -61,6 +73,8 @@ fn act_at_random(class: Class, edit rng: Rng) {
     20 => { _ = class.teacher.post("{class.game}/pause", "") }
     21 => { _ = class.teacher.post("{class.game}/resume", "") }
     22 => move_clock(24h * 3)
+    23 => { _ = class.decide("now,past,future", rejection) }
+    24 | 25 => { _ = class.withdraw_family("now,past,future") }
     else => {
       kill()
       start([])
@@ -76,7 +90,7 @@ fn expect_every_doubt_listed(classes: [Class], limit: Int) {
   expect read_doubts(classes[0].teacher, limit) == listed
 }
 
-test "whatever happens, teachers' list has each waiting move and then each doubtful word" {
+test "whatever happens, teachers' list has each waiting move and then each doubtful or stuck word" {
   set_time_limit(120s)
   seed = each(0..5)
   with_server(() => {

@@ -21,7 +21,8 @@ pub fn add_routes(edit router: http.Router<Text>) {
   })
 }
 
-// A waiting move, or else a game's doubtful word, which has no `team`, `since` or `question`.
+// A waiting move, or else a word that's doubtful or has no move open. A word has no `team`, `since`
+// or `question`.
 data Undecided is Json {
   game: Text,
   language: Text,
@@ -29,12 +30,13 @@ data Undecided is Json {
   since: Moment? = none,
   question: Text? = none,
   form: Form,
+  no_move_open: Bool? = none,
 }
 
 // A cursor starts with this once the waiting moves are behind it.
 const among_words = "words."
 
-// The moves that are waiting for a teacher, and then the doubtful words.
+// The moves that are waiting for a teacher, and then the words that are doubtful or stuck.
 fn list_doubts(_: Staff<Text>, request: Request, wanted: Wanted) -> Page<Undecided> {
   database.read(request, state => {
     if wanted.from.strip_prefix(among_words) is some(cursor) {
@@ -75,8 +77,9 @@ fn doubtful_words(state: State, cursor: Str, limit: PageSize) -> Page<Undecided>
   page = state.games.all_by(it => it.language).page<Undecided>(cursor, limit, (id, game) => {
     if latest?.id != game.language_id { latest = state.language(game.language_id) }
     form = (latest else panic("it was just read")).form(game.verb)
-    if form.status is not :doubtful { return none }
-    Undecided { game: id, language: game.language_id, form }
+    if form.status is not :doubtful and not game.is_stuck { return none }
+    no_move_open = if game.is_stuck { some(true) } else { none }
+    Undecided { game: id, language: game.language_id, form, no_move_open }
   })
 
   Page { items: page.items, next: page.next.map(next => "{among_words}{next}") }

@@ -104,7 +104,7 @@ test "a team whose form is rejected after a week and a power loss has lost nothi
   })
 }
 
-test "a team with no move open is dealt a target once a withdrawal or a revision opens one" {
+test "a game with no move open goes on once a withdrawal or a revision opens one" {
   is_withdrawn = each(true, false)
   with_server(() => {
     head = signed_in("head")
@@ -117,14 +117,18 @@ test "a team with no move open is dealt a target once a withdrawal or a revision
     setup = game_json(id, pupils, 5).replace("I,now,you,see", "see")
     game = "/games/{head.post("/games", setup).text_at("id")}"
 
+    teams = head.get(game).json_at("teams")
     expect head.put("/languages/{id}/exceptions/like", `{"verdict":"rejected"}`).status() == 200
-    expect not head.get(game).contains("target")
+    expect head.get(game).text_at("status") == "awaiting_teacher"
+    expect head.get(game).json_at("teams") == teams
     if is_withdrawn {
       expect head.delete("/languages/{id}/exceptions/like").status() == 204
     } else {
       expect head.put("/languages/{id}", json.encode(wider)).status() == 200
     }
 
+    expect head.get(game).text_at("status") == "playing"
+    expect head.get(game).contains(`"part":"help"`) == not is_withdrawn
     for team in 0..2 {
       expect head.get(game).int_at("teams.{team}.target.points") == 1
     }

@@ -3,7 +3,7 @@
 import json { Json }
 import random { Rng }
 import server/store
-import ./dealing { HandSize, Steps }
+import ./dealing { HandSize, Steps, has_open_move }
 import ./family { Families }
 import ./language { Exceptions, Language, Rulings }
 import ./team { Team, max_pupils }
@@ -65,6 +65,7 @@ pub type Game {
   pub readonly is_paused: Bool = false,
   pub readonly held: HeldMove? = none,
   pub readonly sent_back: SentBack? = none,  // the latest, until the verb next changes
+  pub readonly is_stuck: Bool = false,       // waiting for a teacher to open a move
   hand_size: HandSize,
 } where teams.size >= 2
   // Every team has the same number of turns.
@@ -72,6 +73,9 @@ pub type Game {
 
   // A game can't end while a move is waiting.
   claim @held is none or @clock.turn < @clock.total
+
+  // Nor while it's stuck, and it waits for one thing at a time.
+  claim not @is_stuck or (@held is none and @clock.turn < @clock.total)
 
 // What was saved as "sent_back" named no team, so nobody could be shown it.
 pub Game is store.Row {
@@ -84,15 +88,18 @@ spec fn Game.turns_left_for(self, team: Int) -> Int {
   range_list(@clock.turn, @clock.total).count(turn => turn % @teams.size == team)
 }
 
+// An unfinished game is stuck exactly if no move is open. Otherwise each team has what it's owed.
 spec fn Game.is_fairly_dealt(self, before: [Team], language: Language) -> Bool {
-  @teams.size == before.size and every at, team in @teams {
-    team.is_fairly_dealt(before[at], language, @verb, @turns_left_for(at))
-  }
+  @is_stuck == not (@is_over() or has_open_move(language, @verb))
+    and @teams.size == before.size
+    and (@is_stuck or every at, team in @teams {
+      team.is_fairly_dealt(before[at], language, @verb, @turns_left_for(at))
+    })
 }
 
 // No team's time is used up while there's no move that it could make.
 spec fn Game.runs_only_with_a_move(self, language: Language) -> Bool {
-  @is_over() or not @is_clock_running() or dealing.has_open_move(language, @verb)
+  @is_over() or not @is_clock_running() or has_open_move(language, @verb)
 }
 
 pub fn Game.start(take setup: Setup, language: Language, now: Moment, edit rng: Rng) -> Game {
@@ -127,6 +134,8 @@ pub fn Game.start(take setup: Setup, language: Language, now: Moment, edit rng: 
 
 pub fn Game.is_over(self) -> Bool { @clock.is_over() }
 
+pub fn Game.awaits_teacher(self) -> Bool { @held is not none or @is_stuck }
+
 pub fn Game.team_at(self, turn: Size) -> read Team { @teams[turn % @teams.size] }
 
 pub fn Game.team_to_move(self) -> read Team { @team_at(@clock.turn) }
@@ -152,10 +161,10 @@ pub fn Game.uses_any(self, parts: Set<Text>) -> Bool {
     or (@sent_back is some(move) and parts.has(move.piece.part))
 }
 
-// Nothing is dealt while a move is held, or after the end, so a target may be cut off then.
+// Nothing is dealt while a teacher is awaited, or after the end, so a target may be cut off then.
 pub fn Game.has_targets_in_reach(self, exceptions: Exceptions, families: Families) -> Bool {
   rulings = Rulings { language_id: @language_id, exceptions, families }
-  @is_over() or @held is not none or not @teams.any(team => team.is_cut_off(rulings, @verb))
+  @is_over() or @awaits_teacher() or not @teams.any(team => team.is_cut_off(rulings, @verb))
 }
 
 pub fn Game.awaits_decided_form(self, exceptions: Exceptions, families: Families) -> Bool {
@@ -169,15 +178,21 @@ pub spec fn Game.follows(self, exceptions: Exceptions, families: Families) -> Bo
   rulings = Rulings { language_id: @language_id, exceptions, families }
   match @held {
     some(held) => rulings.is_undecided(@verb.changed(held.piece))
-    none => @is_over() or every team in @teams { team.has_fair_deal(rulings, @verb) }
+    none => @is_over() or @is_stuck or every team in @teams { team.has_fair_deal(rulings, @verb) }
   }
 }
 
-// Only a doubt or a question is a reason to wait.
+// Only a doubt, a question or having no move open is a reason to wait.
 pub fn Game.waits_needlessly(self, language: Language) -> Bool {
-  @held is some(held)
-    and asked(held.question) is none
-    and language.form(@verb.changed(held.piece)).status is not :doubtful
+  held = @held else return @is_stuck and @can_move(language)
+  asked(held.question) is none and language.form(@verb.changed(held.piece)).status is not :doubtful
+}
+
+// A target in reach nearly always shows an open move, and saves a search of every part.
+fn Game.can_move(self, language: Language) -> Bool {
+  claim result == has_open_move(language, @verb)
+
+  @teams.any(team => team.wants_open_move(language, @verb)) or dealing.can_move(language, @verb)
 }
 
 // Returns the held move to its own team's pupils, and to teachers.
@@ -230,11 +245,11 @@ pub fn Game.leaders(self) -> List<Text> {
   @teams.filter(team => @teams.all(rival => rival.score <= team.score)).map(team => team.name)
 }
 
-pub fn Game.is_clock_running(self) -> Bool { @held is none and not @is_paused }
+pub fn Game.is_clock_running(self) -> Bool { not (@awaits_teacher() or @is_paused) }
 
 pub fn Game.catch_up(edit self, now: Moment) {
   // However long a teacher takes, nothing changes but the date.
-  claim if old @held is not none {
+  claim if old @held is not none or old @is_stuck {
     identical(self, Game { ..old self, clock: TurnClock { ..old @clock, as_of: now } })
   }
 
@@ -244,7 +259,7 @@ pub fn Game.catch_up(edit self, now: Moment) {
 spec fn Game.is_turn_of(self, pupil: Str) -> Bool {
   @clock.turn < @clock.total
     and @held is none
-    and not @is_paused
+    and not (@is_stuck or @is_paused)
     and @teams[@clock.turn % @teams.size].pupils.has(pupil)
 }
 
@@ -370,7 +385,9 @@ spec fn Game.seats_each_pupil_once(self) -> Bool {
   }
 }
 
-spec fn Game.may_change_teams(self) -> Bool { @clock.turn < @clock.total and @held is none }
+spec fn Game.may_change_teams(self) -> Bool {
+  @clock.turn < @clock.total and @held is none and not @is_stuck
+}
 
 spec fn Game.can_spare(self, id: Str) -> Bool {
   every team in @teams { team.pupils.size != 1 or team.pupils[0] != id }
@@ -443,7 +460,7 @@ fn Game.is_last_pupil(self, id: Str) -> Bool {
 
 fn Game.check_not_over_or_waiting(self) {
   if @is_over() { fail Refusal.game_over }
-  if @held is not none { fail Refusal.awaiting_teacher }
+  if @awaits_teacher() { fail Refusal.awaiting_teacher }
 }
 
 fn Game.check_turn(self, pupil: Str) {
@@ -454,7 +471,7 @@ fn Game.check_turn(self, pupil: Str) {
 
 // Every team whose target the new verb meets scores, whoever made the move.
 fn Game.make_move(edit self, language: Language, piece: Piece, edit rng: Rng) {
-  require not @is_over(), @held is none
+  require not @is_over(), not @awaits_teacher()
   claim @is_after_move(old self, piece, language)
 
   turn = @clock.turn
@@ -477,7 +494,7 @@ fn Game.make_move(edit self, language: Language, piece: Piece, edit rng: Rng) {
 }
 
 // Call this after any change to the language. It looks again at the held move, which is sent back,
-// is played or goes on waiting.
+// is played or goes on waiting, and at whether any move is open.
 pub fn Game.follow_language(edit self, language: Language, edit rng: Rng) {
   claim if @language_id == language.id { @follows(language.exceptions, language.families) }
   claim @held is not none or @is_fairly_dealt(old @teams, language)
@@ -504,6 +521,14 @@ pub fn Game.follow_language(edit self, language: Language, edit rng: Rng) {
     }
   }
 
+  // While no move is open, nothing is dealt. Once one is, the same turn has a whole day.
+  claim if old @held is none {
+    time_left = if old @is_stuck and not @is_stuck { turn_length } else { old @clock.time_left }
+    @clock == TurnClock { ..old @clock, time_left }
+      and @is_paused == old @is_paused
+      and (not @is_stuck or identical(@teams, old @teams))
+  }
+
   // Nobody is left waiting for nothing, and ending a wait never makes a word that's unfit to show.
   claim not @waits_needlessly(language)
   claim if @verb != old @verb { language.form(@verb).status is :generated | :exception }
@@ -512,7 +537,12 @@ pub fn Game.follow_language(edit self, language: Language, edit rng: Rng) {
   claim @teams.size == (old @teams).size
     and every at, team in @teams { team.score >= (old @teams)[at].score }
 
-  held = copy @held else return @refresh_deals(language, edit rng)
+  held = copy @held else {
+    was_stuck = @is_stuck
+    @refresh_deals(language, edit rng)
+    if was_stuck and not @is_stuck { @clock.restart_turn() }
+    return
+  }
 
   match fate_of(language, @verb.changed(held.piece), held.question) {
     // Until it's decided, nothing is dealt, since the move was chosen for the target that its team
@@ -565,22 +595,21 @@ pub fn asking_costs_no_points(
   slow.teams.map(team => team.score) == prompt.teams.map(team => team.score)
 }
 
+// Deals to each team that needs it, unless no move is open. The game is then stuck.
 fn Game.refresh_deals(edit self, language: Language, edit rng: Rng) {
+  require @held is none
   claim @is_fairly_dealt(old @teams, language)
+  claim every at, was in old @teams { not was.may_repeat() or @teams[at].may_repeat() }
+
+  @is_stuck = not @is_over() and not @can_move(language)
+  if @is_stuck { return }
 
   (team_count, turns_left) = (@teams.size, @clock.total - @clock.turn)
-
-  // Finding that no move is open takes a search of every part, so only one team makes it.
-  var is_stuck = false
   for at, edit team in @teams {
-    invariant if is_stuck { not dealing.has_open_move(language, @verb) }
-
     // The last team has the game's last turn, so the later teams get those that don't divide
     // evenly.
     proof share_of_turns(@clock.turn, @clock.total, team_count, at)
-    turns = if is_stuck { 0 } else { (turns_left + at) / team_count }
-    team.refresh(language, @verb, @hand_size, turns, edit rng)
-    if turns > 0 and not team.has_target() { is_stuck = true }
+    team.refresh(language, @verb, @hand_size, (turns_left + at) / team_count, edit rng)
   }
 }
 

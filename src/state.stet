@@ -149,7 +149,7 @@ spec fn is_updated(
   later = row else return false
   if earlier.language_id != language_id { return later == earlier }
   later.follows(exceptions, families)
-    and (earlier.held is none or later == earlier or has_lost_nothing(earlier, later, now))
+    and (not earlier.awaits_teacher() or later == earlier or has_lost_nothing(earlier, later, now))
 }
 
 // Returns none if the game needn't be saved again.
@@ -199,7 +199,7 @@ pub State is saved_state.Stored {
     tx.guard_rule("only teachers change a team, and at no gain or cost", are_team_changes_fair)
 
     is_free = games.all_changes(before.games, (_, was, now) => match (was, now) {
-      (some(earlier), some(later)) if earlier.held is not none =>
+      (some(earlier), some(later)) if earlier.awaits_teacher() =>
         has_lost_nothing(earlier, later, tx.now)
       else => true
     })
@@ -319,7 +319,8 @@ fn State.has_needless_wait(self, language_id: Str) -> Bool {
 // the clock up would charge for the wait.
 fn has_lost_nothing(waiting: Game, later: Game, now: Moment) -> Bool {
   moves_made = later.moves.size - waiting.moves.size
-  time_owed = if later.held is not none { waiting.clock.time_left } else { turn_length }
+  is_same_wait = later.held is not none or (waiting.is_stuck and later.is_stuck)
+  time_owed = if is_same_wait { waiting.clock.time_left } else { turn_length }
   later.clock.as_of == now
     and later.clock.time_left == time_owed
     and later.clock.turn == waiting.clock.turn + moves_made

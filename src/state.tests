@@ -148,6 +148,26 @@ test "a decision can't be saved without excusing the wait" {
   expect allowed == is_caught_up
 }
 
+test "a move can't be opened without ending the wait for one, and excusing it" {
+  (is_followed, is_caught_up) = (each(true, false), each(true, false))
+  var before = State {}, rng = random.new(1)
+  before.grammars.insert("sw", swahili())
+  before.families.put(("sw", "all"), rejected_family(swahili(), "now,past,future"))
+  before.exceptions.put(("sw", swahili_verb("I,now,you,see").key()), :spelled(Spelled {
+    spelling: spelled("sawa"),
+  }))
+
+  var game = game_between(before, ["ann", "bo"])
+  before.games.insert("hers", game)
+  var after = copy before, tx = saved_state.fake_tx("tess", Moment.epoch() + 1h, Role.teacher.rank)
+  after.families.remove(("sw", "all"))
+  if is_caught_up { game.catch_up(Moment.epoch() + 1h) }
+  if is_followed { game.follow_language(after.language("sw"), edit rng) }
+  after.games.put("hers", game)
+  saved_state.run_rules(before, after, edit tx)
+  expect (tx.broken_rule is none) == (is_followed and is_caught_up)
+}
+
 // The verb that would meet Ann's target.
 fn goal_in(game: Game) -> Verb {
   target = game.teams[0].secrets_for(Viewer("ann", 0))?.target else panic("no target")

@@ -1,6 +1,8 @@
 // A game in which no move is open waits for a teacher.
 import server/scenarios { kill, move_clock, start }
-import ./school { Class, has_whole_day, rejection, signed_in, with_server }
+import ./school {
+  Class, has_whole_day, rejection, signed_in, spelled_as, start_with_whole_hands, with_server,
+}
 
 with scenarios
 
@@ -55,5 +57,62 @@ test "a target keeps its worth when every move is briefly rejected" {
     board = class.board(0)
     expect has_whole_day(board, "Red") and board.turn?.number == 3
     expect class.wanted_parts(0).size == 1 and board.teams[0].target?.points == 2
+  })
+}
+
+test "a game that starts with no move open is dealt once there is one" {
+  with_server(() => {
+    first = Class.with_whole_hands(signed_in("head"))
+    _ = first.record("I,now,none,see", spelled_as("ninaona"))
+    _ = first.decide("now,past,future", rejection)
+    game = start_with_whole_hands(first.teacher, first.board(0).language, first.pupils)
+    class = Class { ..first, game }
+    move_clock(24h * 25)
+    expect class.board(0).status == :awaiting_teacher and class.board(0).teams[0].target is none
+
+    _ = class.record("we,now,none,see", spelled_as("tunaona"))
+    expect has_whole_day(class.board(0), "Red") and class.wanted_parts(0)[0].part == "we"
+  })
+}
+
+test "a move to a word that leads nowhere scores, and the game waits unless it's over" {
+  is_last_turn = each(false, true)
+  with_server(() => {
+    class = Class.of_three(signed_in("head"), "I,now,none,see", rounds: 1)
+    _ = class.record("we,now,none,see", spelled_as("tunaona"))
+    _ = class.decide("now,past,future", rejection)
+    if is_last_turn { move_clock(24h) }
+    played = class.play(if is_last_turn { 1 } else { 0 }, "we")
+    expect played.int_at("teams.1.score") == 1
+    expect played.text_at("status") == if is_last_turn { "over" } else { "awaiting_teacher" }
+    expect class.teacher.get("/doubts").int_at("items.size") == if is_last_turn { 0 } else { 1 }
+  })
+}
+
+test "a game that's paused before or during the wait is still paused after it, with a whole day" {
+  is_paused_first = each(true, false)
+  with_server(() => {
+    class = Class.with_whole_hands(signed_in("head"))
+    move_clock(5h)
+    if is_paused_first { _ = class.teacher.post("{class.game}/pause", "") }
+    _ = class.decide("now,past,future", rejection)
+    expect class.teacher.post("{class.game}/pause", "").text_at("status") == "awaiting_teacher"
+    _ = class.withdraw_family("now,past,future")
+    expect class.board(0).status == :paused and class.board(0).turn?.seconds_left == 24h.seconds()
+  })
+}
+
+test "a doubtful word with no move open is listed once, and only then has `no_move_open`" {
+  with_server(() => {
+    class = Class.with_whole_hands(signed_in("head"))
+    class.doubt_only("see")
+    for family in ["she,we,they", "past,future", "me,you,her,them", "like,help,eat"] {
+      expect not class.teacher.get("/doubts").contains("no_move_open")
+      _ = class.decide(family, rejection)
+    }
+
+    doubts = class.teacher.get("/doubts")
+    expect doubts.int_at("items.size") == 1 and doubts.json_at("items.0.no_move_open") == "true"
+    expect doubts.text_at("items.0.form.status") == "doubtful"
   })
 }

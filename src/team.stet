@@ -69,8 +69,7 @@ pub spec fn Team.points_for(self, verb: Verb) -> Int {
 }
 
 // What dealing owes a team that was `before`. It has a target that it can reach, unless it has no
-// turn or no move left. A new one can be met in the turns that are left, and no part is barred from
-// it.
+// turn left. A new one can be met in the turns that are left, and no part is barred from it.
 pub spec fn Team.is_fairly_dealt(
   self,
   before: Team,
@@ -78,7 +77,7 @@ pub spec fn Team.is_fairly_dealt(
   verb: Verb,
   turns_left: Int,
 ) -> Bool {
-  if @deal.target is none { return turns_left <= 0 or not has_open_move(language, verb) }
+  if @deal.target is none { return turns_left <= 0 }
   if @deal.target == before.deal.target { return @deal.reaches_in(2, language.rulings(), verb) }
   @deal.reaches_in(turns_left, language.rulings(), verb) and @last_played is none
 }
@@ -107,6 +106,14 @@ pub fn Team.is_cut_off(self, rulings: Rulings, verb: Verb) -> Bool {
   claim result == not @has_fair_deal(rulings, verb)
 
   @deal.target is not none and not @deal.is_in_reach(rulings, verb)
+}
+
+// Returns whether a piece of its target could be played now.
+pub fn Team.wants_open_move(self, language: Language, verb: Verb) -> Bool {
+  claim if result { has_open_move(language, verb) }
+
+  target = @deal.target else return false
+  target.pieces.any(piece => dealing.is_open_move(language, verb, piece))
 }
 
 pub fn Team.shares_secrets_with(self, viewer: Viewer) -> Bool {
@@ -149,6 +156,8 @@ pub fn Team.is_barred_repeat(self, piece: Piece, round: Int, verb: Verb) -> Bool
   @last_played == Played { piece, round: round - 1 } and not scores
 }
 
+pub spec fn Team.may_repeat(self) -> Bool { @last_played is none }
+
 pub fn Team.allow_repeat(edit self) { @last_played = none }
 
 // A piece that the target needs stays in the hand, to be played again if a rival replaces it.
@@ -182,6 +191,7 @@ pub fn Team.refresh(
   turns_left: Int,
   edit rng: Rng,
 ) {
+  proved require turns_left <= 0 or has_open_move(language, verb)
   claim @is_fairly_dealt(old self, language, verb, turns_left)
   claim @has_kept_progress(old self, language, verb, turns_left)
   claim if (old @deal).reaches_in(2, language.rulings(), verb) { identical(self, old self) }

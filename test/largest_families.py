@@ -88,13 +88,14 @@ try:
     assert call(head, "GET", "/games/{}/moves", board["id"])["items"]
     print_slowest("With one slot open:")
 
-    # No move is open at all, and then every team is dealt afresh.
+    # No move is open at all, so the games wait, and the teams keep their targets.
     withdraw(spares.pop())
+    kept = targets(games)
     decide(["s2p0"], REJECTED)
-    assert not any(targets(games))
     set_doubt(False)
+    assert targets(games) == kept and count_items(head, "/doubts") == GAMES
     withdraw(["s2p0"])
-    assert all(targets(games))
+    assert targets(games) == kept and count_items(head, "/doubts") == 0
     print_slowest("With no move open:")
 
     # Every game waits on a doubt, which an exception leaves and a revision clears.
