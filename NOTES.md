@@ -49,6 +49,8 @@
   turn left it's dealt nothing.
 - A game can start with no move open, as in a grammar with one part in each slot. It waits, and has no
   hands until a move opens. A team that scores by a move into such a wait has no target until then.
+- A game that an earlier version left with no move open begins to wait when this one first starts. The
+  turns and targets that it had lost by then aren't given back, and one that had run out stays over.
 - In `/doubts`, only a game with no move open has the field `no_move_open`.
 - A team keeps a target that its hand can reach, even when it has too few turns left to meet it.
 - A target that rejections have cut off is replaced, along with the hand, by one that's worth as much

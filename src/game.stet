@@ -167,6 +167,11 @@ pub fn Game.has_targets_in_reach(self, exceptions: Exceptions, families: Familie
   @is_over() or @awaits_teacher() or not @teams.any(team => team.is_cut_off(rulings, @verb))
 }
 
+// Only an earlier version saved such a game, which is what it made of one with no move open.
+pub fn Game.runs_with_no_target(self) -> Bool {
+  not (@is_over() or @awaits_teacher() or @teams.any(team => team.has_target()))
+}
+
 pub fn Game.awaits_decided_form(self, exceptions: Exceptions, families: Families) -> Bool {
   rulings = Rulings { language_id: @language_id, exceptions, families }
   next = @verb.changed(@held?.piece else return false)

@@ -15,7 +15,7 @@ import ./family_routes
 import ./game_routes
 import ./language_routes
 import ./roles { Role }
-import ./state { database }
+import ./state { database, stop_stuck_games }
 
 // A turn lasts a day, so a device may well repeat a move on its team's next one.
 const store_options = saved_state.Options { idempotency_key_ttl: 24h * 14 }
@@ -34,6 +34,8 @@ fn sign_in(request: http.SignInRequest) -> auth.SignIn<Text> {
 }
 
 pub fn main() {
+  claim before http.serve { stop_stuck_games returned _ }
+
   system.private_file_modes()  // so that this machine's other users can't read what it saves
   host = settings.host("HOST") else "127.0.0.1"
   port = settings.port("PORT") else 8080
@@ -47,6 +49,7 @@ pub fn main() {
   http_config.validate(host)
   with saved_state.Store = database.open(store_options) {
     members.add_admin_from_env("ADMIN_NAME", "ADMIN_PASSWORD", database, Role.admin.rank)
+    stop_stuck_games()
     cores.each(config.core_count(port), _ => {
       http.serve(
         host,

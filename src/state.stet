@@ -1,6 +1,7 @@
 // The stored data, and the rules that every change to it has to pass.
 import error
 import random
+import server/rules
 import server/saved_state { Tx }
 import server/store
 import ./family { Families }
@@ -165,6 +166,23 @@ fn updated(take game: Game, language: Language, now: Moment, edit rng: random.Rn
   if game != before { game } else { none }
 }
 
+// Has each game that an earlier version left running with no move open wait for a teacher, from now
+// on. Call this before serving.
+pub fn stop_stuck_games() {
+  games = database.state().games
+  ids = games.all_by(it => it.unfinished).keys()
+  for id in ids.filter(id => games.read(id, game => game.runs_with_no_target()) == true) {
+    database.change(rules.no_caller(), (state, tx) => state.update_game(id, tx.now))
+  }
+}
+
+pub fn State.update_game(edit self, id: Str, now: Moment) {
+  game = error.found(@games.get(id))
+  var rng = fresh_rng()
+  changed = updated(game, @language(game.language_id), now, edit rng) else return
+  @games.put(id, changed)
+}
+
 pub fn fresh_rng() -> random.Rng { random.new(Random.below(Int.max_value())) }
 
 pub State is saved_state.Stored {
@@ -181,7 +199,9 @@ pub State is saved_state.Stored {
     tx.guard_rule("only teachers change a language", only_teachers)
 
     only_players = games.all_changes(before.games, (_, was, now) => {
-      by_teacher or (was is some(game) and game.has_pupil(tx.user_id) and now is not none)
+      if by_teacher { return true }
+      (some(game), some(_)) = (was, now) else return false
+      game.has_pupil(tx.user_id) or (tx.user_id == "" and game.runs_with_no_target())
     })
 
     tx.guard_rule("a pupil only plays in their own games", only_players)
@@ -210,6 +230,10 @@ pub State is saved_state.Stored {
     are_in_reach =
       after.all_affected_games(before, game => game.has_targets_in_reach(exceptions, families))
     tx.guard_rule("every target is in reach", are_in_reach)
+
+    have_targets =
+      games.all_changes(before.games, (_, _, saved) => saved?.runs_with_no_target() != true)
+    tx.guard_rule("a game with no target to play for is over or waiting", have_targets)
 
     are_undecided =
       after.all_affected_games(before, game => not game.awaits_decided_form(exceptions, families))
