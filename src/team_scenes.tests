@@ -2,7 +2,8 @@
 import json
 import tasks
 import server/scenarios { kill, move_clock, start }
-import ./board { Board }
+import ./board { Board, TargetView }
+import ./language { Explained }
 import ./school { Class, Person, TeamJson, add_swahili, enroll, signed_in, with_server }
 
 with scenarios
@@ -33,6 +34,10 @@ fn Class.with_red(self, red: [Text], rounds: Int = 10) -> Class {
 
 fn Class.rosters(self) -> List<List<Text>> {
   json.decode<Board>(@teacher.get(@game).body).teams.map(team => team.pupils)
+}
+
+fn Class.deals(self) -> List<(List<Explained>?, TargetView?)> {
+  @teachers_board().teams.map(team => (team.hand, team.target))
 }
 
 fn Person.board(self, class: Class) -> Board { json.decode<Board>(@client.get(class.game).body) }
@@ -98,6 +103,72 @@ test "a pupil who changes teams gets the new one's secrets and turns, and loses 
     expect_refusal(ann.play(class, "past"), 409, "not_your_turn")
     expect cy.play(class, "past").status() == 200
     expect ann.play(class, "we").text_at("word.spelling") == "tuliona"
+  })
+}
+
+test "a team that a pupil leaves is dealt afresh, and nothing else changes" {
+  set_time_limit(120s)
+  is_moved = each(true, false)
+  with_server(() => {
+    class = Class.of_three(signed_in("head"), "I,now,none,see")
+    cy = class.pupils[2].id
+    var same_targets = 0, same_hands = 0
+    for _ in 0..30 {
+      _ = class.put_pupil(cy, "Red")
+      before = class.teachers_board()
+      _ = if is_moved { class.put_pupil(cy, "Blue") } else { class.take_out(cy) }
+      after = class.teachers_board()
+      (red, blue) = (after.teams[0], after.teams[1])
+      expect red.hand?.size == 5 and red.target?.points == 2 and class.wanted_parts(0).size == 2
+      expect blue.hand == before.teams[1].hand and blue.target == before.teams[1].target
+      expect red.score == 0 and blue.score == 0
+      expect after.turn?.number == 1 and after.turn?.deadline == before.turn?.deadline
+      if red.target == before.teams[0].target { same_targets += 1 }
+      if red.hand == before.teams[0].hand { same_hands += 1 }
+    }
+
+    // No target has better odds than 1 in 36.
+    expect same_targets < 10 and same_hands < 10
+
+    teams = class.teachers_board().teams
+    kill()
+    start([])
+    expect class.teachers_board().teams == teams
+  })
+}
+
+test "nothing is dealt when a pupil joins a team or stays in one, or a change is refused" {
+  with_server(() => {
+    class = Class.of_three(signed_in("head"), "I,now,none,see")
+    (ann, bo, before) = (class.pupils[0].id, class.pupils[1].id, class.deals())
+    expect class.put_pupil(enroll(class.teacher, "di", :pupil).id, "Red").status() == 200
+    expect class.put_pupil(ann, "Red").status() == 200
+    expect_refusal(class.put_pupil(ann, "Green"), 400, "bad_teams")
+    expect_refusal(class.put_pupil(bo, "Red"), 409, "last_pupil")
+    expect_refusal(class.take_out(bo), 409, "last_pupil")
+    expect class.deals() == before
+  })
+}
+
+test "a team that's halfway to its target still is after a pupil leaves it in a pause" {
+  set_time_limit(120s)
+  with_server(() => {
+    var class = Class.of_three(signed_in("head"), "I,now,none,see")
+    class.restart_until_red_wants(["we", "past"])
+    _ = class.play(0, "past")
+    paused = class.teacher.post("{class.game}/pause", "")
+    move_clock(5h)
+    expect class.take_out(class.pupils[2].id).status() == 204
+
+    board = class.board(0)
+    expect board.teams[0].target?.meanings.size == 1 and class.wanted_parts(0).size == 1
+    expect board.teams[0].target?.points == 2
+    expect board.status == :paused
+      and board.turn?.seconds_left == paused.int_at("turn.seconds_left")
+
+    deals = class.deals()
+    expect class.put_pupil(class.pupils[2].id, "Blue").status() == 200
+    expect class.deals() == deals
   })
 }
 
