@@ -245,6 +245,22 @@ pub spec fn Game.looks_like(self, other: Game, pupil: Str) -> Bool {
     and every at, team in @teams { team.looks_like(other.teams[at], pupil) }
 }
 
+// Returns the position of the team that lists this pupil.
+pub fn Game.team_of(self, id: Str) -> Size? { @teams.find_where(team => team.pupils.has(id)) }
+
+// Whether the two differ at most in that team's hand, and in which meanings its target has.
+pub spec fn Game.differs_only_in_deal_of(self, other: Game, dealt: Int) -> Bool {
+  identical(self, Game { ..other, teams: @teams })
+    and @teams.size == other.teams.size
+    and every at, team in @teams {
+      if at == dealt {
+        team.differs_only_in_deal(other.teams[at], @verb)
+      } else {
+        identical(team, other.teams[at])
+      }
+    }
+}
+
 // The teams with the highest score.
 pub fn Game.leaders(self) -> List<Text> {
   @teams.filter(team => @teams.all(rival => rival.score <= team.score)).map(team => team.name)
@@ -400,7 +416,14 @@ spec fn Game.can_spare(self, id: Str) -> Bool {
 
 // Puts a pupil at the end of the named team, and takes them out of any other. `is_pupil` is whether
 // the id is that of a pupil's account.
-pub fn Game.put_pupil(edit self, id: Str, is_pupil: Bool, team_name: Str) {
+pub fn Game.put_pupil(
+  edit self,
+  _language: Language,
+  id: Str,
+  is_pupil: Bool,
+  team_name: Str,
+  edit _rng: Rng,
+) {
   claim @differs_only_in_pupils(old self)
   claim if (old self).seats_each_pupil_once() { @seats_each_pupil_once() }
   claim if fails { identical(self, old self) }
@@ -432,7 +455,7 @@ pub fn Game.put_pupil(edit self, id: Str, is_pupil: Bool, team_name: Str) {
   @teams[to].add_pupil(id)
 }
 
-pub fn Game.take_out_pupil(edit self, id: Str) {
+pub fn Game.take_out_pupil(edit self, _language: Language, id: Str, edit _rng: Rng) {
   claim @differs_only_in_pupils(old self)
   claim if (old self).seats_each_pupil_once() { @seats_each_pupil_once() }
   claim succeeds

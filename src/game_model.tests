@@ -210,16 +210,16 @@ fn expect_shown_parts_in_use(game: Game, language: Language) {
   }
 }
 
-fn change_a_team(edit game: Game, edit model: Model, edit rng: random.Rng) {
+fn change_a_team(edit game: Game, edit model: Model, language: Language, edit rng: random.Rng) {
   (pupil, is_pupil, deals) = ("{rng.below(6)}", rng.chance(0.9), deals_in(game))
   team = if rng.chance(0.7) { some(rng.below(team_count + 1)) } else { none }
   expected = model.reseat(pupil, is_pupil, team)
   var refusal: Refusal? = none
   {
     if team is some(new) {
-      game.put_pupil(pupil, is_pupil, "{new}")
+      game.put_pupil(language, pupil, is_pupil, "{new}", edit rng)
     } else {
-      game.take_out_pupil(pupil)
+      game.take_out_pupil(language, pupil, edit rng)
     }
   } catch reason {
     refusal = reason
@@ -240,7 +240,15 @@ test "a game agrees with the model" (seed: u32) {
   var model = Model { pieces, word: verb.pieces }
 
   for step in 0..150 {
-    if rng.chance(0.3) { change_a_team(edit game, edit model, edit rng) }
+    if rng.chance(0.3) {
+      change_a_team(
+        edit game,
+        edit model,
+        Language { id: "", grammar, exceptions, families },
+        edit rng,
+      )
+    }
+
     (deals, word, was_stuck) = (deals_in(game), copy model.word, model.is_stuck())
     team = if rng.chance(0.9) { model.turn % team_count } else { rng.below(team_count) }
     pupil = rng.choice(model.pupils_in(team)) else panic("a team has no pupil")

@@ -198,20 +198,23 @@ fn put_pupil(
 ) -> Response {
   database.write(request, teacher, (state, tx) => {
     viewer = Viewer(tx.user_id, tx.role)
-    var game = state.game(id, viewer, tx.now)
-    game.put_pupil(pupil, is_pupil(pupil, tx.members), placement.team) catch refusal {
+    var game = state.game(id, viewer, tx.now), rng = fresh_rng()
+    (language, may_play) = (state.language(game.language_id), is_pupil(pupil, tx.members))
+    game.put_pupil(language, pupil, may_play, placement.team, edit rng) catch refusal {
       fail error_for(refusal)
     }
 
+    board = Board(id, game.seen_by(viewer), language, viewer)
     state.games.put(id, game)
-    http.json_of(200, board_for(state, id, viewer, tx.now))
+    http.json_of(200, board)
   })
 }
 
 fn take_out_pupil(teacher: Staff<Text>, request: Request, id: Str, pupil: Str) -> Response {
   database.write(request, teacher, (state, tx) => {
-    var game = state.game(id, Viewer(tx.user_id, tx.role), tx.now)
-    game.take_out_pupil(pupil) catch refusal { fail error_for(refusal) }
+    var game = state.game(id, Viewer(tx.user_id, tx.role), tx.now), rng = fresh_rng()
+    language = state.language(game.language_id)
+    game.take_out_pupil(language, pupil, edit rng) catch refusal { fail error_for(refusal) }
     state.games.put(id, game)
     http.empty(204)
   })

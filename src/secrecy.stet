@@ -97,3 +97,30 @@ pub fn pass_keeps_secrets(edit game: Game, edit other: Game, pupil: Str) -> Proo
   there = outcome(() => other.pass(pupil))
   proof_only(identical(here, there) and game.looks_like(other, pupil))
 }
+
+// What a pupil remembers of a team is no use once they've left it, by either way of leaving.
+// Whichever hand and target they saw, the same random numbers leave the same game.
+pub fn leaving_keeps_secrets(
+  edit game: Game,
+  edit other: Game,
+  language: Language,
+  pupil: Str,
+  new_team: Text?,
+  rng: Rng,
+) -> ProofOnly<Bool> fails nothing {
+  proved require game.team_of(pupil) is some(at) and game.differs_only_in_deal_of(other, at)
+  claim result
+
+  spec old_team = game.team_of(pupil) else 0
+  reseat(edit game, language, pupil, new_team, rng)
+  reseat(edit other, language, pupil, new_team, rng)
+  proof_only(game.teams[old_team].pupils.has(pupil) or identical(game, other))
+}
+
+fn reseat(edit game: Game, language: Language, pupil: Str, new_team: Text?, given: Rng) {
+  var rng = copy given
+  match new_team {
+    some(name) => game.put_pupil(language, pupil, true, name, edit rng) catch _ {}
+    none => game.take_out_pupil(language, pupil, edit rng) catch _ {}
+  }
+}

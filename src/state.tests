@@ -105,9 +105,9 @@ test "a pupil is in one team at most, and a team has 1 to 100" {
 // Returns whether the rules let Ann put Cy in her own team, along with this other edit.
 fn may_add_pupil(role: Role, make_edit: fn(edit Game)) -> Bool {
   is_allowed(role, state => {
-    var game = state.games.get("hers") else panic("no game")
+    var game = state.games.get("hers") else panic("no game"), rng = random.new(1)
     game.catch_up(Moment.epoch() + 1h)
-    game.put_pupil("cy", true, "ann")
+    game.put_pupil(state.language("sw"), "cy", true, "ann", edit rng)
     make_edit(edit game)
     state.games.put("hers", game)
   })

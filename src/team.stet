@@ -132,6 +132,18 @@ pub spec fn Team.differs_only_in_pupils(self, other: Team) -> Bool {
   identical(self, Team { ..other, pupils: @pupils })
 }
 
+// Whether the two differ at most in their deals, whose targets are worth as much and as far away.
+pub spec fn Team.differs_only_in_deal(self, other: Team, verb: Verb) -> Bool {
+  identical(self, Team { ..other, deal: @deal })
+    and @deal.target?.points == other.deal.target?.points
+    and @distance(verb) == other.distance(verb)
+}
+
+// Returns how many of its target's pieces the verb lacks.
+fn Team.distance(self, verb: Verb) -> Int? {
+  @deal.target.map(target => target.pieces.count(piece => not verb.has(piece)))
+}
+
 // Returns the team without whatever the viewer may not see.
 pub fn Team.seen_by(self, viewer: Viewer) -> Team {
   Team { name: @name, pupils: @pupils, score: @score, deal: @secrets_for(viewer) else Deal {} }
@@ -199,7 +211,7 @@ pub fn Team.refresh(
 
   if @deal.is_in_reach(language.rulings(), verb) { return }
   @allow_repeat()
-  distance = @deal.target.map(lost => lost.pieces.count(piece => not verb.has(piece))) else 2
+  distance = @distance(verb) else 2
   steps: Steps = if min(distance, turns_left) <= 1 { 1 } else { 2 }
   @deal = if turns_left > 0 {
     dealing.deal(language, verb, hand_size, steps, @deal.target?.points, edit rng)
