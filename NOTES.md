@@ -1,9 +1,8 @@
 # Notes
 
 ## Open questions
-- Should a team be dealt again when one of its pupils moves to a rival? They may remember its hand and
-  target. We take it that it shouldn't, since that could cost the team its progress. From then on, the
-  service shows them only their new team's secrets.
+- Should a team with no turn left get a new target when a pupil leaves it? We deal it nothing, as when a
+  rejection cuts off its target. So a rival's last move can no longer happen to score for it.
 
 ## Rules that must always hold
 1. What a teacher has recorded for a verb is what we see, whatever the joining rules would make.
@@ -25,6 +24,7 @@
 14. A pupil is in one team of a game at most, and every team has 1 to 100 pupils.
 15. Changing a team's pupils neither gives nor costs any team points or time.
 16. While no move is open, we lose neither time nor what our target is worth.
+17. When a pupil leaves our team, what they saw no longer gives away our hand or target.
 
 ## Other rules
 - One server is one school. Any teacher sees and runs every language and game, and can reset a
@@ -35,7 +35,9 @@
 - A target names two meanings, and not a whole verb.
 - A hand can reach a target through a doubtful form, until a teacher rejects that form.
 - Teachers can change who is in a team while a game is playing or paused, but can't add, remove or
-  rename a team. Hands, targets, the bar on repeats and a move that was sent back stay with the team.
+  rename a team. A move that was sent back stays with the team.
+- The deal after a pupil leaves is drawn like any other, so it may have the old target by chance. Like
+  any other, it lifts the bar on repeats.
 - A pupil whose account is removed stays in their team, and counts toward its 1 to 100, until a teacher
   takes them out. Putting their id in any team gets `bad_teams`, even in the one that lists it.
 - `game_over` and `awaiting_teacher` also refuse putting a pupil in the team that they're in, and come

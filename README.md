@@ -96,10 +96,12 @@ slots, and then the first listed.
 - A revision, a family or a withdrawal can make a game's word doubtful. That stops neither play nor the
   clock. Teachers find it in `/doubts` for as long as it's so, even if the game is paused or over.
 - Teachers can change who is in a team while a game is playing or paused. It counts at once, even in
-  the current turn, and changes no score, clock, hand or target. A pupil who's taken out is a stranger
-  to that game. These are refused, in this order: `game_over` or `awaiting_teacher`; `bad_teams`, for
-  putting in an id that isn't a pupil's or naming no team exactly; `last_pupil`, for leaving a team
-  with nobody; and `team_full`, for giving one over 100.
+  the current turn, and changes no score or clock. A pupil who's taken out is a stranger to that game.
+  These are refused, in this order: `game_over` or `awaiting_teacher`; `bad_teams`, for putting in an
+  id that isn't a pupil's or naming no team exactly; `last_pupil`, for leaving a team with nobody; and
+  `team_full`, for giving one over 100.
+- A team that a pupil leaves, by being moved or taken out, is dealt afresh, as when a rejection cuts off
+  its target. The new target is worth as much and is no further away. No other team's deal changes.
 
 ## Routes
 Bodies are JSON, and every route but `/login` and `/healthz` takes a bearer token. An error has an

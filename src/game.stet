@@ -390,11 +390,27 @@ pub fn Game.set_paused(edit self, is_paused: Bool) {
   @is_paused = is_paused
 }
 
-// Whether the two have the same word, scores, history, turn, clock, hands and targets.
-spec fn Game.differs_only_in_pupils(self, other: Game) -> Bool {
-  identical(self, Game { ..other, teams: @teams })
-    and @teams.size == other.teams.size
-    and every at, team in @teams { team.differs_only_in_pupils(other.teams[at]) }
+// Changing a pupil's team leaves the word, scores, history, turn and clock alone. The team that
+// they've left is dealt again, and every other keeps its hand and target.
+spec fn Game.is_after_reseating(self, before: Game, language: Language, id: Str) -> Bool {
+  identical(self, Game { ..before, teams: @teams })
+    and @teams.size == before.teams.size
+    and every at, team in @teams {
+      if before.team_of(id) == at and not team.pupils.has(id) {
+        team.is_dealt_again(before.teams[at], language, @verb, @turns_left_for(at))
+      } else {
+        team.differs_only_in_pupils(before.teams[at])
+      }
+    }
+}
+
+// Returns the team as those random numbers would deal to it. Only proofs use this.
+pub fn Game.dealt_again(self, at: Int, language: Language, given: Rng) -> Team {
+  require 0 <= at < @teams.size
+
+  var team = copy @teams[at], rng = copy given
+  team.deal_again(language, @verb, @hand_size, turns_left(@clock, @teams.size, at), edit rng)
+  team
 }
 
 // A pupil is in one team at most, and every team has 1 to 100.
@@ -418,15 +434,19 @@ spec fn Game.can_spare(self, id: Str) -> Bool {
 // the id is that of a pupil's account.
 pub fn Game.put_pupil(
   edit self,
-  _language: Language,
+  language: Language,
   id: Str,
   is_pupil: Bool,
   team_name: Str,
-  edit _rng: Rng,
+  edit rng: Rng,
 ) {
-  claim @differs_only_in_pupils(old self)
+  claim @is_after_reseating(old self, language, id)
   claim if (old self).seats_each_pupil_once() { @seats_each_pupil_once() }
   claim if fails { identical(self, old self) }
+  claim if (old self).team_of(id) is some(at) and not @teams[at].pupils.has(id) {
+    @teams[at].has_same_deal((old self).dealt_again(at, language, old rng))
+  }
+
   claim match (old @teams).find_where(team => team.name == team_name) {
     some(to) if is_pupil and (old self).may_change_teams() => if (old @teams)[to].pupils.has(id) {
       succeeds and identical(self, old self)
@@ -451,16 +471,20 @@ pub fn Game.put_pupil(
   if @is_last_pupil(id) { fail Refusal.last_pupil }
   if @teams[to].pupils.size >= max_pupils { fail Refusal.team_full }
 
-  @remove_from_teams(id)
+  @remove_from_teams(language, id, edit rng)
   @teams[to].add_pupil(id)
 }
 
-pub fn Game.take_out_pupil(edit self, _language: Language, id: Str, edit _rng: Rng) {
-  claim @differs_only_in_pupils(old self)
+pub fn Game.take_out_pupil(edit self, language: Language, id: Str, edit rng: Rng) {
+  claim @is_after_reseating(old self, language, id)
   claim if (old self).seats_each_pupil_once() { @seats_each_pupil_once() }
   claim succeeds
     == ((old self).may_change_teams() and (old self).has_pupil(id) and (old self).can_spare(id))
   claim if fails { identical(self, old self) }
+  claim if succeeds and (old self).team_of(id) is some(at) {
+    @teams[at].has_same_deal((old self).dealt_again(at, language, old rng))
+  }
+
   claim if succeeds {
     every at, was in old @teams { @teams[at].pupils == was.pupils.filter(pupil => pupil != id) }
   }
@@ -469,17 +493,30 @@ pub fn Game.take_out_pupil(edit self, _language: Language, id: Str, edit _rng: R
   if not @has_pupil(id) { fail Refusal.not_in_game }
   if @is_last_pupil(id) { fail Refusal.last_pupil }
 
-  @remove_from_teams(id)
+  @remove_from_teams(language, id, edit rng)
 }
 
-fn Game.remove_from_teams(edit self, id: Str) {
-  claim @differs_only_in_pupils(old self)
+// The pupil knows their team's hand and target, so it gets new ones.
+fn Game.remove_from_teams(edit self, language: Language, id: Str, edit rng: Rng) {
+  claim @is_after_reseating(old self, language, id)
+  claim if (old self).team_of(id) is some(at) {
+    @teams[at].has_same_deal((old self).dealt_again(at, language, old rng))
+  }
+
   claim every at, was in old @teams { @teams[at].pupils == was.pupils.filter(pupil => pupil != id) }
   claim if (old self).seats_each_pupil_once() and (old self).can_spare(id) {
     @seats_each_pupil_once()
   }
 
+  at = @team_of(id) else return
+  turns = turns_left(@clock, @teams.size, at)
+  @teams[at].deal_again(language, @verb, @hand_size, turns, edit rng)
+  spec dealt = @teams
   for edit team in @teams { team.remove_pupil(id) }
+  prove every i, was in dealt {
+    @teams[i].differs_only_in_pupils(was)
+      and @teams[i].pupils == was.pupils.filter(pupil => pupil != id)
+  }
 }
 
 fn Game.is_last_pupil(self, id: Str) -> Bool {
@@ -632,16 +669,22 @@ fn Game.refresh_deals(edit self, language: Language, edit rng: Rng) {
   @is_stuck = not @is_over() and not @can_move(language)
   if @is_stuck { return }
 
-  (team_count, turns_left) = (@teams.size, @clock.total - @clock.turn)
+  team_count = @teams.size
   for at, edit team in @teams {
-    // The last team has the game's last turn, so the later teams get those that don't divide
-    // evenly.
-    proof share_of_turns(@clock.turn, @clock.total, team_count, at)
-    team.refresh(language, @verb, @hand_size, (turns_left + at) / team_count, edit rng)
+    team.refresh(language, @verb, @hand_size, turns_left(@clock, team_count, at), edit rng)
   }
 }
 
-// The division in `refresh_deals` counts a team's turns exactly.
+// The last team has the game's last turn, so the later teams get those that don't divide evenly.
+fn turns_left(clock: TurnClock, team_count: Int, team: Int) -> Int {
+  proved require 0 <= team < team_count, clock.total % team_count == 0
+  claim result == range_list(clock.turn, clock.total).count(turn => turn % team_count == team)
+
+  proof share_of_turns(clock.turn, clock.total, team_count, team)
+  (clock.total - clock.turn + team) / team_count
+}
+
+// The division in `turns_left` counts a team's turns exactly.
 proof fn share_of_turns(first: Int, total: Int, team_count: Int, team: Int) {
   require 0 <= first <= total, 0 <= team < team_count, total % team_count == 0
   claim range_list(first, total).count(turn => turn % team_count == team)

@@ -76,6 +76,8 @@ fn Model.pupils_in(self, team: Int) -> List<Text> {
   @seats.filter(seat => seat.team == team).map(seat => seat.pupil)
 }
 
+fn Model.team_of(self, pupil: Str) -> Int? { @seats.first_where(seat => seat.pupil == pupil)?.team }
+
 // Seats the pupil in that team, or in none. There are too few pupils here to fill a team.
 fn Model.reseat(edit self, pupil: Str, is_pupil: Bool, team: Int?) -> Refusal? {
   if @is_over() { return :game_over }
@@ -213,6 +215,7 @@ fn expect_shown_parts_in_use(game: Game, language: Language) {
 fn change_a_team(edit game: Game, edit model: Model, language: Language, edit rng: random.Rng) {
   (pupil, is_pupil, deals) = ("{rng.below(6)}", rng.chance(0.9), deals_in(game))
   team = if rng.chance(0.7) { some(rng.below(team_count + 1)) } else { none }
+  old_team = model.team_of(pupil)
   expected = model.reseat(pupil, is_pupil, team)
   var refusal: Refusal? = none
   {
@@ -225,7 +228,24 @@ fn change_a_team(edit game: Game, edit model: Model, language: Language, edit rn
     refusal = reason
   }
 
-  expect refusal == expected and deals_in(game) == deals
+  expect refusal == expected
+  for at, deal in deals_in(game) {
+    if at != old_team or model.team_of(pupil) == at {
+      expect deal == deals[at]
+      continue
+    }
+
+    // The team that the pupil has left is dealt again.
+    model.played.retain((turn, _) => turn % team_count != at)
+    if not model.has_turn_left(at) {
+      expect deal == Deal {}
+      continue
+    }
+
+    (some(lost), some(new)) = (deals[at].target, deal.target) else panic("a team has no target")
+    distance = lost.pieces.count(piece => not model.word.has(piece))
+    expect new.points == lost.points and model.reaches(model.word, deal.hand, new.pieces, distance)
+  }
 }
 
 test "a game agrees with the model" (seed: u32) {

@@ -111,10 +111,19 @@ pub fn leaving_keeps_secrets(
   proved require game.team_of(pupil) is some(at) and game.differs_only_in_deal_of(other, at)
   claim result
 
-  spec old_team = game.team_of(pupil) else 0
+  left = game.team_of(pupil) else panic("the pupil is in a team")
+  prove other.team_of(pupil) == left
+  (one, two) = (game.dealt_again(left, language, rng), other.dealt_again(left, language, rng))
+  prove one.has_same_deal(two)
   reseat(edit game, language, pupil, new_team, rng)
   reseat(edit other, language, pupil, new_team, rng)
-  proof_only(game.teams[old_team].pupils.has(pupil) or identical(game, other))
+  if game.teams[left].pupils.has(pupil) { return proof_only(true) }
+  prove not other.teams[left].pupils.has(pupil)
+  prove every at, team in game.teams { team.pupils == other.teams[at].pupils }
+  prove every at, team in game.teams { at == left or identical(team, other.teams[at]) }
+  prove game.teams[left].has_same_deal(one)
+  prove other.teams[left].has_same_deal(two)
+  proof_only(identical(game, other))
 }
 
 fn reseat(edit game: Game, language: Language, pupil: Str, new_team: Text?, given: Rng) {

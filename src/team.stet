@@ -139,6 +139,8 @@ pub spec fn Team.differs_only_in_deal(self, other: Team, verb: Verb) -> Bool {
     and @distance(verb) == other.distance(verb)
 }
 
+pub spec fn Team.has_same_deal(self, other: Team) -> Bool { identical(@deal, other.deal) }
+
 // Returns how many of its target's pieces the verb lacks.
 fn Team.distance(self, verb: Verb) -> Int? {
   @deal.target.map(target => target.pieces.count(piece => not verb.has(piece)))
@@ -193,8 +195,7 @@ pub fn Team.collect(edit self, verb: Verb) -> Steps? {
   target.points
 }
 
-// Deals again, unless the team has a target that it can still reach. If it has one that it can't,
-// the new one is worth as much and is no further away, so the turns that it spent aren't lost.
+// Deals again, unless the team has a target that it can still reach.
 pub fn Team.refresh(
   edit self,
   language: Language,
@@ -210,6 +211,39 @@ pub fn Team.refresh(
   claim @score == old @score
 
   if @deal.is_in_reach(language.rulings(), verb) { return }
+  @deal_again(language, verb, hand_size, turns_left, edit rng)
+}
+
+// What `deal_again` owes a team that was `before`.
+pub spec fn Team.is_dealt_again(
+  self,
+  before: Team,
+  language: Language,
+  verb: Verb,
+  turns_left: Int,
+) -> Bool {
+  @name == before.name
+    and @score == before.score
+    and @may_repeat()
+    and @has_fair_deal(language.rulings(), verb)
+    and if turns_left <= 0 or has_open_move(language, verb) {
+      @is_fairly_dealt(before, language, verb, turns_left)
+        and @has_kept_progress(before, language, verb, turns_left)
+    }
+}
+
+// If the team has a target, the new one is worth as much and is no further away, so the turns that
+// it spent aren't lost.
+pub fn Team.deal_again(
+  edit self,
+  language: Language,
+  verb: Verb,
+  hand_size: HandSize,
+  turns_left: Int,
+  edit rng: Rng,
+) {
+  claim @is_dealt_again(old self, language, verb, turns_left)
+
   @allow_repeat()
   distance = @distance(verb) else 2
   steps: Steps = if min(distance, turns_left) <= 1 { 1 } else { 2 }

@@ -95,8 +95,8 @@ test "a pupil who changes teams gets the new one's secrets and turns, and loses 
     expect class.put_pupil(ann.id, "Blue").status() == 200
     expect class.rosters() == [[cy.id], [bo.id, ann.id]]
     (stayed, moved) = (cy.board(class), ann.board(class))
-    expect stayed.teams[0].hand == red.teams[0].hand and stayed.sent_back == red.sent_back
-    expect stayed.teams[0].target == red.teams[0].target
+    expect stayed.teams[0] == class.teachers_board().teams[0] and stayed.sent_back == red.sent_back
+    expect stayed.teams[0].target?.points == red.teams[0].target?.points
     expect moved.teams[1].hand == blue.teams[1].hand and moved.sent_back is none
     expect moved.teams[0].hand is none and moved.teams[0].target is none
 

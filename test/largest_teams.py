@@ -39,7 +39,7 @@ try:
     for t, pupils in enumerate(ids):
         for pupil in pupils:
             board = put(pupil, t)
-    assert rosters(board) == ids
+    assert board["teams"] == [dict(team, pupils=pupils) for team, pupils in zip(first["teams"], ids)]
     try:
         put(ids[0][0], 1)
         assert False, "a full team took another pupil"
@@ -48,13 +48,18 @@ try:
 
     call(head, "DELETE", PUPIL, game, ids[1].pop(0))
     ids[1].append(ids[0].pop(0))
-    put(ids[1][-1], 1)
+    changed = put(ids[1][-1], 1)
+
+    # A pupil has left each of the first two teams, so only those are dealt again.
+    assert rosters(changed) == ids and changed["teams"][2:] == board["teams"][2:]
+    for team, was in zip(changed["teams"][:2], first["teams"]):
+        assert team["hand"] != was["hand"] and team["target"]["points"] == 2 and team["score"] == 0
 
     server.kill()
     server.wait()
     server = start()
     board = call(head, "GET", "/games/{}", game)
-    assert board["teams"] == [dict(team, pupils=pupils) for team, pupils in zip(first["teams"], ids)]
+    assert board["teams"] == changed["teams"]
     assert board["word"] == first["word"] and board["turn"]["deadline"] == first["turn"]["deadline"]
 
     server.terminate()
