@@ -56,7 +56,7 @@
 - In `/doubts`, only a game with no move open has the field `no_move_open`.
 - A team keeps a target that its hand can reach, even when it has too few turns left to meet it.
 - A target that rejections have cut off is replaced, along with the hand, by one that's worth as much
-  and is no further away. Nothing is dealt while a move awaits a teacher.
+  and is no further away. Nothing is dealt while a game awaits a teacher.
 - After any change to a language, each of its waiting moves is sent back if its form is rejected. It's
   played if its form has a recorded spelling, or isn't doubtful and the team asked no question. A move
   that an earlier version left waiting on a form with no doubt waits for the next such change.

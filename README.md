@@ -134,14 +134,15 @@ under that key changes nothing, and is answered as a prompt repeat is. After tha
 ## What's checked
 The proofs cover calls that return, and trust the store. They don't cover how a form is spelled from
 its parts, shapes and rules, or which forms are doubtful. Those are only tested, and REVIEWS.md has
-known faults in them. Reading a verb or a family from its ids, and the key under which a verb's
+some odd cases of them. Reading a verb or a family from its ids, and the key under which a verb's
 exception is kept, are only tested too.
 
 **Proved of the saved data,** whichever route changes it, and also checked on every change:
 - In a game that isn't over or waiting for a teacher, each team's hand can meet its target in at most
   two moves, through no rejected form. The bar on repeats may delay the first of them by a turn.
 - No move waits on a form that has an exception, or is in a rejected family.
-- A waiting team's score doesn't fall, its clock doesn't run, and a decision starts a whole day.
+- While a game waits, on a move or for one to open, its clock doesn't run and the score of the team to
+  move doesn't fall. The end of the wait starts a whole day.
 
 The first two are proved of a new store. For data from an older version, they're proved to stay true
 if they were true already.
@@ -153,11 +154,16 @@ caller and time is only tested.
 - The families that are found for a verb are exactly those of its language that hold it. Of those that
   give a part a shape, the ones that name the most slots decide it. If they disagree, it gets none.
 - A game starts on any verb but one that's doubtful or rejected.
-- After a game starts, a move is played or a wait ends, every team with a turn left has a target,
-  unless every possible move is rejected. A new target can be met from the hand in the turns that its
-  team has left, if nobody else changes the verb or the language. An older one may not be.
-- A target that's replaced when the language changes, with no move played, is worth as much and is no
-  further away. A team with no turn left, or no move open, may lose its target and get none.
+- After a game starts, a move is played or the language changes, an unfinished game with no waiting
+  move waits for a teacher exactly if every change of one part is rejected. Otherwise every team with a
+  turn left has a target. A new target can be met from the hand in the turns that its team has left, if
+  nobody else changes the verb or the language. An older one may not be.
+- While no move is open, the clock stands still, moves, passes and changes of team are refused, and a
+  change to the language alters no hand or target unless it opens a move. The same turn then has a
+  whole day, and a pause still holds. That hands are kept when it's a move, played or sent back, that
+  begins the wait is only tested.
+- When the language changes, with no move played, each team keeps its target, or gets one that's worth
+  as much and is no further away. Only a team with no turn left may lose its target and get none.
 - A legal move waits if its form is doubtful, or if the team asks about a form that has no exception.
   Otherwise it's played. Any other move is refused, and so is a pass out of turn. A refusal changes
   nothing.
@@ -174,41 +180,45 @@ caller and time is only tested.
   each shows the right form, and how long the game remembers, are only tested.
 - A running clock ends no turn before its deadline. That a pause stops it is only tested.
 - Putting a pupil in a team, or taking one out, changes nothing in a game but where that pupil is
-  listed. It never puts a pupil in two teams, or leaves a team with none or over 100. It succeeds
-  exactly when the rules above allow it, and a refusal changes nothing. Which refusal is given, and
-  telling whether an id is a pupil's, are only tested.
+  listed, and the deal of a team that they've left. If that team has a turn left and a move is open, its
+  new target is worth as much and is no further away. The change never puts a pupil in two teams, or
+  leaves a team with none or over 100. It succeeds exactly when the rules above allow it, and a refusal
+  changes nothing. Which refusal is given, and telling whether an id is a pupil's, are only tested.
 
 **Proved of secrets,** in src/secrecy.stet. A team's secrets are its hand, its target, and the part
 that it's waiting on or had sent back. Whatever secrets the other teams have, a pupil gets the same
 board, history, entry in the list of games and refusals, and their move waits or makes the same verb.
-The proof leaves out:
+And once a pupil has left a team, the game doesn't depend on the hand and target that they saw there,
+beyond that target's worth and distance. The proofs leave out:
 - What follows a move that's played, when a rival's target may score in public and new hands are drawn.
-- What a pupil can guess from the public exceptions and families or from timing, or remembers of a
-  team that they've left.
+- What a pupil can guess from the public exceptions and families, or from timing.
+- Whether each deal gets fresh random numbers. A test shows that a team's old target seldom comes back.
 - Whether each route uses the proved functions, with the real caller. Tests compare all that a team is
   sent on two servers that differ only in a rival's secrets.
 - A move or a pass that's repeated under its `idempotency-key`. Tests show that it hides the secrets of
   a team that its pupil has left. Once the game is deleted, it doesn't (see REVIEWS.md).
 
 **Only checked on every change to the store:** only teachers change a language, pupils change only
-their own games, a change to a language leaves no move waiting without a doubt or a question, each
-saved game has a pupil in one team at most and 1 to 100 in each, only teachers change a team and that
-leaves the scores and the clock alone, and the limits on languages, families and games.
+their own games, a change to a language leaves no game waiting without a doubt, a question or every
+move rejected, no running game is saved without a target, each saved game has a pupil in one team at
+most and 1 to 100 in each, only teachers change a team and that leaves the scores and the clock alone,
+and the limits on languages, families and games.
 
-**Only tested:** the joining rules and their doubts; whole forms under random families, against a
-plain model, which covers the `family` and `note` that are shown and that the order of recording
-doesn't matter; which revisions a family blocks; that `/doubts` lists every waiting move and doubtful
-word, in pages; that a target is two moves away when it can be; that one is kept while it's in reach,
-and keeps its worth when a move cuts it off; that a team whose move is sent back can still win as
-much, as soon, if it has a move open; whole games with pauses, repeats and changes of team, against a
-plain model; that a pupil's list of games follows those changes; the winners and the history's
-contents; that a verb has one key however its ids are ordered; that the routes give the proved
-functions the right viewer and time, and deal to a team that had no move once one opens; accounts, and
-who may call each route; revisions; simultaneous requests; that acknowledged moves, decisions and
-changes of team survive crashes and disk faults; and the largest grammar and game. The gate plays 50
-rounds of that game, and slow/longest_game.sh plays all 100. It tries 500 families with 10 games, and
-slow/largest_families.sh tries them with 200. It fills two teams with 100 pupils, and
-slow/largest_teams.sh fills all 12.
+**Only tested:** the joining rules and their doubts, and what a letter is, with every mark in Unicode;
+whole forms under random families, against a plain model, which covers the `family` and `note` that
+are shown and that the order of recording doesn't matter; which revisions a family blocks; that
+`/doubts` lists every waiting move, doubtful word and game with no move open, in pages; that a target
+is two moves away when it can be; that one is kept while it's in reach, and keeps its worth when a move
+cuts it off; that a team whose move is sent back can still win as much, as soon, if it has a move open;
+whole games with pauses, repeats, changes of team and no move open, against a plain model; that a
+pupil's list of games follows those changes; the winners and the history's contents; that a verb has
+one key however its ids are ordered; that the routes give the proved functions the right viewer and
+time; that a repeat changes nothing for 14 days; that a game which an earlier version left with no move
+open is made to wait; accounts, and who may call each route; revisions; simultaneous requests; that
+acknowledged moves, decisions and changes of team survive crashes and disk faults; and the largest
+grammar and game. The gate plays 50 rounds of that game, and slow/longest_game.sh plays all 100. It
+tries 500 families with 10 games, and slow/largest_families.sh tries them with 200. It fills two teams
+with 100 pupils, and slow/largest_teams.sh fills all 12.
 
 The access test notes that no request added an admin. None may, and src/accounts.tests tries that as
 every kind of caller.

@@ -1,4 +1,6 @@
 # Reviews
+Since fixed: the first review's bugs 1 and 2, its cases of a wait that ends in fewer points and of a
+pupil who knows their old team's target, and all three of the second review's bugs.
 
 ## 2027-01-08, of d3b39fe
 Tried on the built server:
