@@ -23,8 +23,8 @@ pub data Generated { spelling: Text = "", joins: List<Join> = [], doubts: List<D
 // A rule, with its `left` in Unicode's decomposed form if that begins with a mark.
 data Pattern { rule: read Rule, marked_left: Text? }
 
-// A rule that applies at a joint, and what it keeps of the word so far.
-data Match { rule: read Rule, stem: Str }
+// A rule that applies at a joint, what it keeps of the word so far, and its `specificity`.
+data Match { rule: read Rule, stem: Str, rank: (Int, Int) }
 
 // Joins the parts from left to right. Each meets the last one with letters, and the empty ones
 // since.
@@ -55,19 +55,20 @@ fn Generated.attach(edit self, neighbors: [Part], part: Part, patterns: [Pattern
     if not fits(part, rule.right_part) { continue }
     if @part_on_left(neighbors, rule) is none { continue }
     stem = pattern.stem_of(word, decomposed) else continue
-    if starts_with_letters(next, rule.right.letters) { matching.push(Match { rule, stem }) }
+    if not starts_with_letters(next, rule.right.letters) { continue }
+    matching.push(Match { rule, stem, rank: specificity(rule) })
   }
 
-  chosen = matching.max_by(each => specificity(each.rule)) else {
+  chosen = matching.max_by(each => each.rank) else {
     @spelling = unicode.nfc(word + next)
     return
   }
 
-  (best, top) = (chosen.rule, specificity(chosen.rule))
+  best = chosen.rule
   left_part = @part_on_left(neighbors, best) else panic("a matching rule has a part on its left")
   joint = Joint { left_part, right_part: part.id }
   spelling = chosen.apply(next)
-  tied = matching.filter(each => specificity(each.rule) == top)
+  tied = matching.filter(each => each.rank == chosen.rank)
   if tied.any(each => each.apply(next) != spelling) { @doubts.push(:rules_disagree(joint)) }
   if tied.any(each => each.rule.is_doubtful) { @doubts.push(:doubtful_rule(joint)) }
   was = "{best.left}{best.right}"
