@@ -201,6 +201,8 @@ pub State is saved_state.Stored {
     only_players = games.all_changes(before.games, (_, was, now) => {
       if by_teacher { return true }
       (some(game), some(_)) = (was, now) else return false
+
+      // `stop_stuck_games` acts for nobody.
       game.has_pupil(tx.user_id) or (tx.user_id == "" and game.runs_with_no_target())
     })
 

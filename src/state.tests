@@ -1,5 +1,6 @@
 // These tests break each rule in `State.rules` on purpose. The routes never do, so nothing else
-// would notice if a rule were weakened or removed.
+// would notice if a rule were weakened or removed. Those that need a game as an earlier version
+// left it are broken in game.tests, which can build one.
 import ./language { Exception, Rejected, Spelled }
 import ./roles { Role }
 import ./samples { rejected_family, spelled, swahili, swahili_verb }
