@@ -6,7 +6,7 @@ import server/scenarios { TestClient, kill, move_clock, start }
 import ./board { Board }
 import ./language { Form }
 import ./school {
-  Class, add_swahili, enroll, rejection, signed_in, spelled_as, start_with_whole_hands, with_server,
+  Class, GameJson, add_swahili, enroll_pupils, rejection, signed_in, spelled_as, with_server,
 }
 
 with scenarios
@@ -47,14 +47,9 @@ fn doubts_on(board: Board) -> List<Entry> {
 
 // Two languages, with two games each.
 fn open_school(teacher: TestClient) -> List<Class> {
-  pupils = ["ann", "bo"].map(name => enroll(teacher, name, :pupil))
-  languages = [add_swahili(teacher), add_swahili(teacher)]
-  List.filled_by(4, i => Class {
-    teacher,
-    pupils,
-    language: "/languages/{languages[i % 2]}",
-    game: start_with_whole_hands(teacher, languages[i % 2], pupils),
-  })
+  pupils = enroll_pupils(teacher, ["ann", "bo"])
+  setups = List.filled_by(2, _ => GameJson(add_swahili(teacher), pupils).with_whole_hands())
+  List.filled_by(4, i => Class.start(teacher, pupils, setups[i % 2]))
 }
 
 fn act_at_random(class: Class, edit rng: Rng) {

@@ -2,7 +2,8 @@ import server/scenarios { move_clock, power_loss, start }
 import ./grammar { Grammar }
 import ./samples { swahili }
 import ./school {
-  Class, add_swahili, enroll, game_json, move_json, rejection, signed_in, spelled_as, with_server,
+  Class, GameJson, add_swahili, enroll, enroll_pupils, move_json, rejection, signed_in, spelled_as,
+  with_server,
 }
 
 with scenarios
@@ -51,11 +52,11 @@ test "an exception takes a teacher, a whole verb and a spelling" {
 test "a doubtful form goes to a teacher, whose one decision settles it in every game" {
   with_server(() => {
     head = signed_in("head")
-    (language, pupils) = (add_swahili(head), ["ann", "bo"].map(name => enroll(head, name, :pupil)))
+    (language, pupils) = (add_swahili(head), enroll_pupils(head, ["ann", "bo"]))
 
     // A hand of 12 has every part that isn't in the verb.
-    setup = game_json(language, pupils, 5).replace(`"rounds"`, `"hand_size":12,"rounds"`)
-    games = List.filled_by(3, _ => "/games/{head.post("/games", setup).text_at("id")}")
+    setup = GameJson { ..GameJson(language, pupils), hand_size: 12 }
+    games = List.filled_by(3, _ => Class.start(head, pupils, setup).game)
     ann = pupils[0].client
     for game in games[..2] {
       board = ann.post("{game}/moves", `{"part":"eat"}`)
@@ -113,9 +114,8 @@ test "a game with no move open goes on once a withdrawal or a revision opens one
     wider = Grammar { ..grammar, revision: 1, rules: [] }
     grammar.slots[0].parts.truncate(2)
     id = head.post("/languages", json.encode(Grammar { ..grammar, rules: [] })).text_at("id")
-    pupils = ["ann", "bo"].map(name => enroll(head, name, :pupil))
-    setup = game_json(id, pupils, 5).replace("I,now,you,see", "see")
-    game = "/games/{head.post("/games", setup).text_at("id")}"
+    pupils = enroll_pupils(head, ["ann", "bo"])
+    game = Class.start(head, pupils, GameJson { ..GameJson(id, pupils), verb: "see" }).game
 
     teams = head.get(game).json_at("teams")
     expect head.put("/languages/{id}/exceptions/like", `{"verdict":"rejected"}`).status() == 200

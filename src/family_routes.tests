@@ -1,14 +1,17 @@
 import server/scenarios { Reply, TestClient, anonymous, power_loss, start, stored_rows }
 import ./grammar { Part, Slot }
 import ./samples { spelled }
-import ./school { Class, add_swahili, enroll, rejection, shaped_as, signed_in, with_server }
+import ./school {
+  Class, GameJson, add_swahili, enroll, rejection, shaped_as, signed_in, with_server,
+}
 
 with scenarios
 
 // Its language has no game and no exception.
 fn empty_class() -> Class {
   teacher = signed_in("head")
-  Class { teacher, pupils: [], language: "/languages/{add_swahili(teacher)}", game: "" }
+  setup = GameJson { language: add_swahili(teacher), teams: [] }
+  Class { teacher, pupils: [], setup, language: "/languages/{setup.language}", game: "" }
 }
 
 fn listed(class: Class) -> Reply { class.teacher.get("{class.language}/families") }

@@ -5,15 +5,11 @@ import ./board { TeamView }
 import ./language { Form }
 import ./samples { every_verb, swahili }
 import ./school {
-  Class, game_json, has_whole_day, rejection, shaped_as, signed_in, spelled_as,
-  start_with_whole_hands, with_server,
+  Class, GameJson, has_whole_day, rejection, shaped_as, signed_in, spelled_as, try_to_start,
+  with_server,
 }
 
 with scenarios
-
-fn Class.another_game(self) -> Class {
-  Class { ..self, game: start_with_whole_hands(@teacher, @board(0).language, @pupils) }
-}
 
 test "a rejected family's verbs are rejected, unless they have their own exception" {
   with_server(() => {
@@ -26,8 +22,8 @@ test "a rejected family's verbs are rejected, unless they have their own excepti
     expect class.form("she,now,me,see").spelling == "ananiona"
 
     before = class.board(0)
-    setup = game_json(before.language, class.pupils, 10).replace("you,see", "me,see")
-    expect class.teacher.post("/games", setup).text_at("error") == "rejected_form"
+    setup = GameJson { ..class.setup, verb: "I,now,me,see" }
+    expect try_to_start(class.teacher, setup).text_at("error") == "rejected_form"
     expect class.play(0, "me").text_at("error") == "rejected_form"
     after = class.board(0)
     expect after.teams == before.teams and after.turn?.deadline == before.turn?.deadline

@@ -1,7 +1,9 @@
 import tasks
 import server/scenarios { kill, move_clock, start }
 import ./board { Board, TurnView }
-import ./school { Class, enroll, game_json, move_json, rejection, signed_in, with_server }
+import ./school {
+  Class, GameJson, TeamJson, enroll, move_json, rejection, signed_in, try_to_start, with_server,
+}
 
 with scenarios
 
@@ -88,16 +90,14 @@ test "a game needs distinct teams of pupils, and a first verb that isn't in doub
     class = Class(signed_in("head"))
     (ann, bo) = (class.pupils[0].id, class.pupils[1].id)
     colleague = enroll(class.teacher, "tom", :teacher).id
-    good = game_json(school.add_swahili(class.teacher), class.pupils, 2)
-    for (body, code) in [
-      (good.replace("Blue", "red"), "bad_teams"),
-      (good.replace(bo, ann), "bad_teams"),
-      (good.replace(bo, colleague), "bad_teams"),
-      (good.replace(bo, "nobody"), "bad_teams"),
-      (good.replace(",see", ""), "not_a_verb"),
-      (good.replace(",see", ",eat"), "doubtful_form"),
-    ] {
-      expect class.teacher.post("/games", body).text_at("error") == code
+    good = GameJson(school.add_swahili(class.teacher), class.pupils)
+    for (name, pupil) in [("red", bo), ("Blue", ann), ("Blue", colleague), ("Blue", "nobody")] {
+      teams = [good.teams[0], TeamJson { name, pupils: [pupil] }]
+      expect try_to_start(class.teacher, GameJson { ..good, teams }).text_at("error") == "bad_teams"
+    }
+
+    for (verb, code) in [("I,now,you", "not_a_verb"), ("I,now,you,eat", "doubtful_form")] {
+      expect try_to_start(class.teacher, GameJson { ..good, verb }).text_at("error") == code
     }
   })
 }

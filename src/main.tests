@@ -5,7 +5,8 @@ import server/access_test { Customer }
 import server/request_search
 import server/scenarios
 import ./school {
-  Class, TeamJson, enroll, log_in, move_json, signed_in, try_to_enroll, with_server,
+  Class, GameJson, TeamJson, try_to_start, enroll, log_in, move_json, signed_in, try_to_enroll,
+  with_server,
 }
 
 with scenarios
@@ -96,14 +97,15 @@ fn with_accounts(scene: fn()) {
 fn start_larger_game(class: Class, name: Str) {
   pair = ["one", "two"].map(pupil => enroll(class.teacher, "{name}-{pupil}", :pupil).id)
   teams = class.pupils.map(pupil => TeamJson { name: pupil.client.name, pupils: [pupil.id] })
-  setup = json.object()
-    .put("name", "{name}'s larger game")
-    .put("language", class.board(0).language)
-    .put("verb", "I,now,you,see")
-    .put("teams", [TeamJson { name: "{name}-pair", pupils: pair }] + teams)
-    .put("rounds", 2)
-    .put("hand_size", 12)
-  expect class.teacher.post("/games", setup.finish()).status() == 201
+  setup = GameJson {
+    ..class.setup,
+    name: "{name}'s larger game",
+    teams: [TeamJson { name: "{name}-pair", pupils: pair }] + teams,
+    rounds: 2,
+    hand_size: 12,
+  }
+
+  expect try_to_start(class.teacher, setup).status() == 201
 }
 
 // The pupils of one game are kept apart from those of another. Teachers may see them all.

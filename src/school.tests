@@ -31,76 +31,101 @@ pub fn enroll(staff: TestClient, name: Str, role: Role) -> Person {
   Person { id, client: signed_in(name) }
 }
 
+pub fn enroll_pupils(staff: TestClient, names: [Str]) -> List<Person> {
+  names.map(name => enroll(staff, name, :pupil))
+}
+
 // Returns the new language's id.
 pub fn add_swahili(teacher: TestClient) -> Text {
   teacher.post("/languages", swahili_json()).text_at("id")
 }
 
-// A game in which Ann, who is team 0, plays Bo. `language` and `game` are paths.
-pub data Class { teacher: TestClient, pupils: List<Person>, language: Text, game: Text }
+pub data TeamJson { name: Text, pupils: List<Text> }
 
+// What a teacher sends to start a game. Without a `hand_size`, the server deals hands of 5.
+pub data GameJson is json.Json {
+  name: Text = "A game",
+  language: Text,
+  verb: Text = "I,now,you,see",
+  teams: List<TeamJson>,
+  rounds: Int = 10,
+  hand_size: Int? = none,
+}
+
+// Red has the first pupil and any third one, and moves first. Blue has the second.
+pub fn GameJson.new(language: Str, pupils: [Person]) -> GameJson {
+  ids = pupils.map(pupil => pupil.id)
+  teams = [
+    TeamJson { name: "Red", pupils: ids[..1] + ids[2..] },
+    TeamJson { name: "Blue", pupils: [ids[1]] },
+  ]
+
+  GameJson { name: "{pupils[0].client.name}'s game", language, teams }
+}
+
+// The game starts on "ninaona", and each hand has every other part.
+pub fn GameJson.with_whole_hands(self) -> GameJson {
+  GameJson { ..self, verb: "I,now,none,see", hand_size: 12 }
+}
+
+pub fn try_to_start(teacher: TestClient, setup: GameJson) -> Reply {
+  teacher.post("/games", json.encode(setup))
+}
+
+// A teacher, some pupils and their game. Red is team 0 and Blue is team 1, and a team's first pupil
+// has the same position in `pupils`.
+pub data Class {
+  teacher: TestClient,
+  pupils: List<Person>,
+  setup: GameJson,
+  language: Text,  // a path
+  game: Text,      // a path
+}
+
+// Every class's game is started here, so its `language` is always that game's.
+pub fn Class.start(teacher: TestClient, pupils: [Person], setup: GameJson) -> Class {
+  game = try_to_start(teacher, setup).text_at("id")
+  Class { teacher, pupils, setup, language: "/languages/{setup.language}", game: "/games/{game}" }
+}
+
+// Ann plays Bo.
 pub fn Class.new(teacher: TestClient, rounds: Int = 10) -> Class {
-  Class.of(teacher, ["ann", "bo"].map(name => enroll(teacher, name, :pupil)), rounds)
+  Class.of(teacher, enroll_pupils(teacher, ["ann", "bo"]), rounds)
 }
 
 // No form of this class's language is doubtful, so any move goes through.
 pub fn Class.of(teacher: TestClient, pupils: [Person], rounds: Int = 10) -> Class {
   grammar = swahili_json().replace(`"is_doubtful": true`, `"is_doubtful": false`)
   language = teacher.post("/languages", grammar).text_at("id")
-  game = teacher.post("/games", game_json(language, pupils, rounds)).text_at("id")
-  Class { teacher, pupils, language: "/languages/{language}", game: "/games/{game}" }
+  Class.start(teacher, pupils, GameJson { ..GameJson(language, pupils), rounds })
 }
 
-// This class's game starts on "ninaona", and each hand has every other part. "eat" is doubtful.
+// Ann plays Bo, and "eat" is doubtful.
 pub fn Class.with_whole_hands(teacher: TestClient) -> Class {
-  (language, pupils) =
-    (add_swahili(teacher), ["ann", "bo"].map(name => enroll(teacher, name, :pupil)))
-  game = start_with_whole_hands(teacher, language, pupils)
-  Class { teacher, pupils, language: "/languages/{language}", game }
+  (language, pupils) = (add_swahili(teacher), enroll_pupils(teacher, ["ann", "bo"]))
+  Class.start(teacher, pupils, GameJson(language, pupils).with_whole_hands())
 }
 
-// Returns the new game's path.
-pub fn start_with_whole_hands(teacher: TestClient, language: Str, pupils: [Person]) -> Text {
-  setup = game_json(language, pupils, 10).replace(`you,see"`, `none,see","hand_size":12`)
-  "/games/{teacher.post("/games", setup).text_at("id")}"
+// The third pupil is Cy, who is in Red with Ann. Each hand has 5 parts, unless a size is given.
+pub fn Class.of_three(
+  teacher: TestClient,
+  verb: Str = "I,now,none,see",
+  rounds: Int = 10,
+  hand_size: Int? = none,
+) -> Class {
+  (language, pupils) = (add_swahili(teacher), enroll_pupils(teacher, ["ann", "bo", "cy"]))
+  Class.start(teacher, pupils, GameJson { ..GameJson(language, pupils), verb, rounds, hand_size })
 }
 
-// The third pupil is Cy, who is in Red with Ann. Each hand has 5 parts.
-pub fn Class.of_three(teacher: TestClient, verb: Str, rounds: Int = 10) -> Class {
-  (language, pupils) =
-    (add_swahili(teacher), ["ann", "bo", "cy"].map(name => enroll(teacher, name, :pupil)))
-  teams = [
-    TeamJson { name: "Red", pupils: [pupils[0].id, pupils[2].id] },
-    TeamJson { name: "Blue", pupils: [pupils[1].id] },
-  ]
+// Starts a game that's set up as this one was, in the same language.
+pub fn Class.another_game(self) -> Class { Class.start(@teacher, @pupils, @setup) }
 
-  setup = json.object().put("name", "A game").put("language", language).put("verb", verb)
-  game = teacher.post("/games", setup.put("teams", teams).put("rounds", rounds).finish())
-  Class { teacher, pupils, language: "/languages/{language}", game: "/games/{game.text_at("id")}" }
-}
-
-// Starts a game that hasn't had a move yet over again, until Red's target needs these parts.
+// Starts the game over again, until Red's target needs these parts.
 pub fn Class.restart_until_red_wants(edit self, parts: [Str]) {
-  board = @board(0)
-  setup = json.object()
-    .put("name", board.name)
-    .put("language", board.language)
-    .put("verb", board.word.verb)
-    .put("teams", board.teams.map(team => TeamJson { name: team.name, pupils: team.pupils }))
-    .put("rounds", (board.turn?.of else panic("the game is over")) / board.teams.size)
-    .finish()
   while not @wanted_parts(0).all(piece => parts.has(piece.part)) {
     _ = @teacher.delete(@game)
-    @game = "/games/{@teacher.post("/games", setup).text_at("id")}"
+    @game = @another_game().game
   }
-}
-
-pub data TeamJson is json.Json { name: Text, pupils: List<Text> }
-
-pub fn game_json(language: Str, pupils: [Person], rounds: Int) -> Text {
-  teams = List.filled_by(2, i => TeamJson { name: ["Red", "Blue"][i], pupils: [pupils[i].id] })
-  body = json.object().put("name", "{pupils[0].client.name}'s game").put("language", language)
-  body.put("verb", "I,now,you,see").put("teams", teams).put("rounds", rounds).finish()
 }
 
 pub fn move_json(piece: Explained) -> Text { json.object().put("part", piece.part).finish() }

@@ -1,8 +1,6 @@
 // A game in which no move is open waits for a teacher.
 import server/scenarios { kill, move_clock, start }
-import ./school {
-  Class, has_whole_day, rejection, signed_in, spelled_as, start_with_whole_hands, with_server,
-}
+import ./school { Class, has_whole_day, rejection, signed_in, spelled_as, with_server }
 
 with scenarios
 
@@ -46,7 +44,7 @@ test "when teachers reject every move, the game waits until they open one" {
 test "a target keeps its worth when every move is briefly rejected" {
   set_time_limit(120s)
   with_server(() => {
-    var class = Class.of_three(signed_in("head"), "I,now,none,see", rounds: 2)
+    var class = Class.of_three(signed_in("head"), rounds: 2)
     class.restart_until_red_wants(["past", "eat"])
     _ = class.play(0, "past")
     _ = class.pupils[1].client.post("{class.game}/pass", "")
@@ -65,8 +63,7 @@ test "a game that starts with no move open is dealt once there is one" {
     first = Class.with_whole_hands(signed_in("head"))
     _ = first.record("I,now,none,see", spelled_as("ninaona"))
     _ = first.decide("now,past,future", rejection)
-    game = start_with_whole_hands(first.teacher, first.board(0).language, first.pupils)
-    class = Class { ..first, game }
+    class = first.another_game()
     move_clock(24h * 25)
     expect class.board(0).status == :awaiting_teacher and class.board(0).teams[0].target is none
 
@@ -78,7 +75,7 @@ test "a game that starts with no move open is dealt once there is one" {
 test "a move to a word that leads nowhere scores, and the game waits unless it's over" {
   is_last_turn = each(false, true)
   with_server(() => {
-    class = Class.of_three(signed_in("head"), "I,now,none,see", rounds: 1)
+    class = Class.of_three(signed_in("head"), rounds: 1)
     _ = class.record("we,now,none,see", spelled_as("tunaona"))
     _ = class.decide("now,past,future", rejection)
     if is_last_turn { move_clock(24h) }

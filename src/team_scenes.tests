@@ -4,7 +4,7 @@ import tasks
 import server/scenarios { kill, move_clock, start }
 import ./board { Board, TargetView }
 import ./language { Explained }
-import ./school { Class, Person, TeamJson, add_swahili, enroll, signed_in, with_server }
+import ./school { Class, Person, GameJson, add_swahili, enroll, signed_in, with_server }
 
 with scenarios
 
@@ -16,20 +16,11 @@ fn with_class(scene: fn(Class, Person)) {
   })
 }
 
-// Starts another game on "ninaona", with these ids in Red, and Bo in Blue.
+// Starts another game in a language of its own, with these ids in Red.
 fn Class.with_red(self, red: [Text], rounds: Int = 10) -> Class {
-  teams = [
-    TeamJson { name: "Red", pupils: red },
-    TeamJson { name: "Blue", pupils: [@pupils[1].id] },
-  ]
-  setup = json.object()
-    .put("name", "Another game")
-    .put("language", add_swahili(@teacher))
-    .put("verb", "I,now,none,see")
-    .put("teams", teams)
-    .put("rounds", rounds)
-    .put("hand_size", 12)
-  Class { ..self, game: "/games/{@teacher.post("/games", setup.finish()).text_at("id")}" }
+  var setup = GameJson { ..@setup, language: add_swahili(@teacher), rounds }
+  setup.teams[0].pupils = red
+  Class.start(@teacher, @pupils, setup)
 }
 
 fn Class.rosters(self) -> List<List<Text>> {
@@ -110,7 +101,7 @@ test "a team that a pupil leaves is dealt afresh, and nothing else changes" {
   set_time_limit(120s)
   is_moved = each(true, false)
   with_server(() => {
-    class = Class.of_three(signed_in("head"), "I,now,none,see")
+    class = Class.of_three(signed_in("head"))
     cy = class.pupils[2].id
     var same_targets = 0, same_hands = 0
     for _ in 0..30 {
@@ -139,7 +130,7 @@ test "a team that a pupil leaves is dealt afresh, and nothing else changes" {
 
 test "nothing is dealt when a pupil joins a team or stays in one, or a change is refused" {
   with_server(() => {
-    class = Class.of_three(signed_in("head"), "I,now,none,see")
+    class = Class.of_three(signed_in("head"))
     (ann, bo, before) = (class.pupils[0].id, class.pupils[1].id, class.deals())
     expect class.put_pupil(enroll(class.teacher, "di", :pupil).id, "Red").status() == 200
     expect class.put_pupil(ann, "Red").status() == 200
@@ -153,7 +144,7 @@ test "nothing is dealt when a pupil joins a team or stays in one, or a change is
 test "a team that's halfway to its target still is after a pupil leaves it in a pause" {
   set_time_limit(120s)
   with_server(() => {
-    var class = Class.of_three(signed_in("head"), "I,now,none,see")
+    var class = Class.of_three(signed_in("head"))
     class.restart_until_red_wants(["we", "past"])
     _ = class.play(0, "past")
     paused = class.teacher.post("{class.game}/pause", "")
@@ -330,10 +321,7 @@ test "a repeated move or pass doesn't show a team's secrets to a pupil who has l
       (cy.client.with_header("idempotency-key", "1"), cy.client.with_header("idempotency-key", "2"))
     (path, other_path) = ("{class.game}/{route}", "{second.game}/{route}")
     (reply, other_reply) = (here.post(path, body), there.post(other_path, body))
-    _ = class.teacher.put(
-      "/languages/{class.board(0).language}/exceptions/I,now,none,eat",
-      school.rejection,
-    )
+    _ = class.record("I,now,none,eat", school.rejection)
     turn = class.board(0).turn?.number
 
     _ = class.put_pupil(enroll(class.teacher, "di", :pupil).id, "Red")
