@@ -2,7 +2,7 @@ import server/scenarios { move_clock, power_loss, start }
 import ./grammar { Grammar }
 import ./samples { swahili }
 import ./school {
-  Class, GameJson, add_swahili, enroll, enroll_pupils, move_json, rejection, signed_in, spelled_as,
+  Class, GameJson, add_swahili, enroll, enroll_pupils, rejection, signed_in, spelled_as,
   with_server,
 }
 
@@ -56,10 +56,10 @@ test "a doubtful form goes to a teacher, whose one decision settles it in every 
 
     // A hand of 12 has every part that isn't in the verb.
     setup = GameJson { ..GameJson(language, pupils), hand_size: 12 }
-    games = List.filled_by(3, _ => Class.start(head, pupils, setup).game)
+    classes = List.filled_by(3, _ => Class.start(head, pupils, setup))
     ann = pupils[0].client
-    for game in games[..2] {
-      board = ann.post("{game}/moves", `{"part":"eat"}`)
+    for class in classes[..2] {
+      board = class.play(0, "eat")
       expect board.text_at("status") == "awaiting_teacher" and not board.contains("deadline")
       expect board.text_at("word.spelling") == "ninakuona"
       expect board.text_at("awaiting.status") == "doubtful"
@@ -71,9 +71,9 @@ test "a doubtful form goes to a teacher, whose one decision settles it in every 
     expect head.put(path, `{"verdict":"spelled","spelling":"nakula"}`).status() == 200
     expect head.get("/doubts").int_at("items.size") == 0
 
-    expect ann.post("{games[2]}/moves", `{"part":"eat"}`).text_at("status") == "playing"
-    for game in games {
-      board = ann.get(game)
+    expect classes[2].play(0, "eat").text_at("status") == "playing"
+    for class in classes {
+      board = ann.get(class.game)
       expect board.text_at("word.spelling") == "nakula" and board.text_at("turn.team") == "Blue"
     }
   })
@@ -84,8 +84,7 @@ test "a team whose form is rejected after a week and a power loss has lost nothi
     class = Class(signed_in("head"))
     move_clock(20h)
     (ann, before, part) = (class.pupils[0].client, class.board(0), class.wanted_parts(0)[0])
-    held =
-      ann.post("{class.game}/moves", move_json(part).replace("}", `,"question":"Is it right?"}`))
+    held = class.play(0, part.part, "Is it right?")
     move_clock(24h * 7)
     power_loss()
     start([])
@@ -100,7 +99,7 @@ test "a team whose form is rejected after a week and a power loss has lost nothi
     expect after.sent_back?.note == "Nobody says that."
     move_clock(24h - 1m)
     expect class.play_toward_target(0).text_at("error") == "rejected_form"
-    expect ann.post("{class.game}/moves", move_json(class.wanted_parts(0)[1])).status() == 200
+    expect class.play(0, class.wanted_parts(0)[1].part).status() == 200
     expect class.board(0).sent_back is none
   })
 }
@@ -139,9 +138,8 @@ test "a scoring move that's accepted a week later wins its points, and the next 
   with_server(() => {
     class = Class(signed_in("head"))
     _ = class.play_toward_target(0)
-    _ = class.pupils[1].client.post("{class.game}/pass", "")
-    move = move_json(class.wanted_parts(0)[0]).replace("}", `,"question":"Is it right?"}`)
-    held = class.pupils[0].client.post("{class.game}/moves", move)
+    _ = class.pass(1)
+    held = class.play_toward_target(0, "Is it right?")
     expect held.int_at("teams.0.score") == 0
 
     move_clock(24h * 7)
@@ -212,6 +210,15 @@ test "a form is no longer shown as sent back once a teacher has spelled it" {
 
     played = class.play(0, "eat")
     expect played.text_at("word.spelling") == "ninakula" and played.text_at("status") == "playing"
+  })
+}
+
+test "a move needn't have the field `question`" {
+  with_server(() => {
+    class = Class.with_whole_hands(signed_in("head"))
+    (ann, bo, path) = (class.pupils[0].client, class.pupils[1].client, "{class.game}/moves")
+    expect ann.post(path, `{"part":"we"}`).text_at("word.spelling") == "tunaona"
+    expect bo.post(path, `{"part":"eat"}`).text_at("status") == "awaiting_teacher"
   })
 }
 

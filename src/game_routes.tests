@@ -2,7 +2,7 @@ import tasks
 import server/scenarios { kill, move_clock, start }
 import ./board { Board, TurnView }
 import ./school {
-  Class, GameJson, TeamJson, enroll, move_json, rejection, signed_in, try_to_start, with_server,
+  Class, GameJson, TeamJson, enroll, log_in, rejection, signed_in, try_to_start, with_server,
 }
 
 with scenarios
@@ -14,14 +14,14 @@ test "a game is played to its end, and survives a crash" {
       expect class.play_toward_target(0).text_at("turn.team") == "Blue"
       kill()
       start([])
-      expect class.pupils[1].client.post("{class.game}/pass", "").status() == 200
+      expect class.pass(1).status() == 200
     }
 
     end = class.board(1)
     expect end.status == :over and end.teams[0].score == 2 and end.turn is none
     expect end.winners == ["Red"]
     expect class.teacher.get("/games").text_at("items.0.status") == "over"
-    expect class.pupils[0].client.post("{class.game}/pass", "").text_at("error") == "game_over"
+    expect class.pass(0).text_at("error") == "game_over"
     expect class.teacher.delete(class.game).status() == 204
     expect class.teacher.get(class.game).status() == 404
   })
@@ -48,11 +48,11 @@ test "a team sees only its own secrets, a teacher sees all, and other pupils see
       expect class.pupils[team].client.get("/games").int_at("items.size") == 1
     }
 
-    outsider = enroll(class.teacher, "cy", :pupil).client
-    expect outsider.get(class.game).status() == 404
-    expect outsider.get("{class.game}/moves").status() == 404
-    expect outsider.post("{class.game}/pass", "").status() == 404
-    expect outsider.get("/games").int_at("items.size") == 0
+    outsider = enroll(class.teacher, "cy", :pupil)
+    expect outsider.client.get(class.game).status() == 404
+    expect outsider.client.get("{class.game}/moves").status() == 404
+    expect outsider.pass(class).status() == 404
+    expect outsider.client.get("/games").int_at("items.size") == 0
   })
 }
 
@@ -73,7 +73,7 @@ test "only its own team and teachers see a move that waits, or that was sent bac
       }
 
       expect class.board(1).sent_back is none and class.board(1).turn?.team == to_move
-      passed = (if to_move == "Red" { red } else { blue }).post("{class.game}/pass", "")
+      passed = class.pass(if to_move == "Red" { 0 } else { 1 })
       expect passed.status() == 200 and passed.contains("sent_back") == (to_move == "Red")
     }
 
@@ -116,9 +116,8 @@ test "when a team sends two moves at once, only one is played" {
   with_server(() => {
     class = Class(signed_in("head"))
     parts = class.wanted_parts(0)
-    statuses = simulate(only: [], () => tasks.map_index(2, i => {
-      class.pupils[0].client.post("{class.game}/moves", move_json(parts[i])).status()
-    }))
+    statuses =
+      simulate(only: [], () => tasks.map_index(2, i => class.play(0, parts[i].part).status()))
 
     expect statuses.has(200) and statuses.has(409)
     for i in 0..2 {
@@ -132,7 +131,7 @@ test "the history comes in pages, and shows a later correction" {
     class = Class(signed_in("head"))
     bo = class.pupils[1].client
     first_verb = class.play_toward_target(0).text_at("word.verb")
-    _ = bo.post("{class.game}/pass", "")
+    _ = class.pass(1)
     second_word = class.play_toward_target(0).json_at("word")
     _ = class.record(first_verb, `{"verdict":"spelled","spelling":"sahihi"}`)
 
@@ -163,32 +162,26 @@ test "a paused game takes no moves, and uses no time" {
 test "a pass that's repeated days later gets its first reply, and spends no other turn" {
   with_server(() => {
     class = Class.with_whole_hands(signed_in("head"))
-    (ann, path) = (class.pupils[0].client.with_header("idempotency-key", "k"), "{class.game}/pass")
-    first = ann.post(path, "")
+    ann = class.pupils[0].with_key("k")
+    first = ann.pass(class)
     move_clock(25h)
-    expect ann.post(path, "").body == first.body
+    expect ann.pass(class).body == first.body
     expect class.board(0).turn is some(TurnView { team: "Red", number: 3, .. })
 
     kill()
     move_clock(24h * 12)
     start([])
-    expect signed_in("ann").with_header("idempotency-key", "k").post(path, "").body == first.body
+    expect log_in("ann").with_key("k").pass(class).body == first.body
     expect class.board(0).turn is some(TurnView { team: "Red", number: 15, .. })
   })
 }
 
 test "for 14 days, a repeated move or pass changes nothing and gets its first reply" {
-  (route, body) = each(
-    ("pass", ""),
-    ("moves", `{"part":"past"}`),
-    ("moves", `{"part":"past","question":"Is it right?"}`),
-  )
-
+  (part, question): (Text?, Text?) = each((none, none), ("past", none), ("past", "Is it right?"))
   with_server(() => {
     class = Class.with_whole_hands(signed_in("head"))
-    (ann, path) =
-      (class.pupils[0].client.with_header("idempotency-key", "k"), "{class.game}/{route}")
-    first = ann.post(path, body)
+    ann = class.pupils[0].with_key("k")
+    first = ann.play_or_pass(class, part, question)
     expect first.status() == 200
 
     // This comes on each team's turns, and last a minute before the 14 days are up.
@@ -200,7 +193,7 @@ test "for 14 days, a repeated move or pass changes nothing and gets its first re
       }
 
       before = class.board(0)
-      expect ann.post(path, body).body == first.body
+      expect ann.play_or_pass(class, part, question).body == first.body
       after = class.board(0)
       expect Board { ..after, turn: before.turn } == before
       expect after.turn?.number == before.turn?.number

@@ -5,8 +5,7 @@ import server/access_test { Customer }
 import server/request_search
 import server/scenarios
 import ./school {
-  Class, GameJson, TeamJson, try_to_start, enroll, log_in, move_json, signed_in, try_to_enroll,
-  with_server,
+  Class, GameJson, TeamJson, try_to_start, enroll, log_in, signed_in, try_to_enroll, with_server,
 }
 
 with scenarios
@@ -15,20 +14,19 @@ const acceptance = `{"verdict":"spelled","spelling":"sawa"}`
 
 // Has the first team ask about its next move, and returns the verb that's then waiting.
 fn hold_a_move(class: Class) -> Text {
-  move = move_json(class.wanted_parts(0)[0]).replace("}", `,"question":"Is it right?"}`)
-  class.pupils[0].client.post("{class.game}/moves", move).text_at("awaiting.verb")
+  class.play_toward_target(0, "Is it right?").text_at("awaiting.verb")
 }
 
 test "whatever fails, an acknowledged move is kept, and a retry doesn't play it twice" {
   set_time_limit(120s)
   with_server(() => {
     class = Class(signed_in("head"))
-    ann = class.pupils[0].client.with_header("idempotency-key", "first")
-    (path, move) = ("{class.game}/moves", move_json(class.wanted_parts(0)[0]))
-    reply = simulate(() => ann.post(path, move))
-    if reply.end is :status(200) { expect ann.get(path).int_at("items.size") == 1 }
-    expect ann.post(path, move).status() == 200
-    expect ann.get(path).int_at("items.size") == 1
+    (ann, part) = (class.pupils[0].with_key("first"), class.wanted_parts(0)[0].part)
+    history = "{class.game}/moves"
+    reply = simulate(() => ann.play(class, part))
+    if reply.end is :status(200) { expect ann.client.get(history).int_at("items.size") == 1 }
+    expect ann.play(class, part).status() == 200
+    expect ann.client.get(history).int_at("items.size") == 1
   })
 }
 
@@ -63,14 +61,11 @@ test "whatever fails, a pupil who changes teams is in just one, and an acknowled
 test "when a team plays a form as a teacher decides it, the game is never left waiting" {
   with_server(() => {
     class = Class(signed_in("head"))
-    part = class.wanted_parts(0)[0]
-    (verb, move) = (class.verb_with([part]), move_json(part).replace("}", `,"question":"?"}`))
+    piece = class.wanted_parts(0)[0]
+    verb = class.verb_with([piece])
     _ = simulate(
       only: [],
-      () => tasks.all(
-        () => class.pupils[0].client.post("{class.game}/moves", move),
-        () => class.record(verb, acceptance),
-      ),
+      () => tasks.all(() => class.play(0, piece.part, "?"), () => class.record(verb, acceptance)),
     )
 
     expect class.board(0).status == :playing and class.board(0).word.spelling == "sawa"
@@ -116,7 +111,7 @@ fn set_up_class(name: Str) -> Customer {
   revised = grammar.replace(`"left_part":"her"`, `"left_part":"her","right_part":"see"`)
   expect teacher.put(class.language, revised).status() == 200
   _ = class.record(hold_a_move(class), acceptance)
-  _ = class.pupils[1].client.post("{class.game}/pass", "")
+  _ = class.pass(1)
 
   start_larger_game(class, name)
 

@@ -128,11 +128,35 @@ pub fn Class.restart_until_red_wants(edit self, parts: [Str]) {
   }
 }
 
-pub fn move_json(piece: Explained) -> Text { json.object().put("part", piece.part).finish() }
-
-pub fn Class.board(self, team: Int) -> Board {
-  json.try_decode<Board>(@pupils[team].client.get(@game).body) else panic("not a board")
+// Returns the same person, on a device that sends this `idempotency-key` with each request.
+pub fn Person.with_key(self, key: Str) -> Person {
+  Person { ..self, client: @client.with_header("idempotency-key", key) }
 }
+
+pub fn Person.board(self, class: Class) -> Board {
+  json.try_decode<Board>(@client.get(class.game).body) else panic("not a board")
+}
+
+pub fn Person.play(self, class: Class, part: Str, question: Text? = none) -> Reply {
+  move = json.object().put("part", part).put("question", question)
+  @client.post("{class.game}/moves", move.finish())
+}
+
+pub fn Person.pass(self, class: Class) -> Reply { @client.post("{class.game}/pass", "") }
+
+// Passes if there's no part.
+pub fn Person.play_or_pass(self, class: Class, part: Text?, question: Text? = none) -> Reply {
+  if part is some(id) { @play(class, id, question) } else { @pass(class) }
+}
+
+// These three are short for having the team's first pupil do it.
+pub fn Class.board(self, team: Int) -> Board { @pupils[team].board(self) }
+
+pub fn Class.play(self, team: Int, part: Str, question: Text? = none) -> Reply {
+  @pupils[team].play(self, part, question)
+}
+
+pub fn Class.pass(self, team: Int) -> Reply { @pupils[team].pass(self) }
 
 pub fn Class.teachers_board(self) -> Board { json.decode<Board>(@teacher.get(@game).body) }
 
@@ -156,13 +180,8 @@ pub fn Class.wanted_parts(self, team: Int) -> List<Explained> {
   })
 }
 
-pub fn Class.play(self, team: Int, part: Str, question: Text? = none) -> Reply {
-  move = json.object().put("part", part).put("question", question)
-  @pupils[team].client.post("{@game}/moves", move.finish())
-}
-
-pub fn Class.play_toward_target(self, team: Int) -> Reply {
-  @pupils[team].client.post("{@game}/moves", move_json(@wanted_parts(team)[0]))
+pub fn Class.play_toward_target(self, team: Int, question: Text? = none) -> Reply {
+  @play(team, @wanted_parts(team)[0].part, question)
 }
 
 // The ids of the verb that these parts would make of the shared one.

@@ -1,6 +1,5 @@
 // Plays each scene in two worlds, in which Blue has different secrets, and expects Red to be sent
 // the same bytes in both. This covers the handlers, which the proofs in secrecy.stet trust.
-import json
 import server/scenarios { Reply, anonymous }
 import server/two_worlds
 import ./samples { swahili }
@@ -21,10 +20,7 @@ fn every_part() -> List<Text> {
 
 // Red sends each part as a move. The first that's legal is taken, and the others are refused.
 fn try_parts(class: Class, parts: [Text], question: Text? = none) {
-  for part in parts {
-    move = json.object().put("part", part).put("question", question)
-    expect class.pupils[0].client.post("{class.game}/moves", move.finish()).status() is 200 | 409
-  }
+  for part in parts { expect class.play(0, part, question).status() is 200 | 409 }
 }
 
 type Situation = to_move | moved | waiting | accepted | sent_back | paused | over
@@ -57,7 +53,7 @@ test "Red can't tell what Blue holds or wants" {
     // Red asks for the parts that it doesn't hold, and then for every part when it can't move.
     hand = class.board(0).teams[0].hand else panic("Red can't see its own hand")
     try_parts(class, every_part().filter(part => not hand.any(held => held.part == part)))
-    _ = red.post("{class.game}/pass", "")
+    _ = class.pass(0)
     try_parts(class, every_part())
     worlds.also_get(["{class.game}/moves?limit=1"])
   })
@@ -69,7 +65,7 @@ test "Red can't tell which part Blue is waiting on, or had sent back" {
   two_worlds.run(with_server, worlds => {
     class = Class.with_whole_hands(signed_in("head"))
     (red, blue) = (class.pupils[0].client, class.pupils[1].client)
-    _ = red.post("{class.game}/pass", "")
+    _ = class.pass(0)
     _ = worlds.secretly_either(
       owner: blue,
       outsiders: [red],
@@ -87,7 +83,7 @@ test "Red can't tell which part Blue is waiting on, or had sent back" {
       }
 
       _ = red.get(class.game)
-      expect blue.post("{class.game}/pass", "").contains("sent_back")
+      expect class.pass(1).contains("sent_back")
       try_parts(class, ["eat", "like"])
       expect class.play(0, "we", "Is it right?").text_at("status") == "awaiting_teacher"
     }

@@ -17,7 +17,7 @@ test "when teachers reject every move, the game waits until they open one" {
     expect class.teacher.get("/games").text_at("items.0.status") == "awaiting_teacher"
 
     for refused in [
-      class.pupils[0].client.post("{class.game}/pass", ""),
+      class.pass(0),
       class.play(0, class.wanted_parts(0)[0].part),
       class.take_out(class.pupils[2].id),
       class.put_pupil(class.pupils[2].id, "Blue"),
@@ -47,7 +47,7 @@ test "a target keeps its worth when every move is briefly rejected" {
     var class = Class.of_three(signed_in("head"), rounds: 2)
     class.restart_until_red_wants(["past", "eat"])
     _ = class.play(0, "past")
-    _ = class.pupils[1].client.post("{class.game}/pass", "")
+    _ = class.pass(1)
     expect class.play(0, "eat").text_at("status") == "awaiting_teacher"
     for family in ["I,past", "none,see"] { _ = class.decide(family, rejection) }
     for family in ["I,past", "none,see"] { _ = class.withdraw_family(family) }

@@ -23,18 +23,10 @@ fn Class.with_red(self, red: [Text], rounds: Int = 10) -> Class {
   Class.start(@teacher, @pupils, setup)
 }
 
-fn Class.rosters(self) -> List<List<Text>> {
-  json.decode<Board>(@teacher.get(@game).body).teams.map(team => team.pupils)
-}
+fn Class.rosters(self) -> List<List<Text>> { @teachers_board().teams.map(team => team.pupils) }
 
 fn Class.deals(self) -> List<(List<Explained>?, TargetView?)> {
   @teachers_board().teams.map(team => (team.hand, team.target))
-}
-
-fn Person.board(self, class: Class) -> Board { json.decode<Board>(@client.get(class.game).body) }
-
-fn Person.play(self, class: Class, part: Str) -> scenarios.Reply {
-  @client.post("{class.game}/moves", json.object().put("part", part).finish())
 }
 
 fn Person.games(self) -> List<Text> {
@@ -216,7 +208,7 @@ test "a pupil who's taken out is a stranger to that game alone, until they're pu
     expect class.take_out(cy.id).status() == 204
     expect cy.client.get(class.game).status() == 404
     expect cy.client.get("{class.game}/moves").status() == 404
-    expect cy.client.post("{class.game}/pass", "").status() == 404
+    expect cy.pass(class).status() == 404
     expect cy.games() == [second.game] and second.rosters()[0] == red
     expect class.board(0).word.spelling == "niliona"
     expect class.teacher.get("{class.game}/moves").text_at("items.0.team") == "Red"
@@ -269,7 +261,7 @@ test "teams can't change once a game is over, whether it was played out or ran o
     ann = first.pupils[0].id
     class = first.with_red([ann], rounds: 1)
     if is_played_out {
-      for pupil in class.pupils { _ = pupil.client.post("{class.game}/pass", "") }
+      for pupil in class.pupils { _ = pupil.pass(class) }
     } else {
       move_clock(49h)
     }
@@ -313,29 +305,27 @@ test "when a pupil moves as they're taken out, the move is either kept or refuse
 }
 
 test "a repeated move or pass doesn't show a team's secrets to a pupil who has left it" {
-  (route, body) = each(("moves", `{"part":"eat"}`), ("pass", ""))
+  part: Text? = each("eat", none)
   with_class((first, cy) => {
     red = [first.pupils[0].id, cy.id]
     (class, second) = (first.with_red(red), first.with_red(red))
-    (here, there) =
-      (cy.client.with_header("idempotency-key", "1"), cy.client.with_header("idempotency-key", "2"))
-    (path, other_path) = ("{class.game}/{route}", "{second.game}/{route}")
-    (reply, other_reply) = (here.post(path, body), there.post(other_path, body))
+    (here, there) = (cy.with_key("1"), cy.with_key("2"))
+    (reply, other_reply) = (here.play_or_pass(class, part), there.play_or_pass(second, part))
     _ = class.record("I,now,none,eat", school.rejection)
     turn = class.board(0).turn?.number
 
     _ = class.put_pupil(enroll(class.teacher, "di", :pupil).id, "Red")
-    expect here.post(path, body).body == reply.body
+    expect here.play_or_pass(class, part).body == reply.body
 
     _ = class.put_pupil(cy.id, "Blue")
-    repeat = json.decode<Board>(here.post(path, body).body)
+    repeat = json.decode<Board>(here.play_or_pass(class, part).body)
     expect repeat.teams == cy.board(class).teams and repeat.teams[0].hand is none
     expect repeat.awaiting is none and repeat.sent_back is none and repeat.turn?.number == turn
 
     _ = class.take_out(cy.id)
-    expect here.post(path, body).status() == 404
-    expect there.post(other_path, body).body == other_reply.body
+    expect here.play_or_pass(class, part).status() == 404
+    expect there.play_or_pass(second, part).body == other_reply.body
     _ = class.teacher.delete(second.game)
-    expect there.post(other_path, body).body == other_reply.body
+    expect there.play_or_pass(second, part).body == other_reply.body
   })
 }
