@@ -1,8 +1,7 @@
-// Does random things to a school, and after each expects /doubts to list exactly what the teacher
-// would find by opening every game.
+// What goes to a teacher, and how /doubts lists it.
 import json { Json }
 import random { Rng }
-import server/scenarios { TestClient, kill, move_clock, start }
+import server/scenarios { TestClient, kill, move_clock, power_loss, start }
 import ./board { Board }
 import ./language { Form }
 import ./school {
@@ -85,6 +84,8 @@ fn expect_every_doubt_listed(classes: [Class], limit: Int) {
   expect read_doubts(classes[0].teacher, limit) == listed
 }
 
+// Does random things to a school, and after each expects /doubts to list exactly what the teacher
+// would find by opening every game.
 test "whatever happens, teachers' list has each waiting move and then each doubtful or stuck word" {
   set_time_limit(120s)
   seed = each(0..5)
@@ -109,5 +110,73 @@ test "a doubtful word is listed when its game is paused or over" {
     expect read_doubts(class.teacher, 1).map(entry => entry.form) == [class.board(0).word]
     _ = class.record("I,now,none,see", rejection)
     expect read_doubts(class.teacher, 1).is_empty()
+  })
+}
+
+test "a word whose exception is withdrawn goes to a teacher, and play goes on" {
+  with_server(() => {
+    class = Class.with_whole_hands(signed_in("head"))
+    _ = class.record("I,now,none,eat", spelled_as("ninakula"))
+    _ = class.play(0, "eat")
+    _ = class.withdraw("I,now,none,eat")
+
+    (doubts, board) = (class.teacher.get("/doubts"), class.board(1))
+    expect doubts.int_at("items.size") == 1 and doubts.text_at("items.0.form.spelling") == "ninala"
+    entry = json.object().put("game", board.id).put("language", board.language)
+    expect doubts.json_at("items.0") == entry.put("form", board.word).finish()
+    expect board.status == :playing and board.turn?.team == "Blue"
+    move_clock(1h)
+    expect class.teacher.get(class.game).int_at("turn.seconds_left") <= (23h).seconds()
+
+    power_loss()
+    start([])
+    expect class.teacher.get("/doubts").body == doubts.body
+    _ = class.record("I,now,none,eat", spelled_as("ninakula"))
+    expect class.teacher.get("/doubts").int_at("items.size") == 0
+  })
+}
+
+test "a word that a revision puts in doubt is listed after the waiting moves" {
+  with_server(() => {
+    class = Class.with_whole_hands(signed_in("head"))
+    class.doubt_only("see")
+    expect class.teacher.get("/doubts").text_at("items.0.form.spelling") == "ninaona"
+    expect class.play(0, "we").text_at("status") == "awaiting_teacher"
+
+    both = class.teacher.get("/doubts")
+    expect both.int_at("items.size") == 2 and both.text_at("items.0.team") == "Red"
+    expect both.text_at("items.0.form.spelling") == "tunaona"
+    expect both.text_at("items.1.form.spelling") == "ninaona"
+
+    first = class.teacher.get("/doubts?limit=1")
+    second = class.teacher.get("/doubts?limit=1&from={first.text_at("next")}")
+    expect first.json_at("items") == "[{both.json_at("items.0")}]"
+    expect second.json_at("items") == "[{both.json_at("items.1")}]" and not second.contains("next")
+
+    _ = class.record("we,now,none,see", spelled_as("tunaona"))
+    expect class.board(0).word.spelling == "tunaona"
+    expect class.teacher.get("/doubts").int_at("items.size") == 0
+  })
+}
+
+test "a move needn't have the field `question`" {
+  with_server(() => {
+    class = Class.with_whole_hands(signed_in("head"))
+    (ann, bo, path) = (class.pupils[0].client, class.pupils[1].client, "{class.game}/moves")
+    expect ann.post(path, `{"part":"we"}`).text_at("word.spelling") == "tunaona"
+    expect bo.post(path, `{"part":"eat"}`).text_at("status") == "awaiting_teacher"
+  })
+}
+
+test "a blank question holds no move, and isn't passed on to a teacher" {
+  with_server(() => {
+    class = Class.with_whole_hands(signed_in("head"))
+    expect class.play(0, "we", "").text_at("status") == "playing"
+    expect class.play(1, "past", "  ").text_at("status") == "playing"
+    expect class.board(0).word.spelling == "tuliona"
+
+    expect class.play(0, "eat", "").text_at("status") == "awaiting_teacher"
+    doubts = class.teacher.get("/doubts")
+    expect doubts.text_at("items.0.team") == "Red" and not doubts.contains("question")
   })
 }

@@ -1,6 +1,5 @@
+// Teachers record exceptions, which is also how they decide the moves that wait for them.
 import server/scenarios { move_clock, power_loss, start }
-import ./grammar { Grammar }
-import ./samples { swahili }
 import ./school {
   Class, GameJson, add_swahili, enroll, enroll_pupils, rejection, signed_in, spelled_as,
   with_server,
@@ -104,36 +103,6 @@ test "a team whose form is rejected after a week and a power loss has lost nothi
   })
 }
 
-test "a game with no move open goes on once a withdrawal or a revision opens one" {
-  is_withdrawn = each(true, false)
-  with_server(() => {
-    head = signed_in("head")
-    var grammar = swahili()
-    grammar.slots.remove_range(0, 3)
-    wider = Grammar { ..grammar, revision: 1, rules: [] }
-    grammar.slots[0].parts.truncate(2)
-    id = head.post("/languages", json.encode(Grammar { ..grammar, rules: [] })).text_at("id")
-    pupils = enroll_pupils(head, ["ann", "bo"])
-    game = Class.start(head, pupils, GameJson { ..GameJson(id, pupils), verb: "see" }).game
-
-    teams = head.get(game).json_at("teams")
-    expect head.put("/languages/{id}/exceptions/like", `{"verdict":"rejected"}`).status() == 200
-    expect head.get(game).text_at("status") == "awaiting_teacher"
-    expect head.get(game).json_at("teams") == teams
-    if is_withdrawn {
-      expect head.delete("/languages/{id}/exceptions/like").status() == 204
-    } else {
-      expect head.put("/languages/{id}", json.encode(wider)).status() == 200
-    }
-
-    expect head.get(game).text_at("status") == "playing"
-    expect head.get(game).contains(`"part":"help"`) == not is_withdrawn
-    for team in 0..2 {
-      expect head.get(game).int_at("teams.{team}.target.points") == 1
-    }
-  })
-}
-
 test "a scoring move that's accepted a week later wins its points, and the next team has its day" {
   with_server(() => {
     class = Class(signed_in("head"))
@@ -147,52 +116,6 @@ test "a scoring move that's accepted a week later wins its points, and the next 
     board = class.pupils[1].client.get(class.game)
     expect board.int_at("teams.0.score") == 2 and board.int_at("turn.number") == 4
     expect board.int_at("turn.seconds_left") >= (24h - 1s).seconds()
-  })
-}
-
-test "a word whose exception is withdrawn goes to a teacher, and play goes on" {
-  with_server(() => {
-    class = Class.with_whole_hands(signed_in("head"))
-    _ = class.record("I,now,none,eat", spelled_as("ninakula"))
-    _ = class.play(0, "eat")
-    _ = class.withdraw("I,now,none,eat")
-
-    (doubts, board) = (class.teacher.get("/doubts"), class.board(1))
-    expect doubts.int_at("items.size") == 1 and doubts.text_at("items.0.form.spelling") == "ninala"
-    entry = json.object().put("game", board.id).put("language", board.language)
-    expect doubts.json_at("items.0") == entry.put("form", board.word).finish()
-    expect board.status == :playing and board.turn?.team == "Blue"
-    move_clock(1h)
-    expect class.teacher.get(class.game).int_at("turn.seconds_left") <= (23h).seconds()
-
-    power_loss()
-    start([])
-    expect class.teacher.get("/doubts").body == doubts.body
-    _ = class.record("I,now,none,eat", spelled_as("ninakula"))
-    expect class.teacher.get("/doubts").int_at("items.size") == 0
-  })
-}
-
-test "a word that a revision puts in doubt is listed after the waiting moves" {
-  with_server(() => {
-    class = Class.with_whole_hands(signed_in("head"))
-    class.doubt_only("see")
-    expect class.teacher.get("/doubts").text_at("items.0.form.spelling") == "ninaona"
-    expect class.play(0, "we").text_at("status") == "awaiting_teacher"
-
-    both = class.teacher.get("/doubts")
-    expect both.int_at("items.size") == 2 and both.text_at("items.0.team") == "Red"
-    expect both.text_at("items.0.form.spelling") == "tunaona"
-    expect both.text_at("items.1.form.spelling") == "ninaona"
-
-    first = class.teacher.get("/doubts?limit=1")
-    second = class.teacher.get("/doubts?limit=1&from={first.text_at("next")}")
-    expect first.json_at("items") == "[{both.json_at("items.0")}]"
-    expect second.json_at("items") == "[{both.json_at("items.1")}]" and not second.contains("next")
-
-    _ = class.record("we,now,none,see", spelled_as("tunaona"))
-    expect class.board(0).word.spelling == "tunaona"
-    expect class.teacher.get("/doubts").int_at("items.size") == 0
   })
 }
 
@@ -210,27 +133,5 @@ test "a form is no longer shown as sent back once a teacher has spelled it" {
 
     played = class.play(0, "eat")
     expect played.text_at("word.spelling") == "ninakula" and played.text_at("status") == "playing"
-  })
-}
-
-test "a move needn't have the field `question`" {
-  with_server(() => {
-    class = Class.with_whole_hands(signed_in("head"))
-    (ann, bo, path) = (class.pupils[0].client, class.pupils[1].client, "{class.game}/moves")
-    expect ann.post(path, `{"part":"we"}`).text_at("word.spelling") == "tunaona"
-    expect bo.post(path, `{"part":"eat"}`).text_at("status") == "awaiting_teacher"
-  })
-}
-
-test "a blank question holds no move, and isn't passed on to a teacher" {
-  with_server(() => {
-    class = Class.with_whole_hands(signed_in("head"))
-    expect class.play(0, "we", "").text_at("status") == "playing"
-    expect class.play(1, "past", "  ").text_at("status") == "playing"
-    expect class.board(0).word.spelling == "tuliona"
-
-    expect class.play(0, "eat", "").text_at("status") == "awaiting_teacher"
-    doubts = class.teacher.get("/doubts")
-    expect doubts.text_at("items.0.team") == "Red" and not doubts.contains("question")
   })
 }

@@ -1,10 +1,8 @@
-import server/saved_state
 import ./dealing { Deal, Target }
 import ./grammar { Grammar }
 import ./language { Exception, Exceptions, Rejected, Spelled }
 import ./roles { Viewer }
-import ./samples { rejected_family, spelled, swahili, swahili_verb }
-import ./state { State }
+import ./samples { spelled, swahili, swahili_verb }
 
 // A game between two teams of one pupil each, who are named "0" and "1" as their teams are.
 type Lesson { grammar: Grammar, exceptions: Exceptions, families: Families, game: Game, rng: Rng }
@@ -260,36 +258,8 @@ test "whichever move is sent back, its team can still win as much, as soon" (see
   }
 }
 
-// A school whose game "old" has no move open, and runs on with no targets as an earlier version
-// left it.
-fn older_school() -> State {
-  lesson = Lesson(1)
-  var school = State {}
-  school.grammars.insert("", lesson.grammar)
-  school.families.put(("", "all"), rejected_family(lesson.grammar, "now,past,future"))
-  teams = lesson.game.teams.map(team => Team(team.name, team.pupils))
-  school.games.insert("old", Game { ..lesson.game, teams })
-  school.games.insert("dealt", Game { ..lesson.game, language_id: "other" })
-  school
-}
-
-fn is_allowed_for_nobody(before: State, after: State, now: Moment) -> Bool {
-  var tx = saved_state.fake_tx("", now, 0)
-  saved_state.run_rules(before, after, edit tx)
-  tx.broken_rule is none
-}
-
-test "an earlier version's game with no move open waits on the turn that it has reached, if any" {
-  (before, days) = (older_school(), each(0, 3, 20))
-  var after = copy before
-  after.update_game("old", Moment.epoch() + 24h * days)
-  expect is_allowed_for_nobody(before, after, Moment.epoch() + 24h * days)
-  game = after.games.get("old") else panic("no game")
-  expect game.clock.turn == days and game.is_stuck == (days < 20)
-}
-
-test "no game is saved running with no target, and the server's start changes no other" {
-  var after = older_school()
-  expect after.games.update(each("old", "dealt"), game => game.set_paused(true))
-  expect not is_allowed_for_nobody(older_school(), after, Moment.epoch())
+// Returns the game as an earlier version left one with no move open, which is running with no
+// targets. Only this module can build that, and state.tests needs it.
+pub fn as_earlier_version_left(game: Game) -> Game {
+  Game { ..game, teams: game.teams.map(team => Team(team.name, team.pupils)) }
 }

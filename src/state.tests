@@ -1,20 +1,19 @@
 // These tests break each rule in `State.rules` on purpose. The routes never do, so nothing else
-// would notice if a rule were weakened or removed. Those that need a game as an earlier version
-// left it are broken in game.tests, which can build one.
+// would notice if a rule were weakened or removed.
 import ./language { Exception, Rejected, Spelled }
 import ./roles { Role }
 import ./samples { rejected_family, spelled, swahili, swahili_verb }
 import ./team { Team }
-import ./game { Setup }
+import ./game { Setup, as_earlier_version_left }
 
 fn game_between(state: State, pupils: [Str]) -> Game {
   game_of(state, pupils.map(pupil => Team(pupil, [pupil])))
 }
 
-fn game_of(state: State, teams: [Team]) -> Game {
+fn game_of(state: State, teams: [Team], language_id: Str = "sw") -> Game {
   setup = Setup { name: "", verb: swahili_verb("I,now,you,see"), teams, rounds: 5, hand_size: 12 }
   var rng = random.new(1)
-  Game.start(setup, state.language("sw"), Moment.epoch(), edit rng)
+  Game.start(setup, state.language(language_id), Moment.epoch(), edit rng)
 }
 
 fn held_game(state: State) -> Game {
@@ -232,4 +231,37 @@ test "a game can't be saved if it ignores an older exception of its own language
   after.games.insert("hers", game)
   saved_state.run_rules(before, after, edit tx)
   expect (tx.broken_rule is none) == (language == "other")
+}
+
+// A school whose game "old" has no move open, and runs on with no targets as an earlier version
+// left it. Its game "dealt" is an ordinary one, in another language.
+fn older_school() -> State {
+  var school = State {}
+  for id in ["sw", "other"] { school.grammars.insert(id, swahili()) }
+  teams = ["ann", "bo"].map(pupil => Team(pupil, [pupil]))
+  school.games.insert("old", as_earlier_version_left(game_of(school, teams)))
+  school.games.insert("dealt", game_of(school, teams, "other"))
+  school.families.put(("sw", "all"), rejected_family(swahili(), "now,past,future"))
+  school
+}
+
+fn is_allowed_for_nobody(before: State, after: State, now: Moment) -> Bool {
+  var tx = saved_state.fake_tx("", now, 0)
+  saved_state.run_rules(before, after, edit tx)
+  tx.broken_rule is none
+}
+
+test "an earlier version's game with no move open waits on the turn that it has reached, if any" {
+  (before, days) = (older_school(), each(0, 3, 10))  // The game has 10 turns.
+  var after = copy before
+  after.update_game("old", Moment.epoch() + 24h * days)
+  expect is_allowed_for_nobody(before, after, Moment.epoch() + 24h * days)
+  game = after.games.get("old") else panic("no game")
+  expect game.clock.turn == days and game.is_stuck == (days < 10)
+}
+
+test "no game is saved running with no target, and the server's start changes no other" {
+  var after = older_school()
+  expect after.games.update(each("old", "dealt"), game => game.set_paused(true))
+  expect not is_allowed_for_nobody(older_school(), after, Moment.epoch())
 }

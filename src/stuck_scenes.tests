@@ -1,6 +1,11 @@
 // A game in which no move is open waits for a teacher.
+import json
 import server/scenarios { kill, move_clock, start }
-import ./school { Class, has_whole_day, rejection, signed_in, spelled_as, with_server }
+import ./grammar { Grammar }
+import ./samples { swahili }
+import ./school {
+  Class, GameJson, enroll_pupils, has_whole_day, rejection, signed_in, spelled_as, with_server,
+}
 
 with scenarios
 
@@ -69,6 +74,36 @@ test "a game that starts with no move open is dealt once there is one" {
 
     _ = class.record("we,now,none,see", spelled_as("tunaona"))
     expect has_whole_day(class.board(0), "Red") and class.wanted_parts(0)[0].part == "we"
+  })
+}
+
+test "a game with no move open goes on once a withdrawal or a revision opens one" {
+  is_withdrawn = each(true, false)
+  with_server(() => {
+    head = signed_in("head")
+    var grammar = swahili()
+    grammar.slots.remove_range(0, 3)
+    wider = Grammar { ..grammar, revision: 1, rules: [] }
+    grammar.slots[0].parts.truncate(2)
+    id = head.post("/languages", json.encode(Grammar { ..grammar, rules: [] })).text_at("id")
+    pupils = enroll_pupils(head, ["ann", "bo"])
+    game = Class.start(head, pupils, GameJson { ..GameJson(id, pupils), verb: "see" }).game
+
+    teams = head.get(game).json_at("teams")
+    expect head.put("/languages/{id}/exceptions/like", `{"verdict":"rejected"}`).status() == 200
+    expect head.get(game).text_at("status") == "awaiting_teacher"
+    expect head.get(game).json_at("teams") == teams
+    if is_withdrawn {
+      expect head.delete("/languages/{id}/exceptions/like").status() == 204
+    } else {
+      expect head.put("/languages/{id}", json.encode(wider)).status() == 200
+    }
+
+    expect head.get(game).text_at("status") == "playing"
+    expect head.get(game).contains(`"part":"help"`) == not is_withdrawn
+    for team in 0..2 {
+      expect head.get(game).int_at("teams.{team}.target.points") == 1
+    }
   })
 }
 
