@@ -1,6 +1,6 @@
 import server/scenarios { anonymous }
 import ./roles { Role }
-import ./school { enroll, signed_in, try_to_enroll, with_server }
+import ./school { Class, enroll, signed_in, try_to_enroll, with_server }
 
 with scenarios
 
@@ -63,5 +63,14 @@ test "changing your own password takes the old one" {
     expect head.put("/me/password", change.replace("head", "wrong")).status() == 403
     expect head.put("/me/password", change).status() == 200
     expect anonymous().post("/login", `{"name":"head","password":"a fresh secret"}`).status() == 200
+  })
+}
+
+test "logging out ends that session and no other" {
+  with_server(() => {
+    class = Class.of_three(signed_in("head"), hand_size: 12)
+    (first, second) = (signed_in("ann"), signed_in("ann"))
+    expect first.post("/logout", "").status() == 204
+    expect first.get(class.game).status() == 401 and second.get(class.game).status() == 200
   })
 }

@@ -5,7 +5,8 @@ import server/scenarios { TestClient, kill, move_clock, power_loss, start }
 import ./board { Board }
 import ./language { Form }
 import ./school {
-  Class, GameJson, add_swahili, enroll_pupils, rejection, signed_in, spelled_as, with_server,
+  Class, GameJson, add_swahili, enroll_pupils, read_one_by_one, rejection, signed_in, spelled_as,
+  with_server,
 }
 
 with scenarios
@@ -133,6 +134,22 @@ test "a word whose exception is withdrawn goes to a teacher, and play goes on" {
     expect class.teacher.get("/doubts").body == doubts.body
     _ = class.record("I,now,none,eat", spelled_as("ninakula"))
     expect class.teacher.get("/doubts").int_at("items.size") == 0
+  })
+}
+
+test "waiting moves are listed oldest first, though games are listed newest first" {
+  with_server(() => {
+    a = Class.of_three(signed_in("head"), hand_size: 12)
+    (b, c) = (a.another_game(), a.another_game())
+    for class in [b, c, a] { _ = class.play(0, "eat") }
+
+    for client in [a.teacher, a.pupils[1].client] {
+      expect read_one_by_one(client, "/games", "id")
+        == [c.board(0).id, b.board(0).id, a.board(0).id]
+    }
+
+    expect read_one_by_one(a.teacher, "/doubts", "game")
+      == [b.board(0).id, c.board(0).id, a.board(0).id]
   })
 }
 

@@ -135,3 +135,22 @@ test "a form is no longer shown as sent back once a teacher has spelled it" {
     expect played.text_at("word.spelling") == "ninakula" and played.text_at("status") == "playing"
   })
 }
+
+test "a move that was sent back is shown whenever its form is rejected, until the verb changes" {
+  with_server(() => {
+    class = Class.of_three(signed_in("head"), hand_size: 12)
+    _ = class.play(0, "eat")
+    _ = class.record("I,now,none,eat", rejection)
+    expect class.board(0).sent_back?.verb == "I,now,none,eat"
+    _ = class.withdraw("I,now,none,eat")
+    expect class.board(0).sent_back is none
+
+    _ = class.decide("eat", rejection)
+    again = class.board(0).sent_back
+    expect again?.verb == "I,now,none,eat" and again?.family == "eat"
+    expect class.board(1).sent_back is none
+
+    expect class.play(0, "past").status() == 200
+    expect class.board(0).sent_back is none and class.teachers_board().sent_back is none
+  })
+}

@@ -1,8 +1,9 @@
-import server/scenarios { Reply, TestClient, anonymous, power_loss, start, stored_rows }
+import server/scenarios { Reply, anonymous, power_loss, start, stored_rows }
 import ./grammar { Part, Slot }
 import ./samples { spelled }
 import ./school {
-  Class, GameJson, add_swahili, enroll, rejection, shaped_as, signed_in, with_server,
+  Class, GameJson, add_swahili, enroll, read_one_by_one, rejection, shaped_as, signed_in,
+  with_server,
 }
 
 with scenarios
@@ -75,23 +76,13 @@ test "a family names up to 50 parts" {
   })
 }
 
-fn names_from(client: TestClient, path: Str, cursor: Str) -> List<Text> {
-  page = client.get("{path}?limit=1&from={cursor}")
-  name = page.text_at("items.0.family")
-  if page.contains(`"next"`) {
-    [name] + names_from(client, path, page.text_at("next"))
-  } else {
-    [name]
-  }
-}
-
 test "anyone signed in pages through one language's families, in byte order" {
   with_server(() => {
     (class, other) = (empty_class(), empty_class())
     for parts in ["we", "none,eat", "me,I", "eat", "I"] { _ = class.decide(parts, rejection) }
     _ = other.decide("past", rejection)
     (ann, path) = (enroll(class.teacher, "ann", :pupil).client, "{class.language}/families")
-    expect names_from(ann, path, "") == ["I", "I,me", "eat", "eat,none", "we"]
+    expect read_one_by_one(ann, path, "family") == ["I", "I,me", "eat", "eat,none", "we"]
     expect anonymous().get(path).status() == 401
   })
 }

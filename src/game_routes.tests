@@ -2,7 +2,8 @@ import tasks
 import server/scenarios { kill, move_clock, start }
 import ./board { Board, TurnView }
 import ./school {
-  Class, GameJson, TeamJson, enroll, log_in, rejection, signed_in, try_to_start, with_server,
+  Class, GameJson, TeamJson, enroll, expect_refusal, log_in, rejection, signed_in, try_to_start,
+  with_server,
 }
 
 with scenarios
@@ -199,5 +200,30 @@ test "for 14 days, a repeated move or pass changes nothing and gets its first re
       expect after.turn?.number == before.turn?.number
         and after.turn?.deadline == before.turn?.deadline
     }
+  })
+}
+
+test "a move that was refused is tried anew under the same key, and then played only once" {
+  with_server(() => {
+    class = Class.of_three(signed_in("head"), hand_size: 12)
+    bo = class.pupils[1].with_key("k")
+    expect_refusal(bo.play(class, "past"), 409, "not_your_turn")
+    _ = class.pass(0)
+    played = bo.play(class, "past")
+    expect played.text_at("word.spelling") == "niliona"
+    expect bo.play(class, "past").body == played.body
+    expect class.teacher.get("{class.game}/moves").int_at("items.size") == 1
+  })
+}
+
+test "a pass that's repeated after 15 days is a new pass" {
+  with_server(() => {
+    class = Class.of_three(signed_in("head"), hand_size: 12)
+    _ = class.pupils[0].with_key("k").pass(class)
+    move_clock(24h * 15 + 1h)
+    ann = log_in("ann").with_key("k")
+    expect ann.board(class).turn is some(TurnView { team: "Red", number: 17, .. })
+    expect ann.pass(class).status() == 200
+    expect ann.board(class).turn is some(TurnView { team: "Blue", number: 18, .. })
   })
 }

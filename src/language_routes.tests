@@ -1,6 +1,7 @@
 import server/scenarios { anonymous }
-import ./samples { swahili_json }
-import ./school { Class, add_swahili, enroll, signed_in, with_server }
+import ./grammar { Part, Slot }
+import ./samples { spelled, swahili_json }
+import ./school { Class, add_swahili, enroll, expect_refusal, signed_in, with_server }
 
 test "a grammar is saved only if it's valid, and comes from staff" with scenarios {
   with_server(() => {
@@ -79,6 +80,22 @@ test "a part or a language can't be removed while a game or an exception needs i
     expect teacher.put(class.language, without).status() == 200
     expect teacher.delete(class.language).status() == 204
     expect teacher.get(class.language).status() == 404
+  })
+}
+
+test "during a game a revision can add a part, but can't add or rename a slot" with scenarios {
+  with_server(() => {
+    class = Class.of_three(signed_in("head"), hand_size: 12)
+    deals = class.deals()
+    hear = Part { id: "hear", spelling: spelled("sikia"), meaning: "hear" }
+    expect_refusal(class.revise(grammar => grammar.slots[1].name = "tense"), 409, "in_use")
+    sense = Slot { name: "sense", parts: [hear] }
+    expect_refusal(class.revise(grammar => grammar.slots.push(sense)), 409, "in_use")
+
+    expect class.revise(grammar => grammar.slots[3].parts.push(hear)).int_at("revision") == 2
+    expect class.form("I,now,none,hear").spelling == "ninasikia"
+    expect class.deals() == deals
+    expect_refusal(class.play(0, "hear"), 409, "not_in_hand")
   })
 }
 

@@ -1,7 +1,7 @@
 // Helpers for the tests that run the real server on a simulated network, disk and clock.
 import json
 import server/scenarios { Reply, TestClient, anonymous, as_user }
-import ./board { Board }
+import ./board { Board, TargetView }
 import ./grammar { Grammar }
 import ./language { Explained, Form }
 import ./main
@@ -38,6 +38,22 @@ pub fn enroll_pupils(staff: TestClient, names: [Str]) -> List<Person> {
 // Returns the new language's id.
 pub fn add_swahili(teacher: TestClient) -> Text {
   teacher.post("/languages", swahili_json()).text_at("id")
+}
+
+// Reads a list one item to a page, and returns this field of each.
+pub fn read_one_by_one(client: TestClient, path: Str, field: Str) -> List<Text> {
+  var values = List<Text>(), cursor = ""
+  loop {
+    page = client.get("{path}?limit=1&from={cursor}")
+    expect page.int_at("items.size") == 1
+    values.push(page.text_at("items.0.{field}"))
+    if not page.contains(`"next"`) { return values }
+    cursor = page.text_at("next")
+  }
+}
+
+pub fn expect_refusal(reply: Reply, status: Int, code: Str) {
+  expect reply.status() == status and reply.text_at("error") == code
 }
 
 pub data TeamJson { name: Text, pupils: List<Text> }
@@ -159,6 +175,10 @@ pub fn Class.play(self, team: Int, part: Str, question: Text? = none) -> Reply {
 pub fn Class.pass(self, team: Int) -> Reply { @pupils[team].pass(self) }
 
 pub fn Class.teachers_board(self) -> Board { json.decode<Board>(@teacher.get(@game).body) }
+
+pub fn Class.deals(self) -> List<(List<Explained>?, TargetView?)> {
+  @teachers_board().teams.map(team => (team.hand, team.target))
+}
 
 pub fn has_whole_day(board: Board, team: Str) -> Bool {
   board.status == :playing

@@ -2,9 +2,10 @@
 import json
 import tasks
 import server/scenarios { kill, move_clock, start }
-import ./board { Board, TargetView }
-import ./language { Explained }
-import ./school { Class, Person, GameJson, add_swahili, enroll, signed_in, with_server }
+import ./board { Board }
+import ./school {
+  Class, Person, GameJson, add_swahili, enroll, expect_refusal, signed_in, with_server,
+}
 
 with scenarios
 
@@ -25,17 +26,9 @@ fn Class.with_red(self, red: [Text], rounds: Int = 10) -> Class {
 
 fn Class.rosters(self) -> List<List<Text>> { @teachers_board().teams.map(team => team.pupils) }
 
-fn Class.deals(self) -> List<(List<Explained>?, TargetView?)> {
-  @teachers_board().teams.map(team => (team.hand, team.target))
-}
-
 fn Person.games(self) -> List<Text> {
   list = @client.get("/games")
   List.filled_by(list.int_at("items.size"), i => "/games/{list.text_at("items.{i}.id")}")
-}
-
-fn expect_refusal(reply: scenarios.Reply, status: Int, code: Str) {
-  expect reply.status() == status and reply.text_at("error") == code
 }
 
 test "a pupil who joins a team has its hand and target, and can play its current turn" {
@@ -155,6 +148,26 @@ test "a team that's halfway to its target still is after a pupil leaves it in a 
   })
 }
 
+test "a team with no turn left is dealt nothing when a pupil leaves it" {
+  with_server(() => {
+    class = Class.of_three(signed_in("head"), rounds: 1, hand_size: 12)
+    _ = class.pass(0)
+    before = class.teachers_board()
+    expect before.teams[0].target is not none
+
+    expect class.take_out(class.pupils[2].id).status() == 204
+    after = class.teachers_board()
+    expect after.teams[0].hand?.size == 0 and after.teams[0].target is none
+    expect after.teams[1] == before.teams[1] and after.turn?.deadline == before.turn?.deadline
+
+    _ = class.pass(1)
+    expect class.teachers_board().winners == ["Red", "Blue"]
+    for action in ["pause", "resume"] {
+      expect_refusal(class.teacher.post("{class.game}/{action}", ""), 409, "game_over")
+    }
+  })
+}
+
 test "only a teacher changes a team, and only by its exact name and a pupil's id" {
   with_class((class, cy) => {
     (ann, before) = (class.pupils[0], class.rosters())
@@ -230,6 +243,19 @@ test "a removed account can be taken out but not put in, and a team keeps its la
     expect_refusal(class.put_pupil(cy.id, "Red"), 400, "bad_teams")
     expect_refusal(class.take_out(ann), 409, "last_pupil")
     expect class.play(0, "past").status() == 200
+  })
+}
+
+test "a removed account can be a team's last pupil" {
+  with_server(() => {
+    class = Class.of_three(signed_in("head"), hand_size: 12)
+    (ann, cy) = (class.pupils[0].id, class.pupils[2].id)
+    expect class.teacher.delete("/people/{cy}").status() == 204
+    expect class.take_out(ann).status() == 204
+    expect class.rosters()[0] == [cy] and class.teachers_board().status == :playing
+    expect_refusal(class.take_out(cy), 409, "last_pupil")
+    expect class.put_pupil(ann, "Red").status() == 200
+    expect class.take_out(cy).status() == 204
   })
 }
 
