@@ -1,6 +1,5 @@
-import ./family { Families }
-import ./language { Exception, Exceptions, Rejected, Spelled }
-import ./samples { rejected_family, spelled, swahili, swahili_verb }
+import ./language { Exception, Rejected, Spelled }
+import ./samples { TestLanguage, rejected_family, spelled, swahili, swahili_verb }
 
 // Three slots of two parts. Its eight verbs are the corners of a cube, numbered by three bits.
 fn cube() -> Grammar {
@@ -17,21 +16,18 @@ fn corner(grammar: Grammar, bits: Int) -> Verb {
 
 test "whichever verbs are rejected, a target is as far away as was asked and is possible" {
   grammar = cube()
-  (start, families) = (corner(grammar, 0), Families())
+  start = corner(grammar, 0)
   for rejected in 0..256 {
     is_open = List.filled_by(8, bits => ((rejected >> bits) & 1) == 0)
-    var exceptions = Exceptions(), rng = random.new(rejected)
+    var source = TestLanguage { grammar }, rng = random.new(rejected)
     for bits in 0..8 {
-      if not is_open[bits] {
-        exceptions.put(("", corner(grammar, bits).key()), :rejected(Rejected {}))
-      }
+      if not is_open[bits] { source.record(corner(grammar, bits), :rejected(Rejected {})) }
     }
 
     near = [1, 2, 4].filter(bits => is_open[bits])
     far = [3, 5, 6].filter(bits => is_open[bits] and near.any(via => (bits & via) != 0))
     for steps in 1..=2 {
-      dealt =
-        deal(Language { id: "", grammar, exceptions, families }, start, 2, steps, none, edit rng)
+      dealt = deal(source.language(), start, 2, steps, none, edit rng)
       target = dealt.target else {
         expect near.is_empty()
         continue
@@ -51,16 +47,9 @@ test "whichever verbs are rejected, a target is as far away as was asked and is 
 }
 
 test "a hand has different parts from every slot, and none that's in the verb" (seed: u16) {
-  (exceptions, families, verb) = (Exceptions(), Families(), swahili_verb("I,now,you,see"))
+  (source, verb) = (TestLanguage {}, swahili_verb("I,now,you,see"))
   var rng = random.new(seed)
-  hand = deal(
-    Language { id: "", grammar: swahili(), exceptions, families },
-    verb,
-    5,
-    2,
-    none,
-    edit rng,
-  ).hand
+  hand = deal(source.language(), verb, 5, 2, none, edit rng).hand
   expect hand.size == 5 and Set.of(hand.map(piece => piece.part)).size == 5
   expect Set.of(hand.map(piece => piece.slot)).size == 4
   expect not hand.any(piece => verb.has(piece))
@@ -76,13 +65,9 @@ test "a target is out of reach without its parts, or once each way to it is reje
     ([we, past], ["we,past,you,see"], false),
   )
 
-  var exceptions = Exceptions()
-  for ids in rejected {
-    exceptions.put(("", swahili_verb(ids).key()), :rejected(Rejected {}))
-  }
-
-  families = Families()
-  language = Language { id: "", grammar: swahili(), exceptions, families }
+  var source = TestLanguage {}
+  for ids in rejected { source.record(swahili_verb(ids), :rejected(Rejected {})) }
+  language = source.language()
   dealt = Deal { hand, target: Target { pieces: [we, past], points: 2 } }
   expect dealt.is_in_reach(language.rulings(), swahili_verb("I,now,you,see")) == expected
 }
@@ -105,13 +90,12 @@ test "whatever families and exceptions there are, the search finds what a plain 
   (grammar, start) = (swahili(), swahili_verb("I,now,you,see"))
   var rng = random.new(seed)
   deck = shuffled_deck(grammar, start, edit rng)
-  var exceptions = Exceptions(), families = Families(), pieces = deck + start.pieces
+  var source = TestLanguage { grammar }, pieces = deck + start.pieces
   for _ in 0..30 {
     rng.shuffle(edit pieces)
     named = pieces.first_items(rng.between(1, 6))
     if rng.chance(0.7) {
-      decision = rejected_family(grammar, named.map(piece => piece.part).join(","))
-      families.put(("", decision.family.name()), decision)
+      source.decide(rejected_family(grammar, named.map(piece => piece.part).join(",")))
     } else {
       var verb = copy start
       for piece in named.first_items(2) { verb = verb.changed(piece) }
@@ -121,10 +105,10 @@ test "whatever families and exceptions there are, the search finds what a plain 
         :rejected(Rejected {})
       }
 
-      exceptions.put(("", verb.key()), exception)
+      source.record(verb, exception)
     }
 
-    language = Language { id: "", grammar, exceptions, families }
+    language = source.language()
     expect find_route(language, start, deck, 2) == plain_route(language, start, deck)
   }
 }

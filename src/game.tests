@@ -1,34 +1,27 @@
 import ./dealing { Deal, Target }
-import ./grammar { Grammar }
-import ./language { Exception, Exceptions, Rejected, Spelled }
+import ./language { Exception, Rejected, Spelled }
 import ./roles { Viewer }
-import ./samples { spelled, swahili, swahili_verb }
+import ./samples { TestLanguage, spelled, swahili_verb }
 
 // A game between two teams of one pupil each, who are named "0" and "1" as their teams are.
-type Lesson { grammar: Grammar, exceptions: Exceptions, families: Families, game: Game, rng: Rng }
+type Lesson { source: TestLanguage, game: Game, rng: Rng }
 
 fn Lesson.new(seed: Int, rounds: Rounds = 10) -> Lesson {
-  var grammar = swahili(), rng = random.new(seed)
-  grammar.slots[3].parts.truncate(3)  // This leaves out the doubtful root.
-  (exceptions, families, teams) =
-    (Exceptions(), Families(), ["0", "1"].map(name => Team(name, [name])))
+  var source = TestLanguage {}, rng = random.new(seed)
+  source.grammar.slots[3].parts.truncate(3)  // This leaves out the doubtful root.
+  teams = ["0", "1"].map(name => Team(name, [name]))
   setup = Setup { name: "", verb: swahili_verb("I,now,you,see"), teams, rounds, hand_size: 8 }
-  game =
-    Game.start(setup, Language { id: "", grammar, exceptions, families }, Moment.epoch(), edit rng)
-  Lesson { grammar, exceptions, families, game, rng }
+  game = Game.start(setup, source.language(), Moment.epoch(), edit rng)
+  Lesson { source, game, rng }
 }
 
 fn Lesson.play(edit self, team: Int, piece: Piece, question: Text? = none) {
-  language = Language { id: "", grammar: @grammar, exceptions: @exceptions, families: @families }
-  @game.play(language, "{team}", piece.part, question, edit @rng)
+  @game.play(@source.language(), "{team}", piece.part, question, edit @rng)
 }
 
 fn Lesson.record(edit self, verb: Verb, exception: Exception) {
-  @exceptions.put(("", verb.key()), exception)
-  @game.follow_language(
-    Language { id: "", grammar: @grammar, exceptions: @exceptions, families: @families },
-    edit @rng,
-  )
+  @source.record(verb, exception)
+  @game.follow_language(@source.language(), edit @rng)
 }
 
 fn Lesson.wait(edit self, time: Duration) { @game.catch_up(@game.clock.as_of + time) }

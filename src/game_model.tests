@@ -4,10 +4,10 @@ import random
 import ./board { Board }
 import ./dealing { Deal }
 import ./game { Game, Refusal, Setup }
-import ./family { Decision, Families, Family, Shaped }
-import ./language { Exception, Exceptions, Language, Rejected, Spelled }
+import ./family { Decision, Family, Shaped }
+import ./language { Exception, Language, Rejected, Spelled }
 import ./roles { Viewer }
-import ./samples { rejected_family, spelled, swahili, swahili_verb }
+import ./samples { TestLanguage, rejected_family, spelled, swahili, swahili_verb }
 import ./team { Team }
 import ./verb { Piece, Verb }
 
@@ -212,159 +212,220 @@ fn expect_shown_parts_in_use(game: Game, language: Language) {
   }
 }
 
-fn change_a_team(edit game: Game, edit model: Model, language: Language, edit rng: random.Rng) {
-  (pupil, is_pupil, deals) = ("{rng.below(6)}", rng.chance(0.9), deals_in(game))
-  team = if rng.chance(0.7) { some(rng.below(team_count + 1)) } else { none }
-  old_team = model.team_of(pupil)
-  expected = model.reseat(pupil, is_pupil, team)
+// What one step may do. `weight` says how often it's drawn, relative to the others.
+table Action                 | weight: Size | changes_language: Bool {
+  play                       | 9            | false
+  pass                       | 1            | false
+  pause_or_resume            | 1            | false
+  let_time_pass              | 3            | false
+  withdraw_exception         | 1            | true
+  reject_family              | 2            | true
+  withdraw_rejected_families | 1            | true
+  shape_or_unshape_eat       | 1            | true
+  revise_doubt_of_eat        | 1            | true
+  record_exception           | 5            | true
+}
+
+const weighted_actions = Action.all.flat_map(action => List.filled(action.weight, action))
+
+// Who would move in a step and with what, and the form that a teacher would rule on.
+data Choice { team: Int, pupil: Text, piece: Piece, form: List<Piece> }
+
+// A real game and the model of it. Each action is done to both. A refusal shows as a game that
+// hasn't changed, which is then compared with the model.
+type Trial {
+  game: Game,
+  model: Model,
+  source: TestLanguage,
+  rng: random.Rng,
+  now: Moment = Moment.epoch(),
+}
+
+fn Trial.new(seed: Int) -> Trial {
+  (source, verb) = (TestLanguage {}, swahili_verb("I,now,you,see"))
+  teams = List.filled_by(team_count, i => Team("{i}", ["{i}"]))
+  setup = Setup { name: "", verb, teams, rounds, hand_size: 3 }
+  var rng = random.new(seed)
+  game = Game.start(setup, source.language(), Moment.epoch(), edit rng)
+  pieces = source.grammar.slots.flat_map(slot => slot.parts.map(part => Piece {
+    slot: slot.name,
+    part: part.id,
+  }))
+
+  Trial { game, model: Model { pieces, word: verb.pieces }, source, rng }
+}
+
+test "a game agrees with the model" (seed: u32) {
+  var trial = Trial(seed)
+  for step in 0..150 {
+    if trial.rng.chance(0.3) { trial.change_a_team() }
+    trial.take_a_step()
+    if step % 10 == 0 {
+      expect_shown_parts_in_use(trial.game, trial.source.language())
+    }
+  }
+}
+
+fn Trial.take_a_step(edit self) {
+  (deals, word, was_stuck) = (deals_in(@game), copy @model.word, @model.is_stuck())
+  choice = @choose(deals)
+  action = weighted_actions[@rng.below(weighted_actions.size)]
+  match action {
+    :play => @play(choice, deals)
+    :pass => @pass(choice)
+    :pause_or_resume => @pause_or_resume()
+    :let_time_pass => @let_time_pass()
+    :withdraw_exception => @withdraw_exception(choice.form)
+    :reject_family => @reject_family(choice)
+    :withdraw_rejected_families => @withdraw_rejected_families()
+    :shape_or_unshape_eat => @shape_or_unshape_eat()
+    :revise_doubt_of_eat => @revise_doubt_of_eat()
+    :record_exception => @record_exception(choice.form)
+  }
+
+  if action.changes_language {
+    if was_stuck and not @model.is_stuck() { @model.hours_left = 24 }
+    @model.look_again(deals)
+    @game.follow_language(@source.language(), edit @rng)
+  }
+
+  @model.note_new_deals(deals)
+  @model.expect_to_match(@game)
+  @model.expect_nothing_lost(@game, deals, has_moved: @model.word != word)
+}
+
+// It's mostly the team to move, with a piece from its own hand.
+fn Trial.choose(edit self, deals: [Deal]) -> Choice {
+  team = if @rng.chance(0.9) { @model.turn % team_count } else { @rng.below(team_count) }
+  pupil = @rng.choice(@model.pupils_in(team)) else panic("a team has no pupil")
+  owner = if @rng.chance(0.9) { team } else { @rng.below(team_count) }
+  piece = @rng.choice(deals[owner].hand) else copy @model.word[0]
+
+  // A teacher rules on the held form, or on one that the team might make.
+  var form = swapped(@model.word, piece)
+  if @rng.chance(0.5) and @rng.choice(deals[owner].hand) is some(other) {
+    form = swapped(form, other)
+  }
+
+  if @rng.chance(0.7) and @model.waiting is some(waiting) { form = waiting }
+  Choice { team, pupil, piece, form }
+}
+
+fn Trial.play(edit self, choice: Choice, deals: [Deal]) {
+  asks = @rng.chance(0.2)
+  question = if asks {
+    @rng.choice(questions)
+  } else if @rng.chance(0.5) {
+    @rng.choice(blanks)
+  } else {
+    none
+  }
+
+  @model.play(choice.team, choice.piece, asks, deals)
+  @game.play(@source.language(), choice.pupil, choice.piece.part, question, edit @rng) catch _ {}
+}
+
+fn Trial.pass(edit self, choice: Choice) {
+  if @model.may_act(choice.team) { @model.end_turn() }
+  @game.pass(choice.pupil) catch _ {}
+}
+
+fn Trial.pause_or_resume(edit self) {
+  @model.is_paused = @rng.chance(0.3)
+  @game.set_paused(@model.is_paused) catch _ {}
+}
+
+fn Trial.let_time_pass(edit self) {
+  hours = @rng.below(30)
+  for _ in 0..hours { @model.wait_an_hour() }
+  @now += 1h * hours
+  @game.catch_up(@now)
+}
+
+fn Trial.record_exception(edit self, form: [Piece]) {
+  is_word = @rng.chance(0.5)
+  @model.is_word[form] = is_word
+  @source.record(Verb { pieces: form }, decision(is_word))
+}
+
+fn Trial.withdraw_exception(edit self, form: [Piece]) {
+  _ = @model.is_word.swap_remove(form)
+  @source.withdraw(Verb { pieces: form })
+}
+
+// This family is only ever shaped, and every other is only ever rejected.
+const shaped_family = "I,eat"
+
+fn Trial.reject_family(edit self, choice: Choice) {
+  var named = choice.form.filter(_ => @rng.chance(0.6))
+  named.push_unique(choice.piece)
+
+  // A whole slot holds every verb, so only those with an exception are then open.
+  if @rng.chance(0.15) {
+    named = @model.pieces.filter(each => each.slot == choice.piece.slot)
+  }
+
+  rejection = rejected_family(@source.grammar, named.map(one => one.part).join(","))
+  if rejection.family.name() == shaped_family { return }
+  @model.rejected_families.push(named)
+  @source.decide(rejection)
+}
+
+fn Trial.withdraw_rejected_families(edit self) {
+  @model.rejected_families.clear()
+  for (_, name) in @source.families.all().keys() {
+    if name != shaped_family { @source.withdraw_family(name) }
+  }
+}
+
+fn Trial.shape_or_unshape_eat(edit self) {
+  @model.is_eat_shaped = not @model.is_eat_shaped
+  if @model.is_eat_shaped {
+    @source.decide(shaped_eat())
+  } else {
+    @source.withdraw_family(shaped_family)
+  }
+}
+
+fn Trial.revise_doubt_of_eat(edit self) {
+  @model.is_eat_doubtful = @rng.chance(0.6)
+  @source.grammar.slots[3].parts[3].is_doubtful = @model.is_eat_doubtful
+}
+
+fn Trial.change_a_team(edit self) {
+  (pupil, is_pupil, deals) = ("{@rng.below(6)}", @rng.chance(0.9), deals_in(@game))
+  team = if @rng.chance(0.7) { some(@rng.below(team_count + 1)) } else { none }
+  old_team = @model.team_of(pupil)
+  expected = @model.reseat(pupil, is_pupil, team)
   var refusal: Refusal? = none
   {
     if team is some(new) {
-      game.put_pupil(language, pupil, is_pupil, "{new}", edit rng)
+      @game.put_pupil(@source.language(), pupil, is_pupil, "{new}", edit @rng)
     } else {
-      game.take_out_pupil(language, pupil, edit rng)
+      @game.take_out_pupil(@source.language(), pupil, edit @rng)
     }
   } catch reason {
     refusal = reason
   }
 
   expect refusal == expected
-  for at, deal in deals_in(game) {
-    if at != old_team or model.team_of(pupil) == at {
+  for at, deal in deals_in(@game) {
+    if at != old_team or @model.team_of(pupil) == at {
       expect deal == deals[at]
       continue
     }
 
     // The team that the pupil has left is dealt again.
-    model.played.retain((turn, _) => turn % team_count != at)
-    if not model.has_turn_left(at) {
+    @model.played.retain((turn, _) => turn % team_count != at)
+    if not @model.has_turn_left(at) {
       expect deal == Deal {}
       continue
     }
 
     (some(lost), some(new)) = (deals[at].target, deal.target) else panic("a team has no target")
-    distance = lost.pieces.count(piece => not model.word.has(piece))
-    expect new.points == lost.points and model.reaches(model.word, deal.hand, new.pieces, distance)
-  }
-}
-
-test "a game agrees with the model" (seed: u32) {
-  verb = swahili_verb("I,now,you,see")
-  teams = List.filled_by(team_count, i => Team("{i}", ["{i}"]))
-  setup = Setup { name: "", verb, teams, rounds, hand_size: 3 }
-  var grammar = swahili(), families = Families()
-  var exceptions = Exceptions(), rng = random.new(seed), now = Moment.epoch()
-  var game = Game.start(setup, Language { id: "", grammar, exceptions, families }, now, edit rng)
-  pieces =
-    grammar.slots.flat_map(slot => slot.parts.map(part => Piece { slot: slot.name, part: part.id }))
-  var model = Model { pieces, word: verb.pieces }
-
-  for step in 0..150 {
-    if rng.chance(0.3) {
-      change_a_team(
-        edit game,
-        edit model,
-        Language { id: "", grammar, exceptions, families },
-        edit rng,
-      )
-    }
-
-    (deals, word, was_stuck) = (deals_in(game), copy model.word, model.is_stuck())
-    team = if rng.chance(0.9) { model.turn % team_count } else { rng.below(team_count) }
-    pupil = rng.choice(model.pupils_in(team)) else panic("a team has no pupil")
-    owner = if rng.chance(0.9) { team } else { rng.below(team_count) }
-    piece = rng.choice(deals[owner].hand) else copy model.word[0]
-
-    // A teacher rules on the held form, or on one that the team might make.
-    var form = swapped(model.word, piece)
-    if rng.chance(0.5) and rng.choice(deals[owner].hand) is some(other) {
-      form = swapped(form, other)
-    }
-
-    if rng.chance(0.7) and model.waiting is some(waiting) { form = waiting }
-    key = (Text(""), Verb { pieces: form }.key())
-
-    // A refusal shows as a game that hasn't changed, which is then compared with the model.
-    action = rng.below(25)
-    match action {
-      0..=8 => {
-        asks = rng.chance(0.2)
-        question = if asks {
-          rng.choice(questions)
-        } else if rng.chance(0.5) {
-          rng.choice(blanks)
-        } else {
-          none
-        }
-
-        model.play(team, piece, asks, deals)
-        language = Language { id: "", grammar, exceptions, families }
-        game.play(language, pupil, piece.part, question, edit rng) catch _ {}
-      }
-      9 => {
-        if model.may_act(team) { model.end_turn() }
-        game.pass(pupil) catch _ {}
-      }
-      10 => {
-        model.is_paused = rng.chance(0.3)
-        game.set_paused(model.is_paused) catch _ {}
-      }
-      11..=13 => {
-        hours = rng.below(30)
-        for _ in 0..hours { model.wait_an_hour() }
-        now += 1h * hours
-        game.catch_up(now)
-      }
-      14 => {
-        _ = model.is_word.swap_remove(form)
-        exceptions.remove(key)
-      }
-      15 | 16 => {
-        var named = form.filter(_ => rng.chance(0.6))
-        named.push_unique(piece)
-
-        // A whole slot holds every verb, so only those with an exception are then open.
-        if rng.chance(0.15) { named = pieces.filter(each => each.slot == piece.slot) }
-        rejection = rejected_family(grammar, named.map(one => one.part).join(","))
-        if rejection.family.name() == "I,eat" { continue }  // That's the one that's shaped.
-        model.rejected_families.push(named)
-        families.put(("", rejection.family.name()), rejection)
-      }
-      17 => {
-        model.rejected_families.clear()
-        for row in families.all().keys() {
-          if row.1 != "I,eat" { families.remove(row) }
-        }
-      }
-      18 => {
-        model.is_eat_shaped = not model.is_eat_shaped
-        families.remove(("", "I,eat"))
-        if model.is_eat_shaped { families.put(("", "I,eat"), shaped_eat()) }
-      }
-      19 => {
-        model.is_eat_doubtful = rng.chance(0.6)
-        grammar.slots[3].parts[3].is_doubtful = model.is_eat_doubtful
-      }
-      else => {
-        is_word = rng.chance(0.5)
-        model.is_word[form] = is_word
-        exceptions.put(key, decision(is_word))
-      }
-    }
-
-    // Those are the changes to the language.
-    if action >= 14 {
-      if was_stuck and not model.is_stuck() { model.hours_left = 24 }
-      model.look_again(deals)
-      game.follow_language(Language { id: "", grammar, exceptions, families }, edit rng)
-    }
-
-    model.note_new_deals(deals)
-    model.expect_to_match(game)
-    model.expect_nothing_lost(game, deals, has_moved: model.word != word)
-    if step % 10 == 0 {
-      expect_shown_parts_in_use(game, Language { id: "", grammar, exceptions, families })
-    }
+    distance = lost.pieces.count(piece => not @model.word.has(piece))
+    expect new.points == lost.points
+      and @model.reaches(@model.word, deal.hand, new.pieces, distance)
   }
 }
 
@@ -374,5 +435,5 @@ fn decision(is_word: Bool) -> Exception {
 
 fn shaped_eat() -> Frozen<Decision> {
   shapes = Map.of_pairs([(Text("eat"), spelled("kula"))])
-  Frozen.of(Decision(Family.parse(swahili(), "I,eat"), :shaped(Shaped { shapes })))
+  Frozen.of(Decision(Family.parse(swahili(), shaped_family), :shaped(Shaped { shapes })))
 }

@@ -1,8 +1,8 @@
 // What the tests play with.
 import json
-import ./family { Decision, Family }
+import ./family { Decision, Families, Family }
 import ./grammar { Grammar }
-import ./language { Rejected }
+import ./language { Exception, Exceptions, Language, Rejected }
 import ./spelling { Spelling }
 import ./verb { Verb }
 
@@ -19,6 +19,29 @@ pub fn spelled(letters: Str) -> Spelling { Spelling.read(letters) else panic("to
 pub fn rejected_family(grammar: Grammar, ids: Str) -> Frozen<Decision> {
   Frozen.of(Decision(Family.parse(grammar, ids), :rejected(Rejected {})))
 }
+
+// Owns the tables that a Language borrows, as the store does in the server.
+pub data TestLanguage {
+  grammar: Grammar = swahili(),
+  exceptions: Exceptions = Exceptions(),
+  families: Families = Families(),
+}
+
+pub fn TestLanguage.language(self) -> Language {
+  Language { id: "", grammar: @grammar, exceptions: @exceptions, families: @families }
+}
+
+pub fn TestLanguage.record(edit self, verb: Verb, exception: Exception) {
+  @exceptions.put(("", verb.key()), exception)
+}
+
+pub fn TestLanguage.withdraw(edit self, verb: Verb) { @exceptions.remove(("", verb.key())) }
+
+pub fn TestLanguage.decide(edit self, decision: Frozen<Decision>) {
+  @families.put(("", decision.family.name()), decision)
+}
+
+pub fn TestLanguage.withdraw_family(edit self, name: Str) { @families.remove(("", name)) }
 
 // Each verb's ids, in the order that they're written.
 pub fn every_verb(grammar: Grammar) -> List<List<Text>> {
