@@ -35,7 +35,8 @@ pub spec fn has_open_move(language: Language, verb: Verb) -> Bool {
   }
 }
 
-pub fn is_open_move(language: Language, verb: Verb, piece: Piece) -> Bool {
+// Returns whether this one piece would make such a verb.
+pub fn is_playable(language: Language, verb: Verb, piece: Piece) -> Bool {
   claim if result { has_open_move(language, verb) }
 
   is_known = language.grammar.slots.any(slot => {
@@ -48,7 +49,8 @@ pub fn is_open_move(language: Language, verb: Verb, piece: Piece) -> Bool {
     and language.rulings().allows(verb.changed(piece))
 }
 
-pub fn can_move(language: Language, verb: Verb) -> Bool {
+// Works out `has_open_move`, by trying every part.
+pub fn search_for_move(language: Language, verb: Verb) -> Bool {
   claim result == has_open_move(language, verb)
 
   rulings = language.rulings()

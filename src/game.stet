@@ -82,9 +82,11 @@ pub fn Game.start(take setup: Setup, language: Language, now: Moment, edit rng: 
   require setup.teams.size >= 2
   claim succeeds == (language.form(setup.verb).status is :generated | :exception)
   claim if succeeds { result.verb == setup.verb }
-  claim if succeeds { result.is_fairly_dealt(setup.teams, language) }
+  claim if succeeds { result.is_stuck_or_fairly_dealt(setup.teams, language) }
   claim if succeeds { result.runs_only_with_a_move(language) }
-  claim if succeeds { result.follows(language.exceptions, language.families) }
+  claim if succeeds {
+    result.respects_rulings(language.exceptions, language.families)
+  }
 
   Setup { name, verb, teams, rounds, hand_size } = take setup
   match language.form(verb).status {

@@ -113,7 +113,7 @@ pub fn leaving_keeps_secrets(
 
   left = game.team_of(pupil) else panic("the pupil is in a team")
   prove other.team_of(pupil) == left
-  (one, two) = (game.dealt_again(left, language, rng), other.dealt_again(left, language, rng))
+  (one, two) = (game.predict_deal(left, language, rng), other.predict_deal(left, language, rng))
   prove one.has_same_deal(two)
   reseat(edit game, language, pupil, new_team, rng)
   reseat(edit other, language, pupil, new_team, rng)

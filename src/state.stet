@@ -54,7 +54,7 @@ pub const database = saved_state.Database<State>.new()
 // No game has a target that's cut off, or a move that waits for a decision which has been made.
 spec fn State.is_valid(self) -> Bool {
   every id: Text {
-    if @games.row(id) is some(game) { game.follows(@exceptions, @families) }
+    if @games.row(id) is some(game) { game.respects_rulings(@exceptions, @families) }
   }
 }
 
@@ -149,7 +149,7 @@ spec fn is_updated(
   earlier = was else return row is none
   later = row else return false
   if earlier.language_id != language_id { return later == earlier }
-  later.follows(exceptions, families)
+  later.respects_rulings(exceptions, families)
     and (not earlier.awaits_teacher() or later == earlier or has_lost_nothing(earlier, later, now))
 }
 
@@ -282,8 +282,8 @@ proof fn games_ignore_other_families(before: State, after: State) {
   claim every id: Text {
     if before.games.row(id) is some(game)
         and have_same_families(before.families, after.families, game.language_id) {
-      game.follows(after.exceptions, after.families)
-        == game.follows(after.exceptions, before.families)
+      game.respects_rulings(after.exceptions, after.families)
+        == game.respects_rulings(after.exceptions, before.families)
     }
   } by {
     if before.games.row(id) is some(game) {
@@ -305,7 +305,7 @@ proof fn game_ignores_other_families(
   other: Families,
 ) {
   claim if have_same_families(one, other, game.language_id) {
-    game.follows(exceptions, one) == game.follows(exceptions, other)
+    game.respects_rulings(exceptions, one) == game.respects_rulings(exceptions, other)
   }
 
   if not have_same_families(one, other, game.language_id) { return }

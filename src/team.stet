@@ -98,22 +98,21 @@ pub spec fn Team.has_kept_progress(
     or (new.points == lost.points and @deal.reaches_in(max(missing, 1), language.rulings(), verb))
 }
 
-pub spec fn Team.has_fair_deal(self, rulings: Rulings, verb: Verb) -> Bool {
+pub spec fn Team.has_no_unreachable_target(self, rulings: Rulings, verb: Verb) -> Bool {
   @deal.target is none or @deal.reaches_in(2, rulings, verb)
 }
 
 pub fn Team.is_cut_off(self, rulings: Rulings, verb: Verb) -> Bool {
-  claim result == not @has_fair_deal(rulings, verb)
+  claim result == not @has_no_unreachable_target(rulings, verb)
 
   @deal.target is not none and not @deal.is_in_reach(rulings, verb)
 }
 
-// Returns whether a piece of its target could be played now.
-pub fn Team.wants_open_move(self, language: Language, verb: Verb) -> Bool {
+pub fn Team.has_playable_target_piece(self, language: Language, verb: Verb) -> Bool {
   claim if result { has_open_move(language, verb) }
 
   target = @deal.target else return false
-  target.pieces.any(piece => dealing.is_open_move(language, verb, piece))
+  target.pieces.any(piece => dealing.is_playable(language, verb, piece))
 }
 
 pub fn Team.shares_secrets_with(self, viewer: Viewer) -> Bool {
@@ -214,8 +213,8 @@ pub fn Team.refresh(
   @deal_again(language, verb, hand_size, turns_left, edit rng)
 }
 
-// What `deal_again` owes a team that was `before`.
-pub spec fn Team.is_dealt_again(
+// What `deal_again` makes of a team that was `before`.
+pub spec fn Team.is_after_new_deal(
   self,
   before: Team,
   language: Language,
@@ -225,7 +224,7 @@ pub spec fn Team.is_dealt_again(
   @name == before.name
     and @score == before.score
     and @may_repeat()
-    and @has_fair_deal(language.rulings(), verb)
+    and @has_no_unreachable_target(language.rulings(), verb)
     and if turns_left <= 0 or has_open_move(language, verb) {
       @is_fairly_dealt(before, language, verb, turns_left)
         and @has_kept_progress(before, language, verb, turns_left)
@@ -242,7 +241,7 @@ pub fn Team.deal_again(
   turns_left: Int,
   edit rng: Rng,
 ) {
-  claim @is_dealt_again(old self, language, verb, turns_left)
+  claim @is_after_new_deal(old self, language, verb, turns_left)
 
   @allow_repeat()
   distance = @distance(verb) else 2

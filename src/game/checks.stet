@@ -24,11 +24,13 @@ pub fn Game.awaits_decided_form(self, exceptions: Exceptions, families: Families
 
 // The game has its targets in reach, and awaits no decided form. This is what the proof about every
 // stored game keeps true, and it implies `has_targets_in_reach` and not `awaits_decided_form`.
-pub spec fn Game.follows(self, exceptions: Exceptions, families: Families) -> Bool {
+pub spec fn Game.respects_rulings(self, exceptions: Exceptions, families: Families) -> Bool {
   rulings = Rulings { language_id: @language_id, exceptions, families }
   match @held {
     some(held) => rulings.is_undecided(@verb.changed(held.piece))
-    none => @is_over() or @is_stuck or every team in @teams { team.has_fair_deal(rulings, @verb) }
+    none => @is_over()
+      or @is_stuck
+      or every team in @teams { team.has_no_unreachable_target(rulings, @verb) }
   }
 }
 

@@ -7,7 +7,7 @@ spec fn Game.turns_left_for(self, team: Int) -> Int {
 }
 
 // An unfinished game is stuck exactly if no move is open. Otherwise each team has what it's owed.
-spec fn Game.is_fairly_dealt(self, before: [Team], language: Language) -> Bool {
+spec fn Game.is_stuck_or_fairly_dealt(self, before: [Team], language: Language) -> Bool {
   @is_stuck == not (@is_over() or has_open_move(language, @verb))
     and @teams.size == before.size
     and (@is_stuck or every at, team in @teams {
@@ -23,7 +23,7 @@ spec fn Game.runs_only_with_a_move(self, language: Language) -> Bool {
 // Deals to each team that needs it, unless no move is open. The game is then stuck.
 fn Game.refresh_deals(edit self, language: Language, edit rng: Rng) {
   require @held is none
-  claim @is_fairly_dealt(old @teams, language)
+  claim @is_stuck_or_fairly_dealt(old @teams, language)
   claim every at, was in old @teams { not was.may_repeat() or @teams[at].may_repeat() }
 
   @is_stuck = not @is_over() and not @can_move(language)
@@ -35,11 +35,12 @@ fn Game.refresh_deals(edit self, language: Language, edit rng: Rng) {
   }
 }
 
-// A target in reach nearly always shows an open move, and saves a search of every part.
+// Works out `has_open_move`. A target in reach nearly always shows one, and saves the search.
 fn Game.can_move(self, language: Language) -> Bool {
   claim result == has_open_move(language, @verb)
 
-  @teams.any(team => team.wants_open_move(language, @verb)) or dealing.can_move(language, @verb)
+  @teams.any(team => team.has_playable_target_piece(language, @verb))
+    or dealing.search_for_move(language, @verb)
 }
 
 // The last team has the game's last turn, so the later teams get those that don't divide evenly.

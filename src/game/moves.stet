@@ -32,7 +32,7 @@ spec fn Game.is_after_move(self, before: Game, piece: Piece, language: Language)
     and @clock.time_left == turn_length
     and @moves.size == before.moves.size + 1
     and @moves.last()?.piece == piece
-    and @is_fairly_dealt(before.teams, language)
+    and @is_stuck_or_fairly_dealt(before.teams, language)
     and every at, was in before.teams { @teams[at].score == was.score + was.points_for(@verb) }
 }
 
@@ -59,7 +59,7 @@ pub fn Game.play(
   }
 
   claim if succeeds and @language_id == language.id {
-    @follows(language.exceptions, language.families)
+    @respects_rulings(language.exceptions, language.families)
   }
 
   claim if succeeds { @runs_only_with_a_move(language) }
@@ -141,8 +141,8 @@ fn Game.check_turn(self, pupil: Str) {
 // Call this after any change to the language. It looks again at the held move, which is sent back,
 // is played or goes on waiting, and at whether any move is open.
 pub fn Game.follow_language(edit self, language: Language, edit rng: Rng) {
-  claim if @language_id == language.id { @follows(language.exceptions, language.families) }
-  claim @held is not none or @is_fairly_dealt(old @teams, language)
+  claim if @language_id == language.id { @respects_rulings(language.exceptions, language.families) }
+  claim @held is not none or @is_stuck_or_fairly_dealt(old @teams, language)
   claim @runs_only_with_a_move(language)
   claim if @clock.turn == old @clock.turn {
     every at, team in @teams {

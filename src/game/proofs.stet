@@ -29,8 +29,8 @@ pub fn asking_costs_no_points(
   slow.teams.map(team => team.score) == prompt.teams.map(team => team.score)
 }
 
-// Returns the team as those random numbers would deal to it.
-pub fn Game.dealt_again(self, at: Int, language: Language, given: Rng) -> Team {
+// Returns the team as `Team.deal_again` would leave it, given those random numbers.
+pub fn Game.predict_deal(self, at: Int, language: Language, given: Rng) -> Team {
   require 0 <= at < @teams.size
 
   var team = copy @teams[at], rng = copy given

@@ -8,7 +8,7 @@ spec fn Game.is_after_reseating(self, before: Game, language: Language, id: Str)
     and @teams.size == before.teams.size
     and every at, team in @teams {
       if before.team_of(id) == at and not team.pupils.has(id) {
-        team.is_dealt_again(before.teams[at], language, @verb, @turns_left_for(at))
+        team.is_after_new_deal(before.teams[at], language, @verb, @turns_left_for(at))
       } else {
         team.differs_only_in_pupils(before.teams[at])
       }
@@ -46,7 +46,7 @@ pub fn Game.put_pupil(
   claim if (old self).seats_each_pupil_once() { @seats_each_pupil_once() }
   claim if fails { identical(self, old self) }
   claim if (old self).team_of(id) is some(at) and not @teams[at].pupils.has(id) {
-    @teams[at].has_same_deal((old self).dealt_again(at, language, old rng))
+    @teams[at].has_same_deal((old self).predict_deal(at, language, old rng))
   }
 
   claim match (old @teams).find_where(team => team.name == team_name) {
@@ -84,7 +84,7 @@ pub fn Game.take_out_pupil(edit self, language: Language, id: Str, edit rng: Rng
     == ((old self).may_change_teams() and (old self).has_pupil(id) and (old self).can_spare(id))
   claim if fails { identical(self, old self) }
   claim if succeeds and (old self).team_of(id) is some(at) {
-    @teams[at].has_same_deal((old self).dealt_again(at, language, old rng))
+    @teams[at].has_same_deal((old self).predict_deal(at, language, old rng))
   }
 
   claim if succeeds {
@@ -102,7 +102,7 @@ pub fn Game.take_out_pupil(edit self, language: Language, id: Str, edit rng: Rng
 fn Game.remove_from_teams(edit self, language: Language, id: Str, edit rng: Rng) {
   claim @is_after_reseating(old self, language, id)
   claim if (old self).team_of(id) is some(at) {
-    @teams[at].has_same_deal((old self).dealt_again(at, language, old rng))
+    @teams[at].has_same_deal((old self).predict_deal(at, language, old rng))
   }
 
   claim every at, was in old @teams { @teams[at].pupils == was.pupils.filter(pupil => pupil != id) }
