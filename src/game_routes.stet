@@ -143,7 +143,7 @@ fn history_for(
 data NewMove is Json { part: Text, question: Note? = none }
 
 fn play(caller: SignedIn<Text>, request: Request, id: Str, move: NewMove) -> Response {
-  reply = change_game(caller, request, id, (game, language, rng) => {
+  reply = change_game(caller, request, id, :board, (game, language, _, rng) => {
     game.play(language, caller.id, move.part, move.question, edit rng)
   })
 
@@ -151,7 +151,7 @@ fn play(caller: SignedIn<Text>, request: Request, id: Str, move: NewMove) -> Res
 }
 
 fn pass(caller: SignedIn<Text>, request: Request, id: Str) -> Response {
-  reply = change_game(caller, request, id, (game, _, _) => game.pass(caller.id))
+  reply = change_game(caller, request, id, :board, (game, _, _, _) => game.pass(caller.id))
   screen_repeat(caller, request, id, reply)
 }
 
@@ -180,11 +180,11 @@ fn screen_repeat(
 }
 
 fn pause(teacher: Staff<Text>, request: Request, id: Str) -> Response {
-  change_game(teacher, request, id, (game, _, _) => game.set_paused(true))
+  change_game(teacher, request, id, :board, (game, _, _, _) => game.set_paused(true))
 }
 
 fn resume(teacher: Staff<Text>, request: Request, id: Str) -> Response {
-  change_game(teacher, request, id, (game, _, _) => game.set_paused(false))
+  change_game(teacher, request, id, :board, (game, _, _, _) => game.set_paused(false))
 }
 
 data Placement is Json { team: Text }
@@ -196,45 +196,40 @@ fn put_pupil(
   pupil: Str,
   placement: Placement,
 ) -> Response {
-  database.write(request, teacher, (state, tx) => {
-    viewer = Viewer(tx.user_id, tx.role)
-    var game = state.game(id, viewer, tx.now), rng = fresh_rng()
-    (language, may_play) = (state.language(game.language_id), is_pupil(pupil, tx.members))
-    game.put_pupil(language, pupil, may_play, placement.team, edit rng) catch refusal {
-      fail error_for(refusal)
-    }
-
-    board = Board(id, game.seen_by(viewer), language, viewer)
-    state.games.put(id, game)
-    http.json_of(200, board)
+  change_game(teacher, request, id, :board, (game, language, people, rng) => {
+    game.put_pupil(language, pupil, is_pupil(pupil, people), placement.team, edit rng)
   })
 }
 
 fn take_out_pupil(teacher: Staff<Text>, request: Request, id: Str, pupil: Str) -> Response {
-  database.write(request, teacher, (state, tx) => {
-    var game = state.game(id, Viewer(tx.user_id, tx.role), tx.now), rng = fresh_rng()
-    language = state.language(game.language_id)
-    game.take_out_pupil(language, pupil, edit rng) catch refusal { fail error_for(refusal) }
-    state.games.put(id, game)
-    http.empty(204)
+  change_game(teacher, request, id, :no_content, (game, language, _, rng) => {
+    game.take_out_pupil(language, pupil, edit rng)
   })
 }
 
-// Saves what `act` does to the game, and responds with the board as the caller may see it.
+// A board is as the caller may see it.
+type Answer = board | no_content
+
+// Saves what `act` does to the game, unless it's refused.
 fn change_game(
   caller: any saved_state.Author,
   request: Request,
   id: Str,
-  act: pure fn(edit Game, Language, edit Rng) fails Refusal,
+  answer: Answer,
+  act: pure fn(edit Game, Language, Members, edit Rng) fails Refusal,
 ) -> Response {
   database.write(request, caller, (state, tx) => {
     viewer = Viewer(tx.user_id, tx.role)
     var game = state.game(id, viewer, tx.now), rng = fresh_rng()
     language = state.language(game.language_id)
-    act(edit game, language, edit rng) catch refusal { fail error_for(refusal) }
-    board = Board(id, game.seen_by(viewer), language, viewer)
+    act(edit game, language, tx.members, edit rng) catch refusal { fail error_for(refusal) }
+    response = match answer {
+      :board => http.json_of(200, Board(id, game.seen_by(viewer), language, viewer))
+      :no_content => http.empty(204)
+    }
+
     state.games.put(id, game)
-    http.json_of(200, board)
+    response
   })
 }
 
