@@ -10,6 +10,7 @@ import server/http
 import server/members
 import server/saved_state
 import ./accounts
+import ./doubt_routes
 import ./exception_routes
 import ./family_routes
 import ./game_routes
@@ -23,6 +24,7 @@ const store_options = saved_state.Options { idempotency_key_ttl: 24h * 14 }
 fn add_routes(edit router: http.Router<Text>) {
   accounts.add_routes(edit router)
   language_routes.add_routes(edit router)
+  doubt_routes.add_routes(edit router)
   exception_routes.add_routes(edit router)
   family_routes.add_routes(edit router)
   game_routes.add_routes(edit router)
