@@ -16,7 +16,7 @@ import ./family_routes
 import ./game_routes
 import ./language_routes
 import ./roles { Role }
-import ./state { database, stop_stuck_games }
+import ./state { database, repair_older_games }
 
 // A turn lasts a day, so a device may well repeat a move on its team's next one.
 const store_options = saved_state.Options { idempotency_key_ttl: 24h * 14 }
@@ -36,7 +36,7 @@ fn sign_in(request: http.SignInRequest) -> auth.SignIn<Text> {
 }
 
 pub fn main() {
-  claim before http.serve { stop_stuck_games returned _ }
+  claim before http.serve { repair_older_games returned _ }
 
   system.private_file_modes()  // so that this machine's other users can't read what it saves
   host = settings.host("HOST") else "127.0.0.1"
@@ -51,7 +51,7 @@ pub fn main() {
   http_config.validate(host)
   with saved_state.Store = database.open(store_options) {
     members.add_admin_from_env("ADMIN_NAME", "ADMIN_PASSWORD", database, Role.admin.rank)
-    stop_stuck_games()
+    repair_older_games()
     cores.each(config.core_count(port), _ => {
       http.serve(
         host,

@@ -1,5 +1,5 @@
 // The stored data, and how a language's games are kept in line with it.
-part state/rules, state/proofs
+part state/rules, state/repair, state/proofs
 
 import error
 import random
@@ -104,6 +104,8 @@ pub fn State.update_games(edit self, language_id: Str, now: Moment) {
     }
   }
 
+  // `@language` would borrow all of the state, and so keep the loop from saving a game. Calling it
+  // for each game instead would copy the grammar each time.
   grammar = error.found(@grammars.get(language_id))
   language = Language { id: language_id, grammar, exceptions: @exceptions, families: @families }
   ids = @games.all_with_key(it => it.unfinished, language_id).keys()
@@ -157,23 +159,6 @@ fn updated(take game: Game, language: Language, now: Moment, edit rng: random.Rn
   before = copy game
   game.follow_language(language, edit rng)
   if game != before { game } else { none }
-}
-
-// Has each game that an earlier version left running with no move open wait for a teacher, from now
-// on. Call this before serving.
-pub fn stop_stuck_games() {
-  games = database.state().games
-  ids = games.all_by(it => it.unfinished).keys()
-  for id in ids.filter(id => games.read(id, game => game.runs_with_no_target()) == true) {
-    database.change(rules.no_caller(), (state, tx) => state.update_game(id, tx.now))
-  }
-}
-
-pub fn State.update_game(edit self, id: Str, now: Moment) {
-  game = error.found(@games.get(id))
-  var rng = fresh_rng()
-  changed = updated(game, @language(game.language_id), now, edit rng) else return
-  @games.put(id, changed)
 }
 
 pub fn fresh_rng() -> random.Rng { random.new(Random.below(Int.max_value())) }

@@ -254,7 +254,7 @@ fn is_allowed_for_nobody(before: State, after: State, now: Moment) -> Bool {
 test "an earlier version's game with no move open waits on the turn that it has reached, if any" {
   (before, days) = (older_school(), each(0, 3, 10))  // The game has 10 turns.
   var after = copy before
-  after.update_game("old", Moment.epoch() + 24h * days)
+  after.repair_game("old", Moment.epoch() + 24h * days)
   expect is_allowed_for_nobody(before, after, Moment.epoch() + 24h * days)
   game = after.games.get("old") else panic("no game")
   expect game.clock.turn == days and game.is_stuck == (days < 10)
@@ -264,4 +264,24 @@ test "no game is saved running with no target, and the server's start changes no
   var after = older_school()
   expect after.games.update(each("old", "dealt"), game => game.set_paused(true))
   expect not is_allowed_for_nobody(older_school(), after, Moment.epoch())
+}
+
+test "a change for nobody can't add or remove a game, or change a language" {
+  var after = older_school()
+  after.repair_game("old", Moment.epoch())
+  expect is_allowed_for_nobody(older_school(), after, Moment.epoch())
+  match each("add", "remove", "change a language") {
+    "add" => after.games.insert("new", after.games.get("dealt") else panic("no game"))
+    "remove" => after.games.remove("old")
+    else => after.grammars.insert("new", swahili())
+  }
+
+  expect not is_allowed_for_nobody(older_school(), after, Moment.epoch())
+}
+
+test "the permission to repair a game isn't given to a pupil who's a stranger to it" {
+  var after = older_school(), tx = saved_state.fake_tx("cy", Moment.epoch(), Role.pupil.rank)
+  after.repair_game("old", Moment.epoch())
+  saved_state.run_rules(older_school(), after, edit tx)
+  expect tx.broken_rule is not none
 }

@@ -34,7 +34,7 @@ pub spec fn Game.respects_rulings(self, exceptions: Exceptions, families: Famili
   }
 }
 
-// Only an earlier version saved such a game, which is what it made of one with no move open.
+// Only an earlier version saved such a game. src/state/repair.stet mends those.
 pub fn Game.runs_with_no_target(self) -> Bool {
   not (@is_over() or @awaits_teacher() or @teams.any(team => team.has_target()))
 }

@@ -40,12 +40,12 @@ fn guard_permissions(before: State, after: State, edit tx: Tx) {
   are_languages_alone = after.all_changed_languages(before, _ => false)
   tx.guard_rule("only teachers change a language", are_languages_alone)
 
-  // `stop_stuck_games` acts for nobody.
-  only_players = after.only_edits_games(before, game => {
-    game.has_pupil(tx.user_id) or (tx.user_id == "" and game.runs_with_no_target())
-  })
-
-  tx.guard_rule("a pupil only plays in their own games", only_players)
+  if tx.user_id == "" {
+    guard_repair(before, after, edit tx)
+  } else {
+    are_own_games = after.only_edits_games(before, game => game.has_pupil(tx.user_id))
+    tx.guard_rule("a pupil only plays in their own games", are_own_games)
+  }
 }
 
 fn guard_teams(before: State, after: State, edit tx: Tx) {
