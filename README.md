@@ -1,14 +1,21 @@
 # Verb Building Relay
 
-An HTTP service for a classroom correspondence game. Teams take turns changing one part of a shared
-verb toward their secret target meanings, using only the parts and rules that their teachers supply.
+This is an HTTP service for a classroom game, in a language where one verb can say who acts, upon whom
+and when. Teachers enter the parts of a verb and the rules that join them. Teams of pupils then take
+daily turns changing one part of a shared verb, each toward a secret target meaning. The service spells
+and explains each form, and sends any doubtful one to a teacher.
 
 ## Running it
+Build the server, and start it with the name and password of its first admin, who can also teach.
+
     stet build
     ADMIN_NAME=head ADMIN_PASSWORD='a long password' tmp/main
 
-It listens on 127.0.0.1:8080 and saves in data/. Set `HOST`, `PORT` and `DATA` to change those. In
-another shell, this enters a small Swahili grammar, starts a game, and plays a doubtful form:
+It listens on 127.0.0.1:8080 and saves its data in data/. Set `HOST`, `PORT` and `DATA` to change those.
+
+Run this example in another shell, from the same folder, while the school is still empty. It needs curl
+and Python. It enters a small Swahili grammar and starts a game. Ann then plays a doubtful form, and
+the teacher corrects it.
 
 ```sh
 api() { token=$1 method=$2 url=127.0.0.1:8080$3; shift 3; curl -s -H "Authorization: Bearer $token" -X "$method" "$url" "$@"; }
@@ -24,13 +31,22 @@ game=$(api $head POST /games --json '{
 }' | field '["id"]')
 
 ann=$(login ann)
-api $ann GET /games/$game                       # the word "ninaona", and Red's hand and target
-api $ann POST /games/$game/moves --json '{"part":"eat"}' | field '["status"]'    # awaiting_teacher
-api $head GET /doubts | field '["items"][0]["form"]["spelling"]'                 # ninala
+api $ann GET /games/$game | field '["word"]["spelling"]'
+api $ann POST /games/$game/moves --json '{"part":"eat"}' | field '["status"]'
+api $head GET /doubts | field '["items"][0]["form"]["spelling"]'
 api $head PUT /languages/$language/exceptions/I,now,none,eat \
-  --json '{"verdict":"spelled","spelling":"ninakula","note":"A one-syllable root keeps its ku."}'
-api $ann GET /games/$game | field '["word"]["spelling"]'                         # ninakula
+  --json '{"verdict":"spelled","spelling":"ninakula","note":"A one-syllable root keeps its ku."}' | field '["status"]'
+api $ann GET /games/$game | field '["word"]["spelling"]'
 ```
+
+It prints the first word, the game's status after Ann's move, the form that's in doubt, that form's
+status once the teacher has decided it, and the new word:
+
+    ninaona
+    awaiting_teacher
+    ninala
+    exception
+    ninakula
 
 ## The language
 A grammar lists a verb's **slots** in order, each with its **parts**, as examples/swahili.json does.
@@ -131,94 +147,85 @@ under that key changes nothing, and is answered as a prompt repeat is. After tha
 | `GET /games`, `GET /games/:id`, `GET /games/:id/moves` | its pupils, teachers | The games, one's board, and its history |
 | `POST /games/:id/moves`, `POST /games/:id/pass` | the team to move | A move has a `part`, and may have a `question` |
 
+## Limits
+- No admin can be removed, or have a password reset by anyone else. Starting the server with a new
+  `ADMIN_NAME` adds a second admin, and the first keeps their access.
+- A wrong date on the server can end games for good, even once it's put right.
+- Turns run out while the disk is full, though nobody can move or pause a game then.
+- A pause doesn't show while a game waits for a teacher, so the board doesn't say whether the clock will
+  start after the decision.
+- Some rules miss or match too much, and raise no doubt. One for the Korean final "ᆸ" misses "춥", and one
+  for the Bengali "া" also takes half of the vowel "ো". Some odd forms raise no doubt either, such as one
+  that's only a tone mark or a hyphen. An exception corrects any of these.
+- Very many exceptions make a family slow to record, and other writes wait for it. With 200 large games,
+  it took about 3 s with 5,000 exceptions, and 28 s with 50,000. After 60 s, nothing is saved.
+
 ## What's checked
-The proofs cover calls that return, and trust the store. They don't cover how a form is spelled from
-its parts, shapes and rules, or which forms are doubtful. Those are only tested, and REVIEWS.md has
-some odd cases of them. Reading a verb or a family from its ids, and the key under which a verb's
-exception is kept, are only tested too.
+`stet prove --thorough` checks the proofs, and `stet test --thorough --scripts` runs the tests. The
+proofs cover calls that return, and trust the store. Most are about the functions that make forms and
+play games, and it's only tested that the routes call those with the right caller and time. Those about
+**saved games** hold whichever route makes a change, but assume that an older version's data kept the
+rule too.
 
-**Proved of the saved data,** whichever route changes it, and also checked on every change:
-- In a game that isn't over or waiting for a teacher, each team's hand can meet its target in at most
-  two moves, through no rejected form. The bar on repeats may delay the first of them by a turn.
-- No move waits on a form that has an exception, or is in a rejected family.
-- While a game waits, on a move or for one to open, its clock doesn't run and the score of the team to
-  move doesn't fall. The end of the wait starts a whole day.
+The numbers are those of the rules that must always hold, in NOTES.md.
 
-The first two are proved of a new store. For data from an older version, they're proved to stay true
-if they were true already.
+1. **An exception outranks the generated form.**
+   - It's proved that a verb with an exception has that spelling or is rejected, and is never doubtful.
+   - Reading a verb from its ids, and the key under which its exception is kept, are only tested.
+2. **A target is in reach.**
+   - It's proved that a hand can meet a new target in the turns that are left, if nobody else changes
+     the verb or the language. In saved games that aren't over or waiting, it can meet its target in two
+     moves at most, though the bar on repeats may delay the first.
+   - It's only tested that a target is two moves away when it can be.
+3. **Waiting and changes of team cost nothing.**
+   - It's proved of saved games that a wait uses no time, lowers no score of the team to move, and ends
+     with a whole day. An accepted move scores as it would have at once. A change of team alters no score
+     or clock. After a change to the language that plays no move, a team with a turn left keeps its target,
+     or gets one that's worth as much and is no further away.
+   - It's only tested that a target keeps its worth when a move cuts it off or leaves no move open, and
+     that a team whose move is sent back can still win as much, as soon, if a move is open.
+4. **A move changes one part, in turn, from the hand.**
+   - That's proved, and so is that a legal move is played or waits, and that any other changes nothing.
+   - It's only tested that a move spends its part and bars it as a repeat.
+5. **No move makes a doubtful or rejected form.**
+   - That's proved, and so is that no target is dealt that needs a rejected form. A verb with no
+     exception is proved to be rejected exactly if it's in a rejected family.
+   - Which forms are doubtful is only tested.
+6. **A team's secrets stay its own.**
+   - It's proved that a pupil gets the same board, history, entry in the list of games and refusals,
+     whatever the other teams hold, want, are waiting on or had sent back. Once a pupil leaves a team, the
+     game depends on the deal that they saw only through its target's worth and distance.
+   - It's only tested that the routes reply with what was proved, that each deal gets fresh random
+     numbers, and that a repeated request hides a former team's secrets while the game exists.
+   - The proofs leave out what follows a move that's played, when a rival may score in public, and what
+     a pupil can guess from timing or from the public exceptions and families.
+7. **Nothing that's acknowledged is lost.** This is only tested, with crashes and disk faults.
+8. **Teachers find every doubt in their list.**
+   - It's proved that after a start, a move or a change to the language, an unfinished game with no
+     waiting move waits exactly if no move is open.
+   - What `/doubts` lists is only tested.
+9. **No move waits without a reason.**
+   - It's proved that a move which is looked at again goes on waiting only for a doubt or a question, and
+     that no move in a saved game waits on a form that has an exception or is rejected.
+   - That every change to a language ends its other needless waits is checked on each such change.
+10. **A letter is the same in every script.** This is only tested, with every mark in Unicode.
+11. **A form depends only on its own families.**
+    - It's proved that the families found for a verb are exactly those that hold it, and that those which
+      name the most slots decide a part's shape.
+    - Reading a family from its ids, and that the order of recording doesn't matter, are only tested.
+12. **A pupil is in one team at most, and a team has 1 to 100.**
+    - It's proved that a change of team keeps this true.
+    - For a new game it isn't proved, but the store checks it on every change.
 
-**Proved of the functions that make forms and play games.** That the routes call these with the right
-caller and time is only tested.
-- A verb with a recorded exception is shown with that spelling, or as rejected, and never as doubtful.
-- Any other verb is rejected exactly if it's in a rejected family of its own language.
-- The families that are found for a verb are exactly those of its language that hold it. Of those that
-  give a part a shape, the ones that name the most slots decide it. If they disagree, it gets none.
-- A game starts on any verb but one that's doubtful or rejected.
-- After a game starts, a move is played or the language changes, an unfinished game with no waiting
-  move waits for a teacher exactly if every change of one part is rejected. Otherwise every team with a
-  turn left has a target. A new target can be met from the hand in the turns that its team has left, if
-  nobody else changes the verb or the language. An older one may not be.
-- While no move is open, the clock stands still, moves, passes and changes of team are refused, and a
-  change to the language alters no hand or target unless it opens a move. The same turn then has a
-  whole day, and a pause still holds. That hands are kept when it's a move, played or sent back, that
-  begins the wait is only tested.
-- When the language changes, with no move played, each team keeps its target, or gets one that's worth
-  as much and is no further away. Only a team with no turn left may lose its target and get none.
-- A legal move waits if its form is doubtful, or if the team asks about a form that has no exception.
-  Otherwise it's played. Any other move is refused, and so is a pass out of turn. A refusal changes
-  nothing.
-- A move changes one slot to a part from the hand, makes no doubtful or rejected form, and gives each
-  team exactly the points of a target that it meets. That it then spends the part, and bars it as a
-  repeat, is only tested.
-- A move that waits changes no score, hand or clock, and uses no time. If it's accepted, every team
-  gets the score that it would have had at once. If it's rejected, no score changes, and the same turn
-  has a whole day again, with no part barred as a repeat.
-- When a waiting move is looked at again, it's sent back if its form is rejected. Otherwise it's played
-  or goes on waiting, just as a new move would.
-- Only teachers and the team that made a move get `awaiting` or `sent_back`. They get `awaiting` while
-  it waits. They get `sent_back` while the game remembers that move and its form is rejected. That
-  each shows the right form, and how long the game remembers, are only tested.
-- A running clock ends no turn before its deadline. That a pause stops it is only tested.
-- Putting a pupil in a team, or taking one out, changes nothing in a game but where that pupil is
-  listed, and the deal of a team that they've left. If that team has a turn left and a move is open, its
-  new target is worth as much and is no further away. The change never puts a pupil in two teams, or
-  leaves a team with none or over 100. It succeeds exactly when the rules above allow it, and a refusal
-  changes nothing. Which refusal is given, and telling whether an id is a pupil's, are only tested.
+It's also proved that a move gives each team exactly the points of a target that it meets, and that no
+turn runs out before its deadline. The store checks on every change that only teachers change a language
+or a team, that pupils play only in their own games, and that the numbers of languages, families and
+games are within their limits.
 
-**Proved of secrets,** in src/secrecy.stet. A team's secrets are its hand, its target, and the part
-that it's waiting on or had sent back. Whatever secrets the other teams have, a pupil gets the same
-board, history, entry in the list of games and refusals, and their move waits or makes the same verb.
-And once a pupil has left a team, the game doesn't depend on the hand and target that they saw there,
-beyond that target's worth and distance. The proofs leave out:
-- What follows a move that's played, when a rival's target may score in public and new hands are drawn.
-- What a pupil can guess from the public exceptions and families, or from timing.
-- Whether each deal gets fresh random numbers. A test shows that a team's old target seldom comes back.
-- Whether each route uses the proved functions, with the real caller. Tests compare all that a team is
-  sent on two servers that differ only in a rival's secrets.
-- A move or a pass that's repeated under its `idempotency-key`. Tests show that it hides the secrets of
-  a team that its pupil has left. Once the game is deleted, it doesn't (see REVIEWS.md).
-
-**Only checked on every change to the store:** only teachers change a language, pupils change only
-their own games, a change to a language leaves no game waiting without a doubt, a question or every
-move rejected, no running game is saved without a target, each saved game has a pupil in one team at
-most and 1 to 100 in each, only teachers change a team and that leaves the scores and the clock alone,
-and the limits on languages, families and games.
-
-**Only tested:** the joining rules and their doubts, and what a letter is, with every mark in Unicode;
-whole forms under random families, against a plain model, which covers the `family` and `note` that
-are shown and that the order of recording doesn't matter; which revisions a family blocks; that
-`/doubts` lists every waiting move, doubtful word and game with no move open, in pages; that a target
-is two moves away when it can be; that one is kept while it's in reach, and keeps its worth when a move
-cuts it off; that a team whose move is sent back can still win as much, as soon, if it has a move open;
-whole games with pauses, repeats, changes of team and no move open, against a plain model; that a
-pupil's list of games follows those changes; the winners and the history's contents; that a verb has
-one key however its ids are ordered; that the routes give the proved functions the right viewer and
-time; that a repeat changes nothing for 14 days; that a game which an earlier version left with no move
-open is made to wait; accounts, and who may call each route; revisions; simultaneous requests; that
-acknowledged moves, decisions and changes of team survive crashes and disk faults; and the largest
-grammar and game. The gate plays 50 rounds of that game, and slow/longest_game.sh plays all 100. It
-tries 500 families with 10 games, and slow/largest_families.sh tries them with 200. It fills two teams
-with 100 pupils, and slow/largest_teams.sh fills all 12.
+Take the rest as only tested. That includes how parts are joined, pauses, winners, accounts, who may
+call each route, and repeated or simultaneous requests. Random games and families are compared with
+plain models. The scripts in test/ try the largest grammar, and those in slow/ take it to the most
+rounds, games and pupils.
 
 The access test notes that no request added an admin. None may, and src/accounts.tests tries that as
 every kind of caller.
